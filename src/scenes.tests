@@ -15,3 +15,21 @@ pub fn log_in(name: Str) -> TestClient {
   as_user(name)
     .with_login(anonymous().post("/login", "name={name}&password={name}+password", :form))
 }
+
+// Abe is an author, and Tia translates English, Spanish and Japanese.
+pub data Team { editor: TestClient, author: TestClient, translator: TestClient }
+
+pub fn hire(editor: TestClient, name: Str, role: Str) -> TestClient {
+  person = sign_up(name)
+  expect editor.put("/team/{name}", role).status() == 204
+  person
+}
+
+pub fn with_team(scene: fn(Team)) {
+  with_server(() => {
+    editor = log_in("edna")
+    author = hire(editor, "abe", `{"role":"author"}`)
+    translator = hire(editor, "tia", `{"role":"translator","languages":["en","es","ja"]}`)
+    scene(Team { editor, author, translator })
+  })
+}

@@ -19,13 +19,19 @@ pub State is saved_state.Stored {
   fn rules(before: State, after: State, edit tx: Tx) {
     // A new table won't compile until it's listed here.
     State { team } = after
-    is_editor = before.team.get(tx.user_id)?.role == :editor
+
+    // These don't call `Teammate.may`, so that a slip there can't loosen them too.
+    teammate = before.team.get(tx.user_id)
+    is_editor = teammate?.role == :editor
 
     // The editor who is named in the settings is added as the server starts, with no caller.
     is_from_settings = tx.role > 0 and tx.caller_id == ""
     tx.guard_rule(
-      "only an editor changes the team",
-      team.all_changes(before.team, (_, _, _) => is_editor or is_from_settings),
+      "only an editor changes the team, and not their own role",
+      team.all_changes(
+        before.team,
+        (id, _, _) => (is_editor and id != tx.user_id) or is_from_settings,
+      ),
     )
   }
 }

@@ -1,0 +1,10 @@
+// The names that people choose for things. All are in lower case, so that one thing can't be
+// spelled in two ways.
+
+const name_characters = ascii_set_where(c => c is 'a'..='z' | '0'..='9' | '-')
+
+fn is_name(text: Str, max_size: Int) -> Bool {
+  1 <= text.size <= max_size and text.bytes.all(c => name_characters.has(c))
+}
+
+pub type Language = Text where is_name(it, 35), "must be a lower-case tag such as es or pt-br"
