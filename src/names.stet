@@ -8,3 +8,6 @@ fn is_name(text: Str, max_size: Int) -> Bool {
 }
 
 pub type Language = Text where is_name(it, 35), "must be a lower-case tag such as es or pt-br"
+
+// A kind or a color, in the team's own terms. No child hears it.
+pub type Tag = Text where is_name(it, 40), "must be 1 to 40 lower-case letters, digits or hyphens"

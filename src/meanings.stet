@@ -1,0 +1,36 @@
+// What a picture shows, and what a word can mean.
+import json { Json }
+import ./names { Tag }
+
+// The percentage of its card that a picture fills.
+pub type PictureSize = Int where 1 <= it <= 100
+
+// A difference between two sizes.
+pub type Difference = Int where 1 <= it <= 99
+
+// Everything that a toddler could see in a picture, so a striped mug has two colors, and may be a
+// cup too.
+pub data Tags is Json { kinds: Kinds, colors: Colors = [], size: PictureSize }
+
+pub type Kinds = List<Tag> where 1 <= it.size <= 10, "must have 1 to 10 kinds"
+pub type Colors = List<Tag> where it.size <= 10, "must have at most 10 colors"
+
+pub type Direction = bigger | smaller
+
+// One thing that a word can mean. All of its parts apply, so "tacita" can be a cup of up to
+// size 40.
+pub data Meaning is Json {
+  kind: Tag? = none,
+  color: Tag? = none,
+  min_size: PictureSize = 1,
+  max_size: PictureSize = 100,
+  compare: Direction? = none,
+} where min_size <= max_size, "min_size can't be more than max_size"
+
+pub type Meanings = List<Meaning> where 1 <= it.size <= 100, "must have 1 to 100 meanings"
+
+pub data Word { spelling: Text, meanings: Meanings }
+
+// A request as a child hears it: the words that pick out a picture, and the smallest difference in
+// size that the child can be expected to see.
+pub data Prompt { words: List<Word>, min_difference: Difference }
