@@ -9,9 +9,9 @@ pub data Teammate is Json { role: Role, languages: List<Language> = [] }
     "a translator has languages, and others don't"
 
 pub type Job =
-  | decide           // choose the team, approve pictures, set the minimum difference and release
-  | draft            // add pictures and rounds
-  | translate(Text)  // record that language's words, translations and voice
+  | decide  // choose the team, approve pictures, set the minimum difference and release
+  | draft  // add pictures and rounds
+  | translate(Language)  // record that language's words, translations and voice
 
 pub fn Teammate.may(self, job: Job) -> Bool {
   match job {
