@@ -10,12 +10,15 @@ import server/http
 import server/members
 import server/saved_state
 import ./accounts
+import ./media
+import ./pictures
 import ./state { database }
 import ./team
 
 fn add_routes(edit router: http.Router<Text>) {
   accounts.add_routes(edit router)
   team.add_routes(edit router)
+  pictures.add_routes(edit router)
   router.health("/healthz", () => true)
 }
 
@@ -31,7 +34,7 @@ pub fn main() {
 
   // Check the settings first, since opening the data may upgrade it, and that can't be undone.
   http_config.validate(host)
-  with saved_state.Store = database.open() {
+  with saved_state.Store = database.open(saved_state.Options { files: media.quota }) {
     team.add_first_editor()
     cores.each(config.core_count(port), _ => {
       http.serve(

@@ -11,3 +11,6 @@ pub type Language = Text where is_name(it, 35), "must be a lower-case tag such a
 
 // A kind or a color, in the team's own terms. No child hears it.
 pub type Tag = Text where is_name(it, 40), "must be 1 to 40 lower-case letters, digits or hyphens"
+
+// Names a picture, a round or a pack.
+pub type Id = Text where is_name(it, 64), "must be 1 to 64 lower-case letters, digits or hyphens"

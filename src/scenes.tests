@@ -33,3 +33,30 @@ pub fn with_team(scene: fn(Team)) {
     scene(Team { editor, author, translator })
   })
 }
+
+// The start of a GIF, made different for each picture.
+pub fn image(id: Str) -> Text { "GIF89a, a picture of {id}" }
+
+// An id such as "red-cup-30" gives a picture's color, kind and size.
+fn tags_in(id: Str) -> (Str, Str, Str) {
+  [color, kind, size] = id.split('-').list() else panic("an id has three parts")
+  (color, kind, size)
+}
+
+pub fn tags_json(id: Str) -> Text {
+  (color, kind, size) = tags_in(id)
+  "\{\"kinds\":[\"{kind}\"],\"colors\":[\"{color}\"],\"size\":{size}}"
+}
+
+pub fn Team.draft_picture(self, id: Str) {
+  (color, kind, size) = tags_in(id)
+  path = "/pictures/{id}?kind={kind}&color={color}&size={size}"
+  expect @author.call_with_bytes("POST", path, image(id)).status() == 201
+}
+
+pub fn Team.add_pictures(self, ids: [Str]) {
+  for id in ids {
+    @draft_picture(id)
+    expect @editor.put("/pictures/{id}/approval", tags_json(id)).status() == 200
+  }
+}

@@ -2,10 +2,17 @@
 // change is synced to a log on disk before its response is sent.
 import server/saved_state { Tx }
 import server/store
+import ./meanings { Tags }
+import ./media { Media }
 import ./roles { Teammate }
+
+pub type PictureStatus = draft | approved | retired
+
+pub data Picture { tags: Tags, image: Media, status: PictureStatus }
 
 pub type State {
   pub team: store.Table<Text, Teammate> = store.Table(),  // by account id
+  pub pictures: store.Table<Text, Picture> = store.Table(max_rows: 20_000),
 }
 
 pub State is store.Tables
@@ -14,15 +21,17 @@ pub const database = saved_state.Database<State>.new()
 
 pub State is saved_state.Stored {
   keeps_members = true
+  keeps_files = true
 
   // This runs after every change, whichever route made it. If a rule is broken, nothing is saved.
   fn rules(before: State, after: State, edit tx: Tx) {
     // A new table won't compile until it's listed here.
-    State { team } = after
+    State { team, pictures } = after
 
     // These don't call `Teammate.may`, so that a slip there can't loosen them too.
     teammate = before.team.get(tx.user_id)
     is_editor = teammate?.role == :editor
+    may_draft = is_editor or teammate?.role == :author
 
     // The editor who is named in the settings is added as the server starts, with no caller.
     is_from_settings = tx.role > 0 and tx.caller_id == ""
@@ -32,6 +41,21 @@ pub State is saved_state.Stored {
         before.team,
         (id, _, _) => (is_editor and id != tx.user_id) or is_from_settings,
       ),
+    )
+
+    tx.guard_rule(
+      "an author may add and tag pictures, but only an editor touches the approved collection",
+      pictures.all_changes(before.pictures, (_, was, now) => {
+        is_editor or (may_draft and was?.status != :approved and now?.status != :approved)
+      }),
+    )
+
+    // A release refers to its pictures by id.
+    tx.guard_rule(
+      "once a picture has been approved, its id always stands for the same image",
+      pictures.all_changes(before.pictures, (_, was, now) => {
+        was is none or was?.status == :draft or (now?.image == was?.image and now?.status != :draft)
+      }),
     )
   }
 }

@@ -1,0 +1,139 @@
+// The routes for the collection of pictures.
+import error
+import json { Json }
+import server/attachments
+import server/http { Request, Response, SignedIn }
+import server/rules
+import server/verbs { Verbs }
+import ./access
+import ./meanings { Colors, Kinds, PictureSize, Tags }
+import ./media { Media }
+import ./names { Id }
+import ./paging { Page, Wanted }
+import ./state { database, Picture, PictureStatus, State }
+
+pub fn add_routes(edit router: http.Router<Text>) {
+  router.read("GET /pictures", list)
+  router.read("GET /pictures/:id", show)
+  router.stream("GET /pictures/:id/image", show_image)
+  router.write("DELETE /pictures/:id", delete)
+  router.write("PUT /pictures/:id/tags", retag)
+  router.write("PUT /pictures/:id/approval", approve)
+  router.write("DELETE /pictures/:id/approval", retire)
+  router.with(http.Options { max_body: media.max_bytes, stream_body: true }, group => {
+    group.write_stream("POST /pictures/:id", add)
+  })
+}
+
+data PictureView is Json { id: Text, status: PictureStatus, tags: Tags }
+
+fn view(id: Str, picture: Picture) -> PictureView {
+  PictureView { id, status: picture.status, tags: picture.tags }
+}
+
+fn list(caller: SignedIn<Text>, request: Request, wanted: Wanted) -> Page<PictureView> {
+  database.read(request, state => {
+    access.admit(state, caller.id)
+    Page.of(
+      state.pictures.all().page(wanted.from, wanted.limit, (id, picture) => view(id, picture))
+    )
+  })
+}
+
+fn show(caller: SignedIn<Text>, id: Id) -> PictureView { view(id, find(caller, id)) }
+
+fn show_image(caller: SignedIn<Text>, edit out: http.Stream, request: Request, id: Id) {
+  image = find(caller, id).image
+  attachments.show(request, database.upload_folder(), image.file, image.media_type, edit out)
+}
+
+fn find(caller: SignedIn<Text>, id: Id) -> Picture {
+  state = database.state()
+  access.admit(state, caller.id)
+  error.found(state.pictures.get(id))
+}
+
+// The body is the image, so its first tags come in the query.
+data FirstTags is http.Query { kind: Kinds, color: Colors = [], size: PictureSize }
+
+fn add(caller: SignedIn<Text>, edit out: http.Stream, request: Request, id: Id, first: FirstTags) {
+  attachments.receive_only(
+    [:png, :jpeg, :gif, :webp],
+    request,
+    rules.caller(caller),
+    database.upload_folder(),
+    media.max_bytes,
+    edit out,
+    database,
+    (state, tx) => {
+      access.permit(state, tx, :draft)
+      media.owner
+    },
+    (state, _, file, file_type) => {
+      if state.pictures.has(id) { fail error.conflict("A picture has that id.", code: "taken") }
+      picture = Picture {
+        tags: Tags { kinds: first.kind, colors: first.color, size: first.size },
+        image: Media { file, media_type: file_type.media_type },
+        status: :draft,
+      }
+
+      state.pictures.insert(id, picture)
+      http.json_of(201, view(id, picture))
+    },
+  )
+}
+
+fn delete(caller: SignedIn<Text>, request: Request, id: Id) -> Response {
+  database.write(request, caller, (state, tx) => {
+    access.permit(state, tx, :draft)
+    if error.found(state.pictures.get(id)).status != :draft {
+      fail error.conflict(
+        "A picture that has been approved can only be retired.",
+        code: "not_draft",
+      )
+    }
+
+    state.pictures.remove(id)
+    http.empty(204)
+  })
+}
+
+// An approval covers the tags too, so after one only an editor can change them.
+fn retag(caller: SignedIn<Text>, request: Request, id: Id, tags: Tags) -> Response {
+  database.write(request, caller, (state, tx) => {
+    access.permit(state, tx, :draft)
+    picture = error.found(state.pictures.get(id))
+    if picture.status == :approved { access.permit(state, tx, :decide) }
+    save(edit state, id, Picture { ..picture, tags })
+  })
+}
+
+// The editor sends the tags that they checked, in case an author has changed them since.
+fn approve(caller: SignedIn<Text>, request: Request, id: Id, checked: Tags) -> Response {
+  database.write(request, caller, (state, tx) => {
+    access.permit(state, tx, :decide)
+    picture = error.found(state.pictures.get(id))
+    if picture.tags != checked {
+      fail error.conflict("Those aren't the picture's tags.", code: "tags_differ")
+    }
+
+    save(edit state, id, Picture { ..picture, status: :approved })
+  })
+}
+
+fn retire(caller: SignedIn<Text>, request: Request, id: Id) -> Response {
+  database.write(request, caller, (state, tx) => {
+    access.permit(state, tx, :decide)
+    picture = error.found(state.pictures.get(id))
+    if picture.status == :draft {
+      fail error.conflict("It isn't approved.", code: "not_approved")
+    }
+
+    save(edit state, id, Picture { ..picture, status: :retired })
+  })
+}
+
+fn save(edit state: State, id: Id, picture: Picture) -> Response {
+  state.pictures.put(id, picture)
+  http.json_of(200, view(id, picture))
+}

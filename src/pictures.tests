@@ -1,0 +1,66 @@
+import server/scenarios { kill, start }
+import ./scenes { image, tags_json, with_team }
+
+with scenarios
+
+test "a picture and its tags outlast a crash" {
+  with_team(team => {
+    path = "/pictures/mug?kind=mug&kind=cup&color=red&color=white&size=30"
+    expect team.author.call_with_bytes("POST", path, image("mug")).status() == 201
+    kill()
+    start([])
+
+    expect team.translator.get("/pictures").json_at("items.0")
+      == `{"id":"mug","status":"draft","tags":{"kinds":["mug","cup"],"colors":["red","white"],"size":30}}`
+    shown = team.translator.get("/pictures/mug/image")
+    expect shown.body == image("mug") and shown.header("content-type") == "image/gif"
+  })
+}
+
+test "an upload needs an image, valid tags and a new id" {
+  with_team(team => {
+    for query in ["size=30", "kind=Cup&size=30", "kind=cup&size=0", "kind=cup&size=101"] {
+      expect team.author.call_with_bytes("POST", "/pictures/cup?{query}", image("")).status() == 400
+    }
+
+    path = "/pictures/cup?kind=cup&size=30"
+    expect team.author.call_with_bytes("POST", path, "<html>not an image</html>").status() == 415
+    expect team.author.call_with_bytes("POST", path, image("first")).status() == 201
+    expect team.author.call_with_bytes("POST", path, image("second")).status() == 409
+  })
+}
+
+test "an editor approves the tags that they saw, and then an author can't change them" {
+  with_team(team => {
+    team.draft_picture("red-cup-30")
+    (path, red, blue) = ("/pictures/red-cup-30", tags_json("red-cup-30"), tags_json("blue-cup-30"))
+    expect team.author.put("{path}/tags", blue).status() == 200
+    expect team.author.put("{path}/approval", blue).status() == 403
+    expect team.editor.put("{path}/approval", red).text_at("error") == "tags_differ"
+    expect team.editor.put("{path}/approval", blue).text_at("status") == "approved"
+    expect team.author.put("{path}/tags", red).status() == 403
+    expect team.editor.put("{path}/tags", red).text_at("status") == "approved"
+  })
+}
+
+test "a draft is deleted, and an approved picture is retired" {
+  with_team(team => {
+    team.draft_picture("red-cup-30")
+    expect team.editor.delete("/pictures/red-cup-30/approval").status() == 409
+    expect team.author.delete("/pictures/red-cup-30").status() == 204
+
+    team.add_pictures(["red-cup-30"])
+    expect team.editor.delete("/pictures/red-cup-30").status() == 409
+    expect team.editor.delete("/pictures/red-cup-30/approval").text_at("status") == "retired"
+    expect team.editor.delete("/pictures/red-cup-30").status() == 409
+  })
+}
+
+test "the collection is listed in pages" {
+  with_team(team => {
+    team.add_pictures(["red-cup-1", "red-cup-2", "red-cup-3"])
+    next = team.author.get("/pictures?limit=2").text_at("next")
+    last = team.author.get("/pictures?limit=2&from={next}")
+    expect last.int_at("items.size") == 1 and last.text_at("items.0.id") == "red-cup-3"
+  })
+}
