@@ -14,11 +14,13 @@ import ./media
 import ./pictures
 import ./state { database }
 import ./team
+import ./words
 
 fn add_routes(edit router: http.Router<Text>) {
   accounts.add_routes(edit router)
   team.add_routes(edit router)
   pictures.add_routes(edit router)
+  words.add_routes(edit router)
   router.health("/healthz", () => true)
 }
 

@@ -1,6 +1,8 @@
 // The names that people choose for things. All are in lower case, so that one thing can't be
 // spelled in two ways.
 
+import unicode
+
 const name_characters = ascii_set_where(c => c is 'a'..='z' | '0'..='9' | '-')
 
 fn is_name(text: Str, max_size: Int) -> Bool {
@@ -14,3 +16,10 @@ pub type Tag = Text where is_name(it, 40), "must be 1 to 40 lower-case letters, 
 
 // Names a picture, a round or a pack.
 pub type Id = Text where is_name(it, 64), "must be 1 to 64 lower-case letters, digits or hyphens"
+
+// A word of a language, or several that go together, as in "teddy bear".
+pub type Spelling = Text where is_written(it, 100), "must have 1 to 100 characters"
+
+fn is_written(text: Str, max_characters: Int) -> Bool {
+  not unicode.trim(text).is_empty() and text.char_count() <= max_characters
+}

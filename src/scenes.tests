@@ -60,3 +60,8 @@ pub fn Team.add_pictures(self, ids: [Str]) {
     expect @editor.put("/pictures/{id}/approval", tags_json(id)).status() == 200
   }
 }
+
+pub fn Team.define(self, language: Str, word: Str, meanings: Str) {
+  path = "/languages/{language}/words/{word.percent_encode()}"
+  expect @translator.put(path, "\{\"meanings\":[{meanings}]}").status() == 200
+}

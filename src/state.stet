@@ -2,7 +2,7 @@
 // change is synced to a log on disk before its response is sent.
 import server/saved_state { Tx }
 import server/store
-import ./meanings { Tags }
+import ./meanings { Tags, Word }
 import ./media { Media }
 import ./roles { Teammate }
 
@@ -10,9 +10,22 @@ pub type PictureStatus = draft | approved | retired
 
 pub data Picture { tags: Tags, image: Media, status: PictureStatus }
 
+pub data PictureIndexes { kind: store.Index<Text>, color: store.Index<Text> }
+
+pub PictureIndexes is store.Indexes<Text, Picture> {
+  fn add_keys(edit self, _id: Text, picture: Picture) {
+    for kind in picture.tags.kinds { @kind.add(kind) }
+    for color in picture.tags.colors { @color.add(color) }
+  }
+}
+
 pub type State {
   pub team: store.Table<Text, Teammate> = store.Table(),  // by account id
-  pub pictures: store.Table<Text, Picture> = store.Table(max_rows: 20_000),
+  pub pictures: store.Table<Text, Picture, store.InMemory, PictureIndexes> =
+    store.Table(max_rows: 20_000),
+
+  // By language and `unicode.name_key` of the spelling, since a capital can't be heard.
+  pub words: store.Table<(Text, Text), Word> = store.Table(max_rows: 200_000),
 }
 
 pub State is store.Tables
@@ -26,7 +39,7 @@ pub State is saved_state.Stored {
   // This runs after every change, whichever route made it. If a rule is broken, nothing is saved.
   fn rules(before: State, after: State, edit tx: Tx) {
     // A new table won't compile until it's listed here.
-    State { team, pictures } = after
+    State { team, pictures, words } = after
 
     // These don't call `Teammate.may`, so that a slip there can't loosen them too.
     teammate = before.team.get(tx.user_id)
@@ -57,5 +70,17 @@ pub State is saved_state.Stored {
         was is none or was?.status == :draft or (now?.image == was?.image and now?.status != :draft)
       }),
     )
+
+    tx.guard_rule(
+      "only a language's translators and the editors say what its words mean",
+      words.all_changes(
+        before.words,
+        ((language, _), _, _) => is_editor or translates(teammate, language),
+      ),
+    )
   }
+}
+
+fn translates(teammate: Teammate?, language: Str) -> Bool {
+  teammate is some(known) and known.languages.any(each => each == language)
 }

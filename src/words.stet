@@ -1,0 +1,80 @@
+// The routes for what each language's words can mean.
+import error
+import json { Json }
+import unicode
+import server/http { Request, Response, SignedIn }
+import server/verbs { Verbs }
+import ./access
+import ./meanings { Meanings, Word }
+import ./names { Language, Spelling }
+import ./paging { Page, Wanted }
+import ./state { database, State }
+
+pub fn add_routes(edit router: http.Router<Text>) {
+  router.read("GET /languages/:language/words", list)
+  router.write("PUT /languages/:language/words/:spelling", record)
+  router.write("DELETE /languages/:language/words/:spelling", delete)
+}
+
+// A tag that no picture has may be misspelled, and would then let an ambiguous round through.
+data WordView is Json { word: Text, meanings: Meanings, unused_tags: List<Text> }
+
+fn view(state: State, word: Word) -> WordView {
+  var unused_tags = List<Text>()
+  for meaning in word.meanings {
+    if meaning.kind is some(kind) and state.pictures.count_by(it => it.kind, kind) == 0 {
+      unused_tags.push_unique(kind)
+    }
+
+    if meaning.color is some(color) and state.pictures.count_by(it => it.color, color) == 0 {
+      unused_tags.push_unique(color)
+    }
+  }
+
+  WordView { word: word.spelling, meanings: word.meanings, unused_tags }
+}
+
+fn list(
+  caller: SignedIn<Text>,
+  request: Request,
+  language: Language,
+  wanted: Wanted,
+) -> Page<WordView> {
+  database.read(request, state => {
+    access.admit(state, caller.id)
+    words = state.words.all().under(language)
+    Page.of(words.page(wanted.from, wanted.limit, (_, word) => view(state, word)))
+  })
+}
+
+data NewWord is Json { meanings: Meanings }
+
+fn record(
+  caller: SignedIn<Text>,
+  request: Request,
+  language: Language,
+  spelling: Spelling,
+  new: NewWord,
+) -> Response {
+  database.write(request, caller, (state, tx) => {
+    access.permit(state, tx, :translate(language))
+    word = Word { spelling, meanings: new.meanings }
+    state.words.put((language, unicode.name_key(spelling)), word)
+    http.json_of(200, view(state, word))
+  })
+}
+
+fn delete(
+  caller: SignedIn<Text>,
+  request: Request,
+  language: Language,
+  spelling: Spelling,
+) -> Response {
+  database.write(request, caller, (state, tx) => {
+    access.permit(state, tx, :translate(language))
+    key: (Text, Text) = (language, unicode.name_key(spelling))
+    if not state.words.has(key) { fail error.not_found() }
+    state.words.remove(key)
+    http.empty(204)
+  })
+}
