@@ -12,8 +12,10 @@ import server/saved_state
 import ./accounts
 import ./media
 import ./pictures
+import ./rounds
 import ./state { database }
 import ./team
+import ./translations
 import ./words
 
 fn add_routes(edit router: http.Router<Text>) {
@@ -21,6 +23,8 @@ fn add_routes(edit router: http.Router<Text>) {
   team.add_routes(edit router)
   pictures.add_routes(edit router)
   words.add_routes(edit router)
+  rounds.add_routes(edit router)
+  translations.add_routes(edit router)
   router.health("/healthz", () => true)
 }
 

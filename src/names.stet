@@ -20,6 +20,11 @@ pub type Id = Text where is_name(it, 64), "must be 1 to 64 lower-case letters, d
 // A word of a language, or several that go together, as in "teddy bear".
 pub type Spelling = Text where is_written(it, 100), "must have 1 to 100 characters"
 
+// A request, as an author writes it or as it's spoken in some language.
+pub type Line = Text where is_written(it, 300), "must have 1 to 300 characters"
+
 fn is_written(text: Str, max_characters: Int) -> Bool {
   not unicode.trim(text).is_empty() and text.char_count() <= max_characters
 }
+
+pub fn are_distinct(ids: [Id]) -> Bool { Set.of(ids).size == ids.size }

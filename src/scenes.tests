@@ -1,4 +1,5 @@
 // Helpers for the tests that run the real server on a simulated network, disk and clock.
+import json
 import server/scenarios { TestClient, anonymous, as_user }
 import ./main
 
@@ -64,4 +65,16 @@ pub fn Team.add_pictures(self, ids: [Str]) {
 pub fn Team.define(self, language: Str, word: Str, meanings: Str) {
   path = "/languages/{language}/words/{word.percent_encode()}"
   expect @translator.put(path, "\{\"meanings\":[{meanings}]}").status() == 200
+}
+
+// The first picture is the answer.
+pub fn Team.draft_round(self, id: Str, request: Str, pictures: [Text]) {
+  body =
+    json.object().put("request", request).put("answer", pictures[0]).put("others", pictures[1..])
+  expect @author.put("/rounds/{id}", body.finish()).status() == 200
+}
+
+pub fn Team.translate(self, language: Str, request: Str, text: Str, words: [Text]) {
+  body = json.object().put("request", request).put("text", text).put("words", words)
+  expect @translator.put("/languages/{language}/translations", body.finish()).status() == 200
 }

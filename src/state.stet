@@ -4,6 +4,7 @@ import server/saved_state { Tx }
 import server/store
 import ./meanings { Tags, Word }
 import ./media { Media }
+import ./names { Id, Line, Spelling }
 import ./roles { Teammate }
 
 pub type PictureStatus = draft | approved | retired
@@ -19,6 +20,28 @@ pub PictureIndexes is store.Indexes<Text, Picture> {
   }
 }
 
+// A draft, which may be ambiguous, or name pictures that aren't there yet.
+pub data Round { request: Line, answer: Id, others: OtherPictures }
+
+pub type OtherPictures = List<Id> where 1 <= it.size <= 5, "must have 1 to 5 pictures"
+
+pub data RoundIndexes { request: store.Index<Text> }
+
+pub RoundIndexes is store.Indexes<Text, Round> {
+  fn add_keys(edit self, _id: Text, round: Round) { @request.add(round.request) }
+}
+
+// `text` is what the child hears, and `words` are those in it that pick out the picture.
+pub data Translation { text: Line, words: Spellings }
+
+pub type Spellings = List<Spelling> where 1 <= it.size <= 8, "must have 1 to 8 words"
+
+pub data TranslationIndexes { language: store.Index<Text> }
+
+pub TranslationIndexes is store.Indexes<(Text, Text), Translation> {
+  fn add_keys(edit self, key: (Text, Text), _translation: Translation) { @language.add(key.1) }
+}
+
 pub type State {
   pub team: store.Table<Text, Teammate> = store.Table(),  // by account id
   pub pictures: store.Table<Text, Picture, store.InMemory, PictureIndexes> =
@@ -26,6 +49,14 @@ pub type State {
 
   // By language and `unicode.name_key` of the spelling, since a capital can't be heard.
   pub words: store.Table<(Text, Text), Word> = store.Table(max_rows: 200_000),
+
+  pub rounds: store.Table<Text, Round, store.InMemory, RoundIndexes> =
+    store.Table(max_rows: 100_000),
+
+  // By the author's request and the language. So rounds that ask the same thing share a
+  // translation, and a round whose request is reworded has none.
+  pub translations: store.Table<(Text, Text), Translation, store.InMemory, TranslationIndexes> =
+    store.Table(max_rows: 500_000),
 }
 
 pub State is store.Tables
@@ -39,7 +70,7 @@ pub State is saved_state.Stored {
   // This runs after every change, whichever route made it. If a rule is broken, nothing is saved.
   fn rules(before: State, after: State, edit tx: Tx) {
     // A new table won't compile until it's listed here.
-    State { team, pictures, words } = after
+    State { team, pictures, words, rounds, translations } = after
 
     // These don't call `Teammate.may`, so that a slip there can't loosen them too.
     teammate = before.team.get(tx.user_id)
@@ -76,6 +107,19 @@ pub State is saved_state.Stored {
       words.all_changes(
         before.words,
         ((language, _), _, _) => is_editor or translates(teammate, language),
+      ),
+    )
+
+    tx.guard_rule(
+      "only an author or an editor drafts rounds",
+      rounds.all_changes(before.rounds, (_, _, _) => may_draft),
+    )
+
+    tx.guard_rule(
+      "only a language's translators and the editors translate into it",
+      translations.all_changes(
+        before.translations,
+        ((_, language), _, _) => is_editor or translates(teammate, language),
       ),
     )
   }

@@ -1,0 +1,74 @@
+// The routes for how each request is said in each language.
+import error
+import json { Json }
+import unicode
+import server/http { Request, Response, SignedIn }
+import server/verbs { Verbs }
+import ./access
+import ./names { Language, Line }
+import ./paging { Page, Wanted }
+import ./state { database, Spellings, Translation }
+
+pub fn add_routes(edit router: http.Router<Text>) {
+  router.read("GET /languages/:language/translations", list)
+  router.write("PUT /languages/:language/translations", save)
+  router.write("DELETE /languages/:language/translations", delete)
+}
+
+data TranslationView is Json { request: Text, text: Text, words: Spellings }
+
+fn view(request: Str, translation: Translation) -> TranslationView {
+  TranslationView { request, text: translation.text, words: translation.words }
+}
+
+fn list(
+  caller: SignedIn<Text>,
+  request: Request,
+  language: Language,
+  wanted: Wanted,
+) -> Page<TranslationView> {
+  database.read(request, state => {
+    access.admit(state, caller.id)
+    rows = state.translations.all_with_key(it => it.language, language)
+    Page.of(rows.page(wanted.from, wanted.limit, ((asked, _), row) => view(asked, row)))
+  })
+}
+
+data NewTranslation is Json { request: Line, text: Line, words: Spellings }
+
+fn save(
+  caller: SignedIn<Text>,
+  request: Request,
+  language: Language,
+  new: NewTranslation,
+) -> Response {
+  database.write(request, caller, (state, tx) => {
+    access.permit(state, tx, :translate(language))
+
+    // A word that the child never hears mustn't be what rules a picture out. Some languages have no
+    // spaces, so any part of the text counts.
+    spoken = unicode.name_key(new.text)
+    if not new.words.all(word => spoken.contains(unicode.name_key(word))) {
+      fail error.bad_request("Each of the words has to be in the text.", code: "word_not_spoken")
+    }
+
+    if state.rounds.count_by(it => it.request, new.request) == 0 {
+      fail error.conflict("No round has that request.", code: "unknown_request")
+    }
+
+    translation = Translation { text: new.text, words: new.words }
+    state.translations.put((new.request, language), translation)
+    http.json_of(200, view(new.request, translation))
+  })
+}
+
+data Which is http.Query { request: Line }
+
+fn delete(caller: SignedIn<Text>, request: Request, language: Language, which: Which) -> Response {
+  database.write(request, caller, (state, tx) => {
+    access.permit(state, tx, :translate(language))
+    if not state.translations.has((which.request, language)) { fail error.not_found() }
+    state.translations.remove((which.request, language))
+    http.empty(204)
+  })
+}
