@@ -118,7 +118,7 @@ fn is_described(prompt: Prompt, picture: Tags, size: Int) -> Bool {
   prompt.words.all(word => word.meanings.any(meaning => matches(meaning, picture, size)))
 }
 
-fn matches(meaning: Meaning, picture: Tags, size: Int) -> Bool {
+pub fn matches(meaning: Meaning, picture: Tags, size: Int) -> Bool {
   claim result == fairness.matches_at(meaning, picture, size)
 
   if meaning.kind is some(kind) and not picture.kinds.has(kind) { return false }

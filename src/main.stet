@@ -10,6 +10,7 @@ import server/http
 import server/members
 import server/saved_state
 import ./accounts
+import ./difference
 import ./media
 import ./pictures
 import ./rounds
@@ -25,6 +26,7 @@ fn add_routes(edit router: http.Router<Text>) {
   words.add_routes(edit router)
   rounds.add_routes(edit router)
   translations.add_routes(edit router)
+  difference.add_routes(edit router)
   router.health("/healthz", () => true)
 }
 

@@ -1,11 +1,12 @@
-// The routes for drafting rounds.
+// The routes for drafting and checking rounds.
 import error
 import json { Json }
 import server/http { Request, Response, SignedIn }
 import server/verbs { Verbs }
 import ./access
-import ./names { Id, Line }
+import ./names { Id, Language, Line }
 import ./paging { Page, Wanted }
+import ./review { Problem }
 import ./state { database, OtherPictures, Round }
 
 pub fn add_routes(edit router: http.Router<Text>) {
@@ -13,6 +14,7 @@ pub fn add_routes(edit router: http.Router<Text>) {
   router.read("GET /rounds/:id", show)
   router.write("PUT /rounds/:id", save)
   router.write("DELETE /rounds/:id", delete)
+  router.read("GET /rounds/:id/check", check_round)
 }
 
 data RoundView is Json { id: Text, request: Text, answer: Id, others: List<Id> }
@@ -53,5 +55,28 @@ fn delete(caller: SignedIn<Text>, request: Request, id: Id) -> Response {
     if not state.rounds.has(id) { fail error.not_found() }
     state.rounds.remove(id)
     http.empty(204)
+  })
+}
+
+data Scope is http.Query { language: Language? }
+data LanguageReport is Json { language: Text, problems: List<Problem> }
+data RoundReport is Json { sound: Bool, languages: List<LanguageReport> }
+
+// Checks the round in one language, or else in all that it's been translated into.
+fn check_round(caller: SignedIn<Text>, request: Request, id: Id, scope: Scope) -> RoundReport {
+  database.read(request, state => {
+    access.admit(state, caller.id)
+    round = error.found(state.rounds.get(id))
+    languages: List<Text> = match scope.language {
+      some(language) => [language]
+      none => state.translations.all().under(round.request).keys().map(key => key.1)
+    }
+
+    reports = languages.map(language => {
+      LanguageReport { language, problems: review.draft_problems(state, language, round) }
+    })
+
+    sound = not reports.is_empty() and reports.all(report => report.problems.is_empty())
+    RoundReport { sound, languages: reports }
   })
 }

@@ -78,3 +78,15 @@ pub fn Team.translate(self, language: Str, request: Str, text: Str, words: [Text
   body = json.object().put("request", request).put("text", text).put("words", words)
   expect @translator.put("/languages/{language}/translations", body.finish()).status() == 200
 }
+
+// Drafts "blue", a round that's clear in English. In Japanese it isn't, since "aoi" can mean green.
+pub fn Team.draft_blue_cup(self) {
+  @add_pictures(["blue-cup-50", "red-cup-50", "green-cup-50"])
+  @draft_round("blue", "Find the blue cup", ["blue-cup-50", "red-cup-50", "green-cup-50"])
+  @define("en", "blue", `{"color":"blue"}`)
+  @define("en", "cup", `{"kind":"cup"}`)
+  @translate("en", "Find the blue cup", "Find the blue cup", ["blue", "cup"])
+  @define("ja", "あおい", `{"color":"blue"},{"color":"green"}`)
+  @define("ja", "コップ", `{"kind":"cup"}`)
+  @translate("ja", "Find the blue cup", "あおいコップはどれ?", ["あおい", "コップ"])
+}

@@ -2,7 +2,7 @@
 // change is synced to a log on disk before its response is sent.
 import server/saved_state { Tx }
 import server/store
-import ./meanings { Tags, Word }
+import ./meanings { Difference, Tags, Word }
 import ./media { Media }
 import ./names { Id, Line, Spelling }
 import ./roles { Teammate }
@@ -25,6 +25,15 @@ pub data Round { request: Line, answer: Id, others: OtherPictures }
 
 pub type OtherPictures = List<Id> where 1 <= it.size <= 5, "must have 1 to 5 pictures"
 
+pub fn Round.pictures_with_answer_at(self, position: Size) -> List<Id> {
+  require position <= @others.size
+  claim result.size == @others.size + 1 and result[position] == @answer
+
+  var pictures: List<Id> = @others
+  pictures.insert(position, @answer)
+  pictures
+}
+
 pub data RoundIndexes { request: store.Index<Text> }
 
 pub RoundIndexes is store.Indexes<Text, Round> {
@@ -43,6 +52,7 @@ pub TranslationIndexes is store.Indexes<(Text, Text), Translation> {
 }
 
 pub type State {
+  pub min_difference: Difference = 20,
   pub team: store.Table<Text, Teammate> = store.Table(),  // by account id
   pub pictures: store.Table<Text, Picture, store.InMemory, PictureIndexes> =
     store.Table(max_rows: 20_000),
@@ -70,7 +80,7 @@ pub State is saved_state.Stored {
   // This runs after every change, whichever route made it. If a rule is broken, nothing is saved.
   fn rules(before: State, after: State, edit tx: Tx) {
     // A new table won't compile until it's listed here.
-    State { team, pictures, words, rounds, translations } = after
+    State { min_difference, team, pictures, words, rounds, translations } = after
 
     // These don't call `Teammate.may`, so that a slip there can't loosen them too.
     teammate = before.team.get(tx.user_id)
@@ -85,6 +95,11 @@ pub State is saved_state.Stored {
         before.team,
         (id, _, _) => (is_editor and id != tx.user_id) or is_from_settings,
       ),
+    )
+
+    tx.guard_rule(
+      "only an editor sets the minimum difference",
+      is_editor or min_difference == before.min_difference,
     )
 
     tx.guard_rule(

@@ -1,0 +1,138 @@
+// Judges a round by what's recorded now: its pictures' tags and approvals, its words' meanings, and
+// the minimum difference.
+import json { Json }
+import unicode
+import ./fairness
+import ./fit { Flaw }
+import ./meanings { Meaning, Prompt, Tags, Word }
+import ./names { Id, Spelling }
+import ./state { Round, State }
+
+pub type ProblemKind =
+  | not_translated
+  | unknown_word
+  | unknown_picture
+  | not_approved
+  | answer_does_not_fit
+  | no_clear_comparison
+  | also_fits
+  | too_close
+
+// A meaning of one of the request's words that a wrong picture has.
+pub data Reason is Json { word: Text, meaning: Meaning }
+
+pub data Problem is Json {
+  problem: ProblemKind,
+  word: Text? = none,
+  picture: Text? = none,
+  because: List<Reason>? = none,
+}
+
+pub fn draft_problems(state: State, language: Str, round: Round) -> List<Problem> {
+  translation = state.translations.get((round.request, language))
+    else return [Problem { problem: :not_translated }]
+  problems(state, language, translation.words, round.pictures_with_answer_at(0), 0)
+}
+
+pub spec fn is_sound(
+  state: State,
+  language: Str,
+  words: [Spelling],
+  ids: [Id],
+  answer: Int,
+) -> Bool {
+  (every id in ids { state.pictures.row(id)?.status == :approved })
+    and prompt_for(state, language, words) is some(prompt)
+    and tags_for(state, ids) is some(pictures)
+    and fairness.has_one_answer(prompt, pictures, answer)
+}
+
+pub fn problems(
+  state: State,
+  language: Str,
+  words: [Spelling],
+  ids: [Id],
+  answer: Size,
+) -> List<Problem> {
+  require answer < ids.size
+  claim result.is_empty() == is_sound(state, language, words, ids, answer)
+
+  var found = missing_words(state, language, words) + unapproved_pictures(state, ids)
+  if prompt_for(state, language, words) is some(prompt) and tags_for(state, ids) is some(pictures) {
+    found += fit.flaws(prompt, pictures, answer).map(flaw => explain(flaw, prompt, ids, pictures))
+  }
+
+  found
+}
+
+// Returns none if one of the words hasn't been recorded.
+pub fn prompt_for(state: State, language: Str, spellings: [Spelling]) -> Prompt? {
+  claim (result is none)
+    == any spelling in spellings { recorded(state, language, spelling) is none }
+  claim if result is some(prompt) {
+    prompt.min_difference == state.min_difference
+      and prompt.words.size == spellings.size
+      and every at, word in prompt.words { recorded(state, language, spellings[at]) == some(word) }
+  }
+
+  var words = List<Word>()
+  for spelling in spellings { words.push(try recorded(state, language, spelling)) }
+  Prompt { words, min_difference: state.min_difference }
+}
+
+fn recorded(state: State, language: Str, spelling: Str) -> Word? {
+  state.words.get((language, unicode.name_key(spelling)))
+}
+
+// Returns none if one of the pictures doesn't exist.
+fn tags_for(state: State, ids: [Id]) -> List<Tags>? {
+  claim (result is none) == any id in ids { state.pictures.row(id) is none }
+  claim if result is some(pictures) {
+    pictures.size == ids.size
+      and every at, tags in pictures { state.pictures.row(ids[at])?.tags == some(tags) }
+  }
+
+  var pictures = List<Tags>()
+  for id in ids { pictures.push(try state.pictures.get(id)?.tags) }
+  pictures
+}
+
+fn missing_words(state: State, language: Str, words: [Spelling]) -> List<Problem> {
+  words
+    .filter(word => recorded(state, language, word) is none)
+    .map(word => Problem { problem: :unknown_word, word })
+}
+
+fn unapproved_pictures(state: State, ids: [Id]) -> List<Problem> {
+  ids.filter_map(id => match state.pictures.get(id)?.status {
+    some(:approved) => none
+    some(:draft | :retired) => some(Problem { problem: :not_approved, picture: id })
+    none => some(Problem { problem: :unknown_picture, picture: id })
+  })
+}
+
+fn explain(flaw: Flaw, prompt: Prompt, ids: [Id], pictures: [Tags]) -> Problem {
+  match flaw {
+    :answer_does_not_fit => Problem { problem: :answer_does_not_fit }
+    :no_clear_comparison => Problem { problem: :no_clear_comparison }
+    :too_close(at) => Problem { problem: :too_close, picture: ids[at] }
+    :also_fits(at) => Problem {
+      problem: :also_fits,
+      picture: ids[at],
+      because: reasons(prompt, pictures[at]),
+    }
+  }
+}
+
+fn reasons(prompt: Prompt, picture: Tags) -> List<Reason> {
+  var found = List<Reason>()
+  for word in prompt.words {
+    for meaning in word.meanings {
+      if fit.matches(meaning, picture, picture.size) {
+        found.push(Reason { word: word.spelling, meaning })
+      }
+    }
+  }
+
+  found
+}
