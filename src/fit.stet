@@ -112,7 +112,7 @@ fn is_always_a_rival(prompt: Prompt, other: Tags, picture: Tags) -> Bool {
   }))
 }
 
-fn is_described(prompt: Prompt, picture: Tags, size: Int) -> Bool {
+pub fn is_described(prompt: Prompt, picture: Tags, size: Int) -> Bool {
   claim result == fairness.is_described_at(prompt, picture, size)
 
   prompt.words.all(word => word.meanings.any(meaning => matches(meaning, picture, size)))
