@@ -13,6 +13,7 @@ import ./accounts
 import ./difference
 import ./media
 import ./pictures
+import ./replacements
 import ./rounds
 import ./state { database }
 import ./team
@@ -27,6 +28,7 @@ fn add_routes(edit router: http.Router<Text>) {
   rounds.add_routes(edit router)
   translations.add_routes(edit router)
   difference.add_routes(edit router)
+  replacements.add_routes(edit router)
   router.health("/healthz", () => true)
 }
 

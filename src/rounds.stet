@@ -7,7 +7,7 @@ import ./access
 import ./names { Id, Language, Line }
 import ./paging { Page, Wanted }
 import ./review { Problem }
-import ./state { database, OtherPictures, Round }
+import ./state { database, OtherPictures, Round, State }
 
 pub fn add_routes(edit router: http.Router<Text>) {
   router.read("GET /rounds", list)
@@ -58,21 +58,22 @@ fn delete(caller: SignedIn<Text>, request: Request, id: Id) -> Response {
   })
 }
 
-data Scope is http.Query { language: Language? }
+// One language, or else all that the round has been translated into.
+pub data Scope is http.Query { language: Language? }
+
+pub fn Scope.languages(self, state: State, round: Round) -> List<Text> {
+  if @language is some(language) { return [language] }
+  state.translations.all().under(round.request).keys().map(key => key.1)
+}
+
 data LanguageReport is Json { language: Text, problems: List<Problem> }
 data RoundReport is Json { sound: Bool, languages: List<LanguageReport> }
 
-// Checks the round in one language, or else in all that it's been translated into.
 fn check_round(caller: SignedIn<Text>, request: Request, id: Id, scope: Scope) -> RoundReport {
   database.read(request, state => {
     access.admit(state, caller.id)
     round = error.found(state.rounds.get(id))
-    languages: List<Text> = match scope.language {
-      some(language) => [language]
-      none => state.translations.all().under(round.request).keys().map(key => key.1)
-    }
-
-    reports = languages.map(language => {
+    reports = scope.languages(state, round).map(language => {
       LanguageReport { language, problems: review.draft_problems(state, language, round) }
     })
 

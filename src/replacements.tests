@@ -1,0 +1,45 @@
+import server/scenarios
+import ./scenes { with_team }
+
+with scenarios
+
+test "a proposal uses only approved pictures, and mends the round when it's saved" {
+  with_team(team => {
+    team.draft_blue_cup()
+    team.draft_picture("pink-cup-50")
+    team.add_pictures(["white-cup-50"])
+    expect team.editor.delete("/pictures/white-cup-50/approval").status() == 200
+    expect team.author.get("/rounds/blue/replacements").json_at("proposals") == "[]"
+
+    team.add_pictures(["yellow-cup-50"])
+    expect team.author.get("/rounds/blue/replacements").body
+      == `{"languages":["en","ja"],"proposals":[{"others":["red-cup-50","yellow-cup-50"],`
+        + `"swaps":[{"remove":"green-cup-50","add":"yellow-cup-50"}]}]}`
+    expect team.author.get("/rounds/blue/replacements?language=en").json_at("proposals") == "[]"
+
+    team.draft_round("blue", "Find the blue cup", ["blue-cup-50", "red-cup-50", "yellow-cup-50"])
+    expect team.author.get("/rounds/blue/check").json_at("sound") == "true"
+  })
+}
+
+test "a wrong picture that's retired or missing is replaced too" {
+  with_team(team => {
+    team.draft_blue_cup()
+    team.add_pictures(["white-cup-50", "yellow-cup-50"])
+    expect team.editor.delete("/pictures/red-cup-50/approval").status() == 200
+    team.draft_round("blue", "Find the blue cup", ["blue-cup-50", "red-cup-50", "gone"])
+    expect team.author.get("/rounds/blue/replacements").json_at("proposals.0.others")
+      == `["white-cup-50","yellow-cup-50"]`
+  })
+}
+
+test "a language that no swap can help doesn't hold up the others" {
+  with_team(team => {
+    team.draft_blue_cup()
+    team.add_pictures(["yellow-cup-50"])
+    team.define("es", "rosa", `{"color":"pink"}`)
+    team.translate("es", "Find the blue cup", "Busca la taza rosa", ["rosa"])
+    found = team.author.get("/rounds/blue/replacements")
+    expect found.json_at("languages") == `["en","ja"]` and found.int_at("proposals.size") == 1
+  })
+}
