@@ -13,6 +13,7 @@ import ./accounts
 import ./difference
 import ./media
 import ./pictures
+import ./recordings
 import ./replacements
 import ./rounds
 import ./state { database }
@@ -29,6 +30,7 @@ fn add_routes(edit router: http.Router<Text>) {
   translations.add_routes(edit router)
   difference.add_routes(edit router)
   replacements.add_routes(edit router)
+  recordings.add_routes(edit router)
   router.health("/healthz", () => true)
 }
 

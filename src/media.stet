@@ -12,3 +12,26 @@ pub const quota = attachments.Options {
   max_bytes_per_owner: 50 << 30,
   max_files_per_owner: 500_000,
 }
+
+// Recognizes a recording by its first bytes, so that an empty file or a saved error page doesn't
+// count as one.
+pub fn sound_type(bytes: [u8]) -> Text? {
+  if bytes.starts_with("RIFF") and has_at(bytes, 8, "WAVE") { return "audio/wav" }
+  if bytes.starts_with("OggS") { return "audio/ogg" }
+  if bytes.starts_with("fLaC") { return "audio/flac" }
+  if has_at(bytes, 4, "ftyp") { return "audio/mp4" }
+
+  // Without a tag, an MP3 starts with the header of a frame of layer III.
+  is_frame = bytes.be16(0) is some(header) and (header & 0xffe6) == 0xffe2
+  if bytes.starts_with("ID3") or is_frame { "audio/mpeg" } else { none }
+}
+
+fn has_at(bytes: [u8], at: Size, mark: Str) -> Bool {
+  at <= bytes.size and bytes[at..].starts_with(mark)
+}
+
+expect sound_type("RIFF....WAVEfmt ") == "audio/wav"
+expect sound_type("....ftypM4A ") == "audio/mp4"
+expect sound_type([0xff, 0xfb, 0x90]) == "audio/mpeg"
+expect sound_type(each("", "RIFF", "RIFF....WEBP", "<html>")) is none
+expect sound_type([0xff, 0xd8, 0xff]) is none  // a JPEG

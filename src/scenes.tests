@@ -90,3 +90,11 @@ pub fn Team.draft_blue_cup(self) {
   @define("ja", "コップ", `{"kind":"cup"}`)
   @translate("ja", "Find the blue cup", "あおいコップはどれ?", ["あおい", "コップ"])
 }
+
+// The start of an Ogg file, made different for each text.
+pub fn voice(text: Str) -> Text { "OggS, a voice saying {text}" }
+
+pub fn Team.record(self, language: Str, text: Str) {
+  path = "/languages/{language}/recording?text={text.percent_encode()}"
+  expect @translator.call_with_bytes("PUT", path, voice(text)).status() == 204
+}

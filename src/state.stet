@@ -45,10 +45,13 @@ pub data Translation { text: Line, words: Spellings }
 
 pub type Spellings = List<Spelling> where 1 <= it.size <= 8, "must have 1 to 8 words"
 
-pub data TranslationIndexes { language: store.Index<Text> }
+pub data TranslationIndexes { language: store.Index<Text>, spoken: store.Index<(Text, Text)> }
 
 pub TranslationIndexes is store.Indexes<(Text, Text), Translation> {
-  fn add_keys(edit self, key: (Text, Text), _translation: Translation) { @language.add(key.1) }
+  fn add_keys(edit self, key: (Text, Text), translation: Translation) {
+    @language.add(key.1)
+    @spoken.add((key.1, translation.text))
+  }
 }
 
 pub type State {
@@ -67,6 +70,8 @@ pub type State {
   // translation, and a round whose request is reworded has none.
   pub translations: store.Table<(Text, Text), Translation, store.InMemory, TranslationIndexes> =
     store.Table(max_rows: 500_000),
+
+  pub recordings: store.Table<(Text, Text), Media> = store.Table(),  // by language and spoken text
 }
 
 pub State is store.Tables
@@ -80,7 +85,7 @@ pub State is saved_state.Stored {
   // This runs after every change, whichever route made it. If a rule is broken, nothing is saved.
   fn rules(before: State, after: State, edit tx: Tx) {
     // A new table won't compile until it's listed here.
-    State { min_difference, team, pictures, words, rounds, translations } = after
+    State { min_difference, team, pictures, words, rounds, translations, recordings } = after
 
     // These don't call `Teammate.may`, so that a slip there can't loosen them too.
     teammate = before.team.get(tx.user_id)
@@ -135,6 +140,14 @@ pub State is saved_state.Stored {
       translations.all_changes(
         before.translations,
         ((_, language), _, _) => is_editor or translates(teammate, language),
+      ),
+    )
+
+    tx.guard_rule(
+      "only a language's translators and the editors record its voice",
+      recordings.all_changes(
+        before.recordings,
+        ((language, _), _, _) => is_editor or translates(teammate, language),
       ),
     )
   }

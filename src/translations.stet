@@ -7,7 +7,7 @@ import server/verbs { Verbs }
 import ./access
 import ./names { Language, Line }
 import ./paging { Page, Wanted }
-import ./state { database, Spellings, Translation }
+import ./state { database, Spellings, State, Translation }
 
 pub fn add_routes(edit router: http.Router<Text>) {
   router.read("GET /languages/:language/translations", list)
@@ -15,10 +15,11 @@ pub fn add_routes(edit router: http.Router<Text>) {
   router.write("DELETE /languages/:language/translations", delete)
 }
 
-data TranslationView is Json { request: Text, text: Text, words: Spellings }
+data TranslationView is Json { request: Text, text: Text, words: Spellings, recorded: Bool }
 
-fn view(request: Str, translation: Translation) -> TranslationView {
-  TranslationView { request, text: translation.text, words: translation.words }
+fn view(state: State, request: Str, language: Str, translation: Translation) -> TranslationView {
+  recorded = state.recordings.has((language, translation.text))
+  TranslationView { request, text: translation.text, words: translation.words, recorded }
 }
 
 fn list(
@@ -30,7 +31,9 @@ fn list(
   database.read(request, state => {
     access.admit(state, caller.id)
     rows = state.translations.all_with_key(it => it.language, language)
-    Page.of(rows.page(wanted.from, wanted.limit, ((asked, _), row) => view(asked, row)))
+    Page.of(
+      rows.page(wanted.from, wanted.limit, ((asked, _), row) => view(state, asked, language, row))
+    )
   })
 }
 
@@ -58,7 +61,7 @@ fn save(
 
     translation = Translation { text: new.text, words: new.words }
     state.translations.put((new.request, language), translation)
-    http.json_of(200, view(new.request, translation))
+    http.json_of(200, view(state, new.request, language, translation))
   })
 }
 

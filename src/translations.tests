@@ -9,7 +9,7 @@ test "a request is translated in each language by itself" {
     team.translate("es", "Find the cup", "¿Y la TAZA?", ["taza"])
     team.translate("ja", "Find the cup", "コップはどれ?", ["コップ"])
     expect team.author.get("/languages/es/translations").json_at("items")
-      == `[{"request":"Find the cup","text":"¿Y la TAZA?","words":["taza"]}]`
+      == `[{"request":"Find the cup","text":"¿Y la TAZA?","words":["taza"],"recorded":false}]`
 
     path = "/languages/es/translations?request=Find+the+cup"
     expect team.translator.delete(path).status() == 204

@@ -1,0 +1,45 @@
+import server/scenarios
+import ./scenes { Team, voice, with_team }
+
+with scenarios
+
+const path = "/languages/en/recording?text=Find+the+blue+cup"
+
+fn is_recorded(team: Team) -> Bool {
+  team.author.get("/languages/en/translations").json_at("items.0.recorded") == "true"
+}
+
+test "a recording is played back until it's deleted" {
+  with_team(team => {
+    team.draft_blue_cup()
+    expect not is_recorded(team)
+    team.record("en", "Find the blue cup")
+    played = team.author.get(path)
+    expect played.body == voice("Find the blue cup")
+      and played.header("content-type") == "audio/ogg"
+    expect is_recorded(team)
+
+    expect team.translator.delete(path).status() == 204
+    expect team.author.get(path).status() == 404 and not is_recorded(team)
+  })
+}
+
+test "a recording counts only for the text that it speaks" {
+  with_team(team => {
+    team.draft_blue_cup()
+    team.record("en", "Find the blue cup")
+    team.translate("en", "Find the blue cup", "Where's the blue cup?", ["blue", "cup"])
+    expect not is_recorded(team)
+    expect team.translator.call_with_bytes("PUT", path, voice("")).text_at("error")
+      == "unknown_text"
+  })
+}
+
+test "a recording has to be a sound" {
+  with_team(team => {
+    team.draft_blue_cup()
+    for body in ["", "<html>Not found</html>"] {
+      expect team.translator.call_with_bytes("PUT", path, body).status() == 415
+    }
+  })
+}
