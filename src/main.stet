@@ -12,6 +12,7 @@ import server/saved_state
 import ./accounts
 import ./difference
 import ./media
+import ./packs
 import ./pictures
 import ./recordings
 import ./replacements
@@ -31,6 +32,7 @@ fn add_routes(edit router: http.Router<Text>) {
   difference.add_routes(edit router)
   replacements.add_routes(edit router)
   recordings.add_routes(edit router)
+  packs.add_routes(edit router)
   router.health("/healthz", () => true)
 }
 

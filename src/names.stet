@@ -20,7 +20,7 @@ pub type Id = Text where is_name(it, 64), "must be 1 to 64 lower-case letters, d
 // A word of a language, or several that go together, as in "teddy bear".
 pub type Spelling = Text where is_written(it, 100), "must have 1 to 100 characters"
 
-// A request, as an author writes it or as it's spoken in some language.
+// A title, or a request as an author writes it or as it's spoken in some language.
 pub type Line = Text where is_written(it, 300), "must have 1 to 300 characters"
 
 fn is_written(text: Str, max_characters: Int) -> Bool {

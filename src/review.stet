@@ -17,6 +17,8 @@ pub type ProblemKind =
   | no_clear_comparison
   | also_fits
   | too_close
+  | unknown_round            // in a pack
+  | different_picture_count  // from the pack's first round
 
 // A meaning of one of the request's words that a wrong picture has.
 pub data Reason is Json { word: Text, meaning: Meaning }

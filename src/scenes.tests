@@ -98,3 +98,8 @@ pub fn Team.record(self, language: Str, text: Str) {
   path = "/languages/{language}/recording?text={text.percent_encode()}"
   expect @translator.call_with_bytes("PUT", path, voice(text)).status() == 204
 }
+
+pub fn Team.save_pack(self, id: Str, rounds: [Text]) {
+  body = json.object().put("title", "Cups").put("rounds", rounds)
+  expect @editor.put("/packs/{id}", body.finish()).status() == 200
+}

@@ -54,6 +54,10 @@ pub TranslationIndexes is store.Indexes<(Text, Text), Translation> {
   }
 }
 
+pub data Pack { title: Line, rounds: RoundIds }
+
+pub type RoundIds = List<Id> where 1 <= it.size <= 200, "must have 1 to 200 rounds"
+
 pub type State {
   pub min_difference: Difference = 20,
   pub team: store.Table<Text, Teammate> = store.Table(),  // by account id
@@ -72,6 +76,7 @@ pub type State {
     store.Table(max_rows: 500_000),
 
   pub recordings: store.Table<(Text, Text), Media> = store.Table(),  // by language and spoken text
+  pub packs: store.Table<Text, Pack> = store.Table(max_rows: 10_000),
 }
 
 pub State is store.Tables
@@ -85,7 +90,7 @@ pub State is saved_state.Stored {
   // This runs after every change, whichever route made it. If a rule is broken, nothing is saved.
   fn rules(before: State, after: State, edit tx: Tx) {
     // A new table won't compile until it's listed here.
-    State { min_difference, team, pictures, words, rounds, translations, recordings } = after
+    State { min_difference, team, pictures, words, rounds, translations, recordings, packs } = after
 
     // These don't call `Teammate.may`, so that a slip there can't loosen them too.
     teammate = before.team.get(tx.user_id)
@@ -149,6 +154,11 @@ pub State is saved_state.Stored {
         before.recordings,
         ((language, _), _, _) => is_editor or translates(teammate, language),
       ),
+    )
+
+    tx.guard_rule(
+      "only an editor puts packs together",
+      packs.all_changes(before.packs, (_, _, _) => is_editor),
     )
   }
 }
