@@ -15,6 +15,7 @@ import ./media
 import ./packs
 import ./pictures
 import ./recordings
+import ./releasing
 import ./replacements
 import ./rounds
 import ./state { database }
@@ -33,6 +34,7 @@ fn add_routes(edit router: http.Router<Text>) {
   replacements.add_routes(edit router)
   recordings.add_routes(edit router)
   packs.add_routes(edit router)
+  releasing.add_routes(edit router)
   router.health("/healthz", () => true)
 }
 

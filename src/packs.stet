@@ -51,6 +51,10 @@ fn delete(caller: SignedIn<Text>, request: Request, id: Id) -> Response {
   database.write(request, caller, (state, tx) => {
     access.permit(state, tx, :decide)
     if not state.packs.has(id) { fail error.not_found() }
+    if state.releases.count_under(id) > 0 {
+      fail error.conflict("Withdraw the pack's releases first.", code: "released")
+    }
+
     state.packs.remove(id)
     http.empty(204)
   })

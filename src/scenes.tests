@@ -103,3 +103,15 @@ pub fn Team.save_pack(self, id: Str, rounds: [Text]) {
   body = json.object().put("title", "Cups").put("rounds", rounds)
   expect @editor.put("/packs/{id}", body.finish()).status() == 200
 }
+
+// Makes "cups", a pack of `count` rounds that's ready in English.
+pub fn Team.prepare_cups(self, count: Size) {
+  @draft_blue_cup()
+  @record("en", "Find the blue cup")
+  ids = List.filled_by(count, i => "blue-{i}")
+  for id in ids {
+    @draft_round(id, "Find the blue cup", ["blue-cup-50", "red-cup-50", "green-cup-50"])
+  }
+
+  @save_pack("cups", ids)
+}

@@ -5,6 +5,7 @@ import server/store
 import ./meanings { Difference, Tags, Word }
 import ./media { Media }
 import ./names { Id, Line, Spelling }
+import ./release { Release }
 import ./roles { Teammate }
 
 pub type PictureStatus = draft | approved | retired
@@ -28,6 +29,7 @@ pub type OtherPictures = List<Id> where 1 <= it.size <= 5, "must have 1 to 5 pic
 pub fn Round.pictures_with_answer_at(self, position: Size) -> List<Id> {
   require position <= @others.size
   claim result.size == @others.size + 1 and result[position] == @answer
+  claim result.without(position) == @others
 
   var pictures: List<Id> = @others
   pictures.insert(position, @answer)
@@ -77,6 +79,9 @@ pub type State {
 
   pub recordings: store.Table<(Text, Text), Media> = store.Table(),  // by language and spoken text
   pub packs: store.Table<Text, Pack> = store.Table(max_rows: 10_000),
+
+  // The latest release, by pack and language.
+  pub releases: store.Table<(Text, Text), Release> = store.Table(),
 }
 
 pub State is store.Tables
@@ -90,7 +95,17 @@ pub State is saved_state.Stored {
   // This runs after every change, whichever route made it. If a rule is broken, nothing is saved.
   fn rules(before: State, after: State, edit tx: Tx) {
     // A new table won't compile until it's listed here.
-    State { min_difference, team, pictures, words, rounds, translations, recordings, packs } = after
+    State {
+      min_difference,
+      team,
+      pictures,
+      words,
+      rounds,
+      translations,
+      recordings,
+      packs,
+      releases,
+    } = after
 
     // These don't call `Teammate.may`, so that a slip there can't loosen them too.
     teammate = before.team.get(tx.user_id)
@@ -159,6 +174,11 @@ pub State is saved_state.Stored {
     tx.guard_rule(
       "only an editor puts packs together",
       packs.all_changes(before.packs, (_, _, _) => is_editor),
+    )
+
+    tx.guard_rule(
+      "only an editor releases a pack, or withdraws it",
+      releases.all_changes(before.releases, (_, _, _) => is_editor),
     )
   }
 }

@@ -1,0 +1,109 @@
+// The routes by which an editor releases a pack in a language, and withdraws it.
+import error
+import json { Json }
+import random
+import server/http { Request, Response, SignedIn }
+import server/verbs { Verbs }
+import ./access
+import ./names { Id, Language }
+import ./pack_review { PackReport }
+import ./positions
+import ./release { Release, ReleasedRound }
+import ./state { database, Pack, State }
+
+pub fn add_routes(edit router: http.Router<Text>) {
+  router.write("POST /releases/:pack/:language", publish)
+  router.write("DELETE /releases/:pack/:language", withdraw)
+}
+
+data Released is Json { release: Text, answers_by_position: List<Int>, recordings: Size }
+data NotReady is Json { error: Text, message: Text, report: PackReport }
+
+// This replaces the pack's last release in the language. If it's refused, that one stays.
+fn publish(caller: SignedIn<Text>, request: Request, pack: Id, language: Language) -> Response {
+  database.write(request, caller, (state, tx) => {
+    access.permit(state, tx, :decide)
+    draft = error.found(state.packs.get(pack))
+    report = pack_review.report(state, draft, language)
+    if not report.ready {
+      message = "The pack isn't ready in that language."
+      return http.json(409, json.encode(NotReady { error: "not_ready", message, report }))
+    }
+
+    var rng = random.new(Random.below(Int.max_value()))
+    made = lay_out(state, draft, language, tx.new_id(), tx.now, edit rng)
+    state.releases.put((pack, language), made)
+    answers_by_position =
+      List.filled_by(made.width, at => made.rounds.count(round => round.answer == at))
+    http.json_of(201, Released {
+      release: made.id,
+      answers_by_position,
+      recordings: report.recordings.required,
+    })
+  })
+}
+
+// The pack's report has to be ready.
+fn lay_out(
+  state: State,
+  pack: Pack,
+  language: Str,
+  id: Str,
+  now: Moment,
+  edit rng: random.Rng,
+) -> Release {
+  claim result.rounds.size == pack.rounds.size
+  claim every at, round in result.rounds { is_faithful(state, language, pack.rounds[at], round) }
+
+  first = state.rounds.get(pack.rounds[0]) else panic("a ready pack's rounds exist")
+  width = first.others.size + 1
+  answers = positions.deal(pack.rounds.size, width, edit rng)
+  var rounds = List<ReleasedRound>()
+  for at, round_id in pack.rounds {
+    rounds.push(lay_out_round(state, language, round_id, width, answers[at]))
+  }
+
+  Release(id, now, pack.title, width, rounds)
+}
+
+// The released round has the draft's pictures and answer, its translation, and the recording of
+// that very text.
+spec fn is_faithful(state: State, language: Str, id: Id, released: ReleasedRound) -> Bool {
+  state.rounds.row(id) is some(draft)
+    and released.pictures[released.answer] == draft.answer
+    and released.pictures.without(released.answer) == draft.others
+    and state.translations.row((draft.request, language)) is some(translation)
+    and released.text == translation.text
+    and released.words == translation.words
+    and state.recordings.row((language, released.text)) == some(released.recording)
+}
+
+fn lay_out_round(state: State, language: Str, id: Id, width: Size, answer: Size) -> ReleasedRound {
+  claim result.answer == answer and result.pictures.size == width
+  claim is_faithful(state, language, id, result)
+
+  draft = state.rounds.get(id) else panic("a ready pack's rounds exist")
+  if draft.others.size + 1 != width { panic("a ready pack's rounds are all as wide") }
+  translation =
+    state.translations.get((draft.request, language)) else panic("a ready pack is translated")
+  recording =
+    state.recordings.get((language, translation.text)) else panic("a ready pack is recorded")
+  pictures = draft.pictures_with_answer_at(answer)
+  ReleasedRound {
+    id,
+    text: translation.text,
+    words: translation.words,
+    recording,
+    pictures,
+    answer,
+  }
+}
+
+fn withdraw(caller: SignedIn<Text>, request: Request, pack: Id, language: Language) -> Response {
+  database.write(request, caller, (state, tx) => {
+    access.permit(state, tx, :decide)
+    if not state.releases.has((pack, language)) { fail error.not_found() }
+    state.releases.remove((pack, language))
+    http.empty(204)
+  })
+}

@@ -1,0 +1,39 @@
+import server/scenarios
+import ./scenes { with_team }
+
+with scenarios
+
+test "a release spreads its answers evenly" {
+  with_team(team => {
+    team.prepare_cups(7)
+    released = team.editor.post("/releases/cups/en", "")
+    expect released.status() == 201 and released.int_at("recordings") == 1
+    expect json.decode<List<Int>>(released.json_at("answers_by_position")).sorted() == [2, 2, 3]
+  })
+}
+
+test "a pack isn't released in a language where it's ambiguous or silent" {
+  with_team(team => {
+    team.prepare_cups(1)
+    team.record("ja", "あおいコップはどれ?")
+    ambiguous = team.editor.post("/releases/cups/ja", "")
+    expect ambiguous.status() == 409
+    expect ambiguous.text_at("report.rounds.0.problems.0.problem") == "also_fits"
+
+    team.translate("en", "Find the blue cup", "Tap the blue cup", ["blue", "cup"])
+    silent = team.editor.post("/releases/cups/en", "")
+    expect silent.status() == 409
+      and silent.json_at("report.recordings.missing") == `["Tap the blue cup"]`
+    expect team.editor.delete("/releases/cups/{each("en", "ja")}").status() == 404
+  })
+}
+
+test "a released pack can't be deleted until it's withdrawn" {
+  with_team(team => {
+    team.prepare_cups(1)
+    expect team.editor.post("/releases/cups/en", "").status() == 201
+    expect team.editor.delete("/packs/cups").text_at("error") == "released"
+    expect team.editor.delete("/releases/cups/en").status() == 204
+    expect team.editor.delete("/packs/cups").status() == 204
+  })
+}
