@@ -11,6 +11,7 @@ import server/members
 import server/saved_state
 import ./accounts
 import ./difference
+import ./game
 import ./media
 import ./packs
 import ./pictures
@@ -35,6 +36,7 @@ fn add_routes(edit router: http.Router<Text>) {
   recordings.add_routes(edit router)
   packs.add_routes(edit router)
   releasing.add_routes(edit router)
+  game.add_routes(edit router)
   router.health("/healthz", () => true)
 }
 

@@ -115,3 +115,8 @@ pub fn Team.prepare_cups(self, count: Size) {
 
   @save_pack("cups", ids)
 }
+
+pub fn Team.release_cups(self, count: Size) {
+  @prepare_cups(count)
+  expect @editor.post("/releases/cups/en", "").status() == 201
+}

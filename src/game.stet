@@ -1,0 +1,126 @@
+// The routes that the game reads. It doesn't sign in, so these show nothing that isn't released.
+import error
+import json { Json }
+import server/attachments
+import server/http { Anyone, Request }
+import server/verbs { Verbs }
+import ./names { Id, Language }
+import ./positions { are_balanced }
+import ./release { Release, ReleasedRound }
+import ./review
+import ./state { database, State }
+
+pub fn add_routes(edit router: http.Router<Text>) {
+  router.read("GET /releases/:pack/:language", show)
+  router.stream("GET /releases/:pack/:language/pictures/:id", show_picture)
+  router.stream("GET /releases/:pack/:language/recordings/:sha256", play_recording)
+}
+
+data GamePicture is Json { id: Id, url: Text }
+
+// `answer` is a position among `pictures`, counted from 0.
+data GameRound is Json {
+  id: Id,
+  text: Text,
+  recording: Text,
+  pictures: List<GamePicture>,
+  answer: Size,
+}
+
+data GamePack is Json { release: Text, released_at: Moment, title: Text, rounds: List<GameRound> }
+
+fn show(_: Anyone, request: Request, pack: Id, language: Language) -> GamePack {
+  database.read(request, state => playable(state, pack, language))
+}
+
+// A release is judged again on each request, since meanings, tags, approvals and the minimum
+// difference can all change after it. It's held back whole, because dropping a round would
+// unbalance it.
+fn playable(state: State, pack: Id, language: Language) -> GamePack {
+  claim succeeds
+    == (state.releases.row((pack, language)) is some(saved) and is_sound(state, language, saved))
+  claim if succeeds {
+    state.releases.row((pack, language)) is some(saved)
+      and result.rounds.size == saved.rounds.size
+      and (every at, round in result.rounds { is_copy(round, saved.rounds[at]) })
+      and are_balanced(result.rounds.map(round => round.answer), saved.width)
+  }
+
+  release = error.found(state.releases.get((pack, language)))
+  if is_held_back(state, language, release) {
+    fail error.conflict("This pack is being corrected.", code: "held_back")
+  }
+
+  rounds = release.rounds.map(round => for_game(round, "/releases/{pack}/{language}"))
+  GamePack { release: release.id, released_at: release.released_at, title: release.title, rounds }
+}
+
+spec fn is_sound(state: State, language: Str, release: Release) -> Bool {
+  every round in release.rounds {
+    review.is_sound(state, language, round.words, round.pictures, round.answer)
+  }
+}
+
+pub fn is_held_back(state: State, language: Str, release: Release) -> Bool {
+  claim result == not is_sound(state, language, release)
+
+  release.rounds.any(
+    round => not review.problems(state, language, round.words, round.pictures, round.answer)
+      .is_empty()
+  )
+}
+
+spec fn is_copy(shown: GameRound, round: ReleasedRound) -> Bool {
+  shown.text == round.text
+    and shown.answer == round.answer
+    and shown.pictures.map(picture => picture.id) == round.pictures
+}
+
+fn for_game(round: ReleasedRound, base: Str) -> GameRound {
+  claim is_copy(result, round)
+
+  GameRound {
+    id: round.id,
+    text: round.text,
+    recording: "{base}/recordings/{round.recording.file.sha256}",
+    pictures: round.pictures.map(id => GamePicture { id, url: "{base}/pictures/{id}" }),
+    answer: round.answer,
+  }
+}
+
+fn show_picture(
+  _: Anyone,
+  edit out: http.Stream,
+  request: Request,
+  pack: Id,
+  language: Language,
+  id: Id,
+) {
+  image = database.read(request, state => {
+    release = error.found(state.releases.get((pack, language)))
+    picture = error.found(state.pictures.get(id))
+    is_released = release.rounds.any(round => round.pictures.has(id))
+    if not is_released or picture.status != :approved { fail error.not_found() }
+    picture.image
+  })
+
+  attachments.show(request, database.upload_folder(), image.file, image.media_type, edit out)
+}
+
+fn play_recording(
+  _: Anyone,
+  edit out: http.Stream,
+  request: Request,
+  pack: Id,
+  language: Language,
+  sha256: Str,
+) {
+  sound = database.read(request, state => {
+    release = error.found(state.releases.get((pack, language)))
+    round = release.rounds.first_where(it => it.recording.file.sha256 == sha256)
+      else fail error.not_found()
+    round.recording
+  })
+
+  attachments.show(request, database.upload_folder(), sound.file, sound.media_type, edit out)
+}

@@ -1,0 +1,98 @@
+import server/scenarios { anonymous }
+import ./scenes { image, tags_json, voice, with_team }
+
+with scenarios
+
+const cups = "/releases/cups/en"
+
+test "the game gets balanced rounds, whose links lead to the right picture and voice" {
+  with_team(team => {
+    team.release_cups(6)
+    pack = json.decode<GamePack>(anonymous().get(cups).body)
+    expect pack.rounds.map(round => round.answer).sorted() == [0, 0, 1, 1, 2, 2]
+    for round in pack.rounds {
+      expect anonymous().get(round.pictures[round.answer].url).body == image("blue-cup-50")
+      expect anonymous().get(round.recording).body == voice("Find the blue cup")
+    }
+  })
+}
+
+test "the game gets nothing that isn't released" {
+  with_team(team => {
+    team.release_cups(1)
+    team.add_pictures(["red-hat-50"])
+    expect anonymous().get("{cups}/pictures/red-hat-50").status() == 404
+    expect anonymous().get("{cups}/recordings/0").status() == 404
+    expect anonymous().get("/releases/cups/ja").status() == 404
+
+    recording = anonymous().get(cups).text_at("rounds.0.recording")
+    expect team.editor.delete(cups).status() == 204
+    for path in [cups, "{cups}/pictures/red-cup-50", recording] {
+      expect anonymous().get(path).status() == 404
+    }
+  })
+}
+
+test "a new meaning that makes a released round ambiguous holds the pack back" {
+  with_team(team => {
+    team.release_cups(2)
+    released = anonymous().get(cups).body
+    team.define("en", "blue", `{"color":"blue"},{"color":"green"}`)
+    expect anonymous().get(cups).text_at("error") == "held_back"
+    team.define("en", "blue", `{"color":"blue"},{"color":"navy"}`)
+    expect anonymous().get(cups).body == released
+  })
+}
+
+test "a new tag, a retired picture or a deleted word holds the pack back too" {
+  with_team(team => {
+    team.release_cups(1)
+    _ = match each(0..3) {
+      0 => team.editor.put("/pictures/red-cup-50/tags", tags_json("blue-cup-50"))
+      1 => team.editor.delete("/pictures/red-cup-50/approval")
+      else => team.translator.delete("/languages/en/words/cup")
+    }
+
+    expect anonymous().get(cups).text_at("error") == "held_back"
+  })
+}
+
+test "a retired picture is no longer sent" {
+  with_team(team => {
+    team.release_cups(1)
+    expect team.editor.delete("/pictures/red-cup-50/approval").status() == 200
+    expect anonymous().get("{cups}/pictures/red-cup-50").status() == 404
+  })
+}
+
+test "a comparison is held back if the editor asks for a larger difference than it has" {
+  with_team(team => {
+    team.add_pictures(["red-cup-60", "red-cup-30"])
+    team.draft_round("bigger", "Find the bigger one", ["red-cup-60", "red-cup-30"])
+    team.define("en", "bigger", `{"compare":"bigger"}`)
+    team.translate("en", "Find the bigger one", "Find the bigger one", ["bigger"])
+    team.record("en", "Find the bigger one")
+    team.save_pack("cups", ["bigger"])
+    expect team.editor.post(cups, "").status() == 201
+
+    expect team.editor.put("/settings", `{"min_difference":30}`).status() == 200
+    expect anonymous().get(cups).status() == 200
+    expect team.editor.put("/settings", `{"min_difference":31}`).status() == 200
+    expect anonymous().get(cups).text_at("error") == "held_back"
+  })
+}
+
+test "later drafts, translations and recordings, and a refused release, leave a release as it was" {
+  with_team(team => {
+    team.release_cups(2)
+    released = anonymous().get(cups)
+    team.draft_round("blue-0", "Find the red cup", ["red-cup-50", "green-cup-50"])
+    team.translate("en", "Find the blue cup", "Tap the blue cup", ["blue", "cup"])
+    expect team.translator.delete("/languages/en/recording?text=Find+the+blue+cup").status() == 204
+    expect team.editor.post(cups, "").status() == 409
+
+    expect anonymous().get(cups).body == released.body
+    expect anonymous().get(released.text_at("rounds.0.recording")).body
+      == voice("Find the blue cup")
+  })
+}
