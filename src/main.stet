@@ -16,6 +16,7 @@ import ./media
 import ./packs
 import ./pictures
 import ./recordings
+import ./release_status
 import ./releasing
 import ./replacements
 import ./rounds
@@ -37,6 +38,7 @@ fn add_routes(edit router: http.Router<Text>) {
   packs.add_routes(edit router)
   releasing.add_routes(edit router)
   game.add_routes(edit router)
+  release_status.add_routes(edit router)
   router.health("/healthz", () => true)
 }
 
