@@ -69,7 +69,8 @@ fn add(caller: SignedIn<Text>, edit out: http.Stream, request: Request, id: Id, 
       access.permit(state, tx, :draft)
       media.owner
     },
-    (state, _, file, file_type) => {
+    (state, tx, file, file_type) => {
+      access.permit(state, tx, :draft)  // The proof of the rules doesn't see the test above.
       if state.pictures.has(id) { fail error.conflict("A picture has that id.", code: "taken") }
       picture = Picture {
         tags: Tags { kinds: first.kind, colors: first.color, size: first.size },

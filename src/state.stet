@@ -122,67 +122,59 @@ pub State is saved_state.Stored {
       ),
     )
 
-    tx.guard_rule(
+    kept_difference = tx.keeps_rule(
       "only an editor sets the minimum difference",
       is_editor or min_difference == before.min_difference,
     )
+    proved require kept_difference
 
-    tx.guard_rule(
+    kept_approvals = tx.keeps_rule(
       "an author may add and tag pictures, but only an editor touches the approved collection",
       pictures.all_changes(before.pictures, (_, was, now) => {
         is_editor or (may_draft and was?.status != :approved and now?.status != :approved)
       }),
     )
+    proved require kept_approvals
 
     // A release refers to its pictures by id.
-    tx.guard_rule(
+    kept_images = tx.keeps_rule(
       "once a picture has been approved, its id always stands for the same image",
       pictures.all_changes(before.pictures, (_, was, now) => {
         was is none or was?.status == :draft or (now?.image == was?.image and now?.status != :draft)
       }),
     )
+    proved require kept_images
 
-    tx.guard_rule(
-      "only a language's translators and the editors say what its words mean",
-      words.all_changes(
-        before.words,
-        ((language, _), _, _) => is_editor or translates(teammate, language),
-      ),
-    )
-
-    tx.guard_rule(
+    kept_rounds = tx.keeps_rule(
       "only an author or an editor drafts rounds",
       rounds.all_changes(before.rounds, (_, _, _) => may_draft),
     )
+    proved require kept_rounds
 
-    tx.guard_rule(
-      "only a language's translators and the editors translate into it",
-      translations.all_changes(
-        before.translations,
-        ((_, language), _, _) => is_editor or translates(teammate, language),
-      ),
+    kept_languages = tx.keeps_rule(
+      "only a language's translators and the editors change its words, translations and recordings",
+      words.all_changes(before.words, ((language, _), _, _) => may_translate(teammate, language))
+        and translations.all_changes(
+          before.translations,
+          ((_, language), _, _) => may_translate(teammate, language),
+        )
+        and recordings.all_changes(
+          before.recordings,
+          ((language, _), _, _) => may_translate(teammate, language),
+        ),
     )
+    proved require kept_languages
 
-    tx.guard_rule(
-      "only a language's translators and the editors record its voice",
-      recordings.all_changes(
-        before.recordings,
-        ((language, _), _, _) => is_editor or translates(teammate, language),
-      ),
+    kept_releases = tx.keeps_rule(
+      "only an editor changes packs and releases",
+      packs.all_changes(before.packs, (_, _, _) => is_editor)
+        and releases.all_changes(before.releases, (_, _, _) => is_editor),
     )
-
-    tx.guard_rule(
-      "only an editor puts packs together",
-      packs.all_changes(before.packs, (_, _, _) => is_editor),
-    )
-
-    tx.guard_rule(
-      "only an editor releases a pack, or withdraws it",
-      releases.all_changes(before.releases, (_, _, _) => is_editor),
-    )
+    proved require kept_releases
   }
 }
 
-fn translates(teammate: Teammate?, language: Str) -> Bool {
-  teammate is some(known) and known.languages.any(each => each == language)
+fn may_translate(teammate: Teammate?, language: Str) -> Bool {
+  teammate is some(known)
+    and (known.role == :editor or known.languages.any(each => each == language))
 }

@@ -1,0 +1,72 @@
+// These tests break each rule in `State.rules` on purpose. The routes never do, so nothing else
+// would notice if a rule were weakened or removed.
+import server/attachments
+import ./meanings { Meaning }
+
+fn media(contents: Str) -> Media {
+  Media { file: attachments.fake_file(contents), media_type: "" }
+}
+
+fn picture(status: PictureStatus) -> Picture {
+  Picture { tags: Tags { kinds: ["cup"], size: 50 }, image: media("cup"), status }
+}
+
+// Returns who may make this edit, out of an editor, an author, a translator of Spanish and a
+// stranger.
+fn who_may(make_edit: fn(edit State)) -> Text {
+  var before = State {}
+  before.team.put("editor", Teammate { role: :editor })
+  before.team.put("author", Teammate { role: :author })
+  before.team.put("translator", Teammate { role: :translator, languages: ["es"] })
+  for status in PictureStatus.all { before.pictures.put(status.name, picture(status)) }
+
+  var allowed = List<Text>()
+  for user in ["editor", "author", "translator", "stranger"] {
+    var after = copy before, tx = saved_state.fake_tx(user, Moment.epoch())
+    make_edit(edit after)
+    saved_state.run_rules(before, after, edit tx)
+    if tx.broken_rule is none { allowed.push(user) }
+  }
+
+  allowed.join(" ")
+}
+
+test "only an editor changes the team, and not their own role" {
+  expect who_may(state => state.team.put("stranger", Teammate { role: :editor })) == "editor"
+  expect who_may(state => state.team.remove("editor")) == ""
+}
+
+test "only an editor sets the minimum difference, and changes packs and releases" {
+  expect who_may(state => state.min_difference = 1) == "editor"
+  expect who_may(state => state.packs.put("a", Pack { title: "A", rounds: ["a"] })) == "editor"
+  expect who_may(state => state.releases.put(("a", "es"), Release("1", Moment.epoch(), "A", 2, [])))
+    == "editor"
+}
+
+test "only an editor touches the approved collection" {
+  expect who_may(state => state.pictures.put("new", picture(:draft))) == "editor author"
+  id = each("new", "draft", "retired")
+  expect who_may(state => state.pictures.put(id, picture(:approved))) == "editor"
+  expect who_may(state => state.pictures.put("approved", picture(:retired))) == "editor"
+}
+
+test "once a picture has been approved, its id always stands for the same image" {
+  id = each("approved", "retired")
+  expect who_may(state => state.pictures.remove(id)) == ""
+  expect who_may(state => state.pictures.put(id, picture(:draft))) == ""
+  expect who_may(state => _ = state.pictures.update(id, it => { it.image = media("hat") })) == ""
+}
+
+test "only an author or an editor drafts rounds" {
+  round = Round { request: "Find it", answer: "a", others: ["b"] }
+  expect who_may(state => state.rounds.put("a", round)) == "editor author"
+}
+
+test "a language is changed only by its translators and the editors" {
+  (language, allowed) = each(("es", "editor translator"), ("ja", "editor"))
+  word = Word { spelling: "a", meanings: [Meaning {}] }
+  expect who_may(state => state.words.put((language, "a"), word)) == allowed
+  translation = Translation { text: "a", words: ["a"] }
+  expect who_may(state => state.translations.put(("a", language), translation)) == allowed
+  expect who_may(state => state.recordings.put((language, "a"), media("a"))) == allowed
+}
