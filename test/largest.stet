@@ -1,0 +1,109 @@
+// Runs the largest pack that the limits allow through the built server: 200 rounds of 6 pictures,
+// with every tag and meaning in use, and files of the largest size.
+//
+// This starts in an empty folder, with the program's path in PROGRAM and its address in URL.
+import exec
+import json { Json }
+import settings
+import web
+
+data Login is Json { name: Text, password: Text }
+data Session is Json { token: Text }
+data Tags is Json { kinds: List<Text>, colors: List<Text>, size: Int }
+data Meaning is Json { kind: Text, color: Text, compare: Text }
+data Word is Json { meanings: List<Meaning> }
+data Picture is Json { id: Text, url: Text }
+data Round is Json { recording: Text, pictures: List<Picture>, answer: Size }
+data Pack is Json { rounds: List<Round> }
+
+const password = "a long password"
+const largest_file = 5 << 20
+const text = "w0 w1 w2 w3 w4 w5 w6 w7"
+
+// Starts the server, and waits until it says that it's ready.
+fn start() -> exec.Child {
+  program = settings.program("PROGRAM") else panic("PROGRAM isn't set")
+  options = exec.Start {
+    output: :pipe,
+    error: :inherit,
+    env: [
+      exec.Variable { name: "EDITOR_NAME", value: "edna" },
+      exec.Variable { name: "EDITOR_PASSWORD", value: password },
+    ],
+    overrides: exec.any_environment(),
+  }
+
+  :started(server) = exec.start(program, options) else panic("the server didn't start")
+  if Exec.stream(server, :output)?.next() is none { panic("the server didn't start") }
+  server
+}
+
+fn put(api: web.Client, path: Url, body: Str) {
+  _ = api.request(path, web.Request { method: "PUT", body: :bytes("application/json", body) })
+}
+
+fn upload(api: web.Client, method: Str, path: Url, first_bytes: Str) {
+  file = first_bytes.pad_end(largest_file)
+  _ = api.request(path, web.Request { method, body: :bytes("application/octet-stream", file) })
+}
+
+// Every meaning fits every picture, by its last kind and color, so only the comparison decides.
+fn draft_pack(api: web.Client) {
+  tags = List.filled_by(10, i => "{i}".pad_start(40, 'x'))
+  ids = List.filled_by(6, i => "p{i}")
+  for i, id in ids {
+    size = 100 - 19 * i
+    upload(api, "POST", "/pictures/{id}?kind=x&size=1", "GIF89a")
+    put(api, "/pictures/{id}/tags", json.encode(Tags { kinds: tags, colors: tags, size }))
+    put(api, "/pictures/{id}/approval", json.encode(Tags { kinds: tags, colors: tags, size }))
+  }
+
+  words = List.filled_by(8, i => "w{i}")
+  meanings = List.filled(100, Meaning { kind: tags[9], color: tags[9], compare: "bigger" })
+  for word in words {
+    put(api, "/languages/en/words/{word}", json.encode(Word { meanings }))
+  }
+
+  rounds = List.filled_by(200, i => "r{i}")
+  round = json.object().put("request", text).put("answer", ids[0]).put("others", ids[1..]).finish()
+  for id in rounds { put(api, "/rounds/{id}", round) }
+
+  put(api, "/settings", `{"min_difference":19}`)
+  put(
+    api,
+    "/languages/en/translations",
+    json.object().put("request", text).put("text", text).put("words", words).finish(),
+  )
+  upload(api, "PUT", "/languages/en/recording?text={text}", "OggS")
+  put(api, "/packs/big", json.object().put("title", "Big").put("rounds", rounds).finish())
+}
+
+fn main() {
+  url = settings.url("URL") else panic("URL isn't set")
+  game = web.Client { site: web.site(url) }
+  var server = start()
+  token = game.post_json<Session>("/login", json.encode(Login { name: "edna", password })).token
+  editor = web.Client { site: web.site(url), auth: web.bearer_from_secret(token, url) }
+  draft_pack(editor)
+  _ = editor.request("/releases/big/en", web.Request { method: "POST" })
+
+  // The release is really on the disk.
+  _ = exec.stop(server, :kill, 0s)
+  server = start()
+  rounds = game.get_json<Pack>("/releases/big/en").rounds
+  if rounds.size != 200 or rounds.any(round => round.pictures[round.answer].id != "p0") {
+    panic("the release's answers are wrong")
+  }
+
+  counts = List.filled_by(6, at => rounds.count(round => round.answer == at))
+  if counts.sorted() != [33, 33, 33, 33, 34, 34] { panic("the answers aren't balanced") }
+
+  sha256 = rounds[0].recording.cut_last('/').1 else panic("a recording's link ends with its hash")
+  sizes = [
+    game.get("/releases/big/en/pictures/p0").body.size,
+    game.get("/releases/big/en/recordings/{sha256}").body.size,
+  ]
+  if sizes != [largest_file, largest_file] { panic("a file is cut short") }
+
+  if exec.stop(server, :term, 10s) is not :exited(0) { panic("the server didn't stop cleanly") }
+}
