@@ -7,7 +7,7 @@ import ./access
 import ./game
 import ./names { Id, Language }
 import ./pack_review { RoundProblems }
-import ./paging { Page, Wanted }
+import ./paging { Page }
 import ./review
 import ./state { database }
 
@@ -23,6 +23,10 @@ data Summary is Json {
   released_at: Moment,
   held_back: Bool,
 }
+
+// Each release on a page is judged again, so these pages are shorter than the other lists'.
+type PageSize = Int where 1 <= it <= 20
+data Wanted is http.Query { from: Text = "", limit: PageSize = 20 }
 
 fn list(caller: SignedIn<Text>, request: Request, wanted: Wanted) -> Page<Summary> {
   database.read(request, state => {

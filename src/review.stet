@@ -126,15 +126,13 @@ fn explain(flaw: Flaw, prompt: Prompt, ids: [Id], pictures: [Tags]) -> Problem {
   }
 }
 
+// Gives one meaning for each word, since all of them could make a pack's report too large to send.
+// One that needs no comparison comes first, as the picture may have lost that.
 fn reasons(prompt: Prompt, picture: Tags) -> List<Reason> {
-  var found = List<Reason>()
-  for word in prompt.words {
-    for meaning in word.meanings {
-      if fit.matches(meaning, picture, picture.size) {
-        found.push(Reason { word: word.spelling, meaning })
-      }
-    }
-  }
-
-  found
+  prompt.words.map(word => {
+    matching = word.meanings.filter(meaning => fit.matches(meaning, picture, picture.size))
+    meaning = matching.min_by(it => it.compare is not none)
+      else panic("a picture that fits matches every word")
+    Reason { word: word.spelling, meaning }
+  })
 }

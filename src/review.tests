@@ -60,3 +60,15 @@ test "the editor's minimum difference decides whether the little cup is little e
     expect problems_in(team, "little", "es") == `[{"problem":"too_close","picture":"red-cup-50"}]`
   })
 }
+
+test "a picture that fits gets one reason for each word" {
+  with_team(team => {
+    team.add_pictures(["red-cup-10", "red-cup-40"])
+    team.draft_round("little", "Find the little one", ["red-cup-10", "red-cup-40"])
+    team.define("en", "little", `{"compare":"smaller"},{"max_size":40},{"max_size":45}`)
+    team.translate("en", "Find the little one", "Find the little one", ["little"])
+    expect problems_in(team, "little", "en")
+      == `[{"problem":"also_fits","picture":"red-cup-40",`
+        + `"because":[{"word":"little","meaning":{"min_size":1,"max_size":40}}]}]`
+  })
+}

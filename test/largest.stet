@@ -15,6 +15,8 @@ data Word is Json { meanings: List<Meaning> }
 data Picture is Json { id: Text, url: Text }
 data Round is Json { recording: Text, pictures: List<Picture>, answer: Size }
 data Pack is Json { rounds: List<Round> }
+data Faulty is Json { round: Text }
+data Report is Json { held_back: Bool, rounds: List<Faulty> }
 
 const password = "a long password"
 const largest_file = 5 << 20
@@ -104,6 +106,11 @@ fn main() {
     game.get("/releases/big/en/recordings/{sha256}").body.size,
   ]
   if sizes != [largest_file, largest_file] { panic("a file is cut short") }
+
+  // Now every picture fits, which makes the longest report.
+  put(editor, "/settings", `{"min_difference":99}`)
+  report = editor.get_json<Report>("/releases/big/en/check")
+  if not report.held_back or report.rounds.size != 200 { panic("the release isn't held back") }
 
   if exec.stop(server, :term, 10s) is not :exited(0) { panic("the server didn't stop cleanly") }
 }
