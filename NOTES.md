@@ -25,3 +25,32 @@
 6. A proposed replacement comes from the approved collection, and really leaves one answer.
 7. Only an editor approves or releases, and only a language's translators and the editors say what
    its words mean.
+
+## Other rules that a user would notice
+- There's one team. An editor can't change their own role or remove themselves, and accounts aren't
+  deleted. The editor in the settings is added once for each name.
+- Ids, tags and languages are in lower-case letters, digits and hyphens. A language has no fallback,
+  so pt-br shares nothing with pt.
+- A word's spelling ignores case, and how an accent was typed. A request and a spoken text are exact.
+- A PUT replaces the whole thing, and the last one wins. So send all of a word's meanings each time.
+- A picture's image can't be replaced. Only an editor retags an approved picture, which stays approved.
+  Only a picture that was never approved can be deleted, and a retired one can be approved again.
+- A round may name pictures, and a pack rounds, that don't exist. Their checks say so.
+- Rounds with the same request share a translation, and translations with the same text share a
+  recording. A reworded request needs a new translation, and a reworded text a new recording.
+- A translation needs a round with its request, and each of its words has to appear in its text. A
+  recording needs a translation with its text.
+- A round with no translations isn't reported as sound.
+- There are at most three proposals, and those most like the picture that they replace come first: by
+  kind, then color, then size. The answer is never replaced. A language is left out if its words are
+  missing or don't describe the answer. The search can miss a mend that needs two particular pictures
+  at once.
+- Only a pack's latest release in a language is kept. It keeps its rounds, texts, choice of words and
+  recordings until the next one, and each release deals the positions anew. A pack can't be deleted
+  while it has one. Its title isn't translated.
+- While a release is held back, its recordings and its approved pictures can still be fetched.
+- Sizes: 2 to 6 pictures in a round, 200 rounds in a pack, 10 kinds and 10 colors on a picture, 8 words
+  in a translation, 100 meanings of a word, 300 characters in a request or a title, and 5 MiB in a
+  file. A page has up to 200 items, or 20 releases.
+- Quotas: 20,000 pictures, 100,000 rounds, 200,000 words, 500,000 translations, 10,000 packs and
+  50 GiB of files.

@@ -1,4 +1,122 @@
 # Picture Rounds With One Answer
 
-An HTTP service that releases picture-choice rounds for a toddler game, checking in each language
-that the spoken request fits exactly one picture.
+An HTTP service that releases picture-choice rounds for a toddler game. Authors tag pictures and
+draft rounds, translators record everything their words can mean, and the service finds the rounds
+that are ambiguous in some language and proposes other pictures. An editor releases a pack for each
+language, with its answers' positions balanced and every request recorded.
+
+## Run it
+
+    stet build
+    EDITOR_NAME=edna EDITOR_PASSWORD='a long password' tmp/main
+
+It listens on `HOST` (127.0.0.1) and `PORT` (8080), and keeps its data in `DATA` (data/).
+
+In Japanese, *aoi* can mean blue or green. With blue.png, green.png, red.png and voice.wav at hand:
+
+```sh
+url=127.0.0.1:8080
+token=$(curl -s $url/login --json '{"name":"edna","password":"a long password"}' |
+  sed 's/.*"token":"\([^"]*\)".*/\1/')
+api() { method=$1 route=$2; shift 2; curl -s -w '\n' -X $method -H "Authorization: Bearer $token" "$url$route" "$@"; }
+
+for color in blue green red; do
+  api POST "/pictures/$color-cup?kind=cup&color=$color&size=50" --data-binary @$color.png
+  api PUT /pictures/$color-cup/approval --json '{"kinds":["cup"],"colors":["'$color'"],"size":50}'
+done
+api PUT /rounds/blue --json '{"request":"Find the blue cup","answer":"blue-cup","others":["green-cup"]}'
+api PUT /languages/ja/words/aoi --json '{"meanings":[{"color":"blue"},{"color":"green"}]}'
+api PUT /languages/ja/words/koppu --json '{"meanings":[{"kind":"cup"}]}'
+api PUT /languages/ja/translations --json '{"request":"Find the blue cup","text":"Aoi koppu wa?","words":["aoi","koppu"]}'
+
+api GET /rounds/blue/check         # green-cup also fits, because aoi can mean green
+api GET /rounds/blue/replacements  # swap it for red-cup
+
+api PUT /rounds/blue --json '{"request":"Find the blue cup","answer":"blue-cup","others":["red-cup"]}'
+api PUT '/languages/ja/recording?text=Aoi+koppu+wa%3F' --data-binary @voice.wav
+api PUT /packs/colors --json '{"title":"Colors","rounds":["blue"]}'
+api POST /releases/colors/ja
+curl -s $url/releases/colors/ja    # what the game reads, with no login
+```
+
+## When a picture fits
+
+A picture has kinds, colors and a size, which is the percentage of its card that it fills. A meaning
+has any of `kind`, `color`, `min_size`, `max_size` and `compare` (`bigger` or `smaller`), and all of
+its parts apply. So "little" might be `[{"max_size":40},{"compare":"smaller"}]`. Record what the
+word's *sound* can mean, as with pear and pair.
+
+A picture fits if it has one of the meanings of every word. Doubt counts against the round: a
+comparison rules a picture out only if another beats it by the minimum difference however the words
+are taken. A check reports these problems:
+
+| Problem | Meaning |
+|-|-|
+| `also_fits` | A wrong picture fits too. `because` gives a meaning of each word that it has |
+| `too_close` | Only size tells a wrong picture from the answer, and by less than the minimum |
+| `answer_does_not_fit` | The words don't pick out the author's answer |
+| `no_clear_comparison` | The answer has nothing to be compared with, or doesn't win by the minimum |
+| `not_translated`, `unknown_word` | The language lacks the request, or one of its words |
+| `unknown_picture`, `not_approved` | A picture isn't in the approved collection |
+| `unknown_round`, `different_picture_count` | A pack's round is gone, or isn't as wide as its first |
+
+## Routes
+
+Anyone may `POST /join` and `POST /login` with a `name` and a `password`, and `POST /logout`. An
+account can do nothing until an editor adds it to the team. The whole team may use every GET, an
+editor may use every route, and a translator writes only in their own languages. Lists take `limit`
+and `from`, which is the last page's `next`.
+
+| Route | Who writes | Input, or what it gives |
+|-|-|-|
+| `GET /team`; `PUT`, `DELETE /team/:name` | editor | `role` (`editor`, `author` or `translator`), and a translator's `languages` |
+| `GET`, `PUT /settings` | editor | `min_difference`, from 1 to 99. It starts at 20 |
+| `GET /pictures`; `GET`, `POST`, `DELETE /pictures/:id` | author | A PNG, JPEG, GIF or WebP, with `?kind=…&color=…&size=…`. Kinds and colors may repeat |
+| `GET /pictures/:id/image` | | |
+| `PUT /pictures/:id/tags` | author | `kinds`, `colors`, `size` |
+| `PUT`, `DELETE /pictures/:id/approval` | editor | The tags that the editor checked. DELETE retires the picture |
+| `GET /rounds`; `GET`, `PUT`, `DELETE /rounds/:id` | author | `request`, `answer`, `others` |
+| `GET /rounds/:id/check`, `/rounds/:id/replacements` | | For all of the round's languages, or for `?language=…` |
+| `GET /languages/:language/words`; `PUT`, `DELETE …/words/:spelling` | translator | `meanings`. The reply's `unused_tags` are on no picture, so may be misspelled |
+| `GET`, `PUT`, `DELETE /languages/:language/translations` | translator | `request`, the spoken `text`, and its `words` that pick out the picture. DELETE takes `?request=…` |
+| `GET`, `PUT`, `DELETE /languages/:language/recording?text=…` | translator | A WAV, MP3, Ogg, FLAC or M4A |
+| `GET /packs`; `GET`, `PUT`, `DELETE /packs/:id` | editor | `title`, `rounds` |
+| `GET /packs/:id/check/:language` | | The rounds' problems, and the recordings that are missing |
+| `POST`, `DELETE /releases/:pack/:language` | editor | Releases or withdraws. A 409 has the check's `report` |
+| `GET /releases`, `/releases/:pack/:language/check` | | Which releases are held back, and why |
+| `GET /releases/:pack/:language` | | **Public.** The rounds, each with `answer` (a position from 0) and links to its files |
+
+A release is judged again whenever the game asks for it. If a later meaning, tag, retirement or
+minimum difference has spoiled a round, the game gets 409 `held_back` until that's undone or the pack
+is mended and released again.
+
+## What's proved, and what's tested
+
+**Checked on every call, by a check that's proved.** The game is given a pack exactly when it's
+released and every round's pictures are approved and leave one answer, under the meanings, tags and
+minimum difference that are recorded at that moment. src/fairness.stet defines "one answer". Each
+proposal is checked in the same way: its wrong pictures are approved, and leave one answer in each
+language that the search was given.
+
+**Proved.**
+- In a round with one answer, whichever one meaning a child takes for each word, a picture that has
+  those meanings and doesn't visibly lose a comparison is the answer.
+- There, a picture with the answer's kinds and colors differs from it by the minimum. If a word can
+  only mean bigger, or only smaller, the answer beats some picture by the minimum, and every picture
+  that the words describe.
+- In every release, and in the pack that the game is given, the counts of answers in each position
+  differ by at most one.
+- A released round has its draft's pictures and answer, its translation, and the recording that was
+  filed under that exact text.
+- No route lets anyone change pictures, rounds, words, translations, recordings, packs, releases or
+  the minimum difference without the role for it. An approved picture's image never changes.
+
+The proofs take the store's word for its rows, and are about calls that return.
+
+**Only tested.** Finding a word by its spelling. The reports' details, and the refusal to release a
+pack that isn't ready. That a replacement is found when there is one, its ranking, and which languages
+it's for. The links to files, and the JSON. Who may read, and who may change the team, which is also
+checked at each change. Races, crashes and the largest pack.
+
+**Left to people.** That the tags and meanings are true and complete, and that a recording says its
+text. A file is only recognized by its first bytes.
