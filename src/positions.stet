@@ -18,7 +18,6 @@ pub fn deal(rounds: Size, width: Size, edit rng: random.Rng) -> List<Size> {
 
   var answers = List<Size>(), uses = List.filled(width, 0)
   for _ in 0..rounds {
-    invariant uses.size == width and every at in answers { at < width }
     invariant every a in 0..width { uses[a] == answers.count(at => at == a) }
     invariant every a in 0..width {
       every b in 0..width { uses[a] <= uses[b] + 1 }

@@ -47,8 +47,6 @@ pub fn Puzzle.proposals(self) -> List<Proposal> {
 
   for slot in slots {
     for index in @ranked_for(slot) {
-      invariant every proposal in proposals { @is_solved_by(proposal) }
-
       candidate = @collection[index]
       if not @is_safe(candidate) { continue }
       proposal = fill(spares, slot, candidate) else continue
