@@ -102,20 +102,20 @@ language that the search was given.
 - In a round with one answer, whichever one meaning a child takes for each word, a picture that has
   those meanings and doesn't visibly lose a comparison is the answer.
 - There, a picture with the answer's kinds and colors differs from it by the minimum. If a word can
-  only mean bigger, or only smaller, the answer beats some picture by the minimum, and every picture
-  that the words describe.
+  only mean bigger, or only smaller, the answer beats some picture by the minimum, and every other
+  picture that the words describe.
 - In every release, and in the pack that the game is given, the counts of answers in each position
   differ by at most one.
-- A released round has its draft's pictures and answer, its translation, and the recording that was
-  filed under that exact text.
+- A round is released with its draft's pictures and answer, its translation, and the recording
+  that's filed under that exact text.
 - No route lets anyone change pictures, rounds, words, translations, recordings, packs, releases or
   the minimum difference without the role for it. An approved picture's image never changes.
 
 The proofs take the store's word for its rows, and are about calls that return.
 
 **Only tested.** Finding a word by its spelling. The reports' details, and the refusal to release a
-pack that isn't ready. That a replacement is found when there is one, its ranking, and which languages
-it's for. The links to files, and the JSON. Who may read, and who may change the team, which is also
+pack that isn't ready. That a replacement is found when there is one, its ranking, and what the route gives the
+search. The links to files, and the JSON. Who may read, and who may change the team, which is also
 checked at each change. Races, crashes and the largest pack.
 
 **Left to people.** That the tags and meanings are true and complete, and that a recording says its
