@@ -54,17 +54,16 @@ fn draft_pack(api: web.Client) {
   tags = List.filled_by(10, i => "{i}".pad_start(40, 'x'))
   ids = List.filled_by(6, i => "p{i}")
   for i, id in ids {
-    size = 100 - 19 * i
+    body = json.encode(Tags { kinds: copy tags, colors: copy tags, size: 100 - 19 * i })
     upload(api, "POST", "/pictures/{id}?kind=x&size=1", "GIF89a")
-    put(api, "/pictures/{id}/tags", json.encode(Tags { kinds: tags, colors: tags, size }))
-    put(api, "/pictures/{id}/approval", json.encode(Tags { kinds: tags, colors: tags, size }))
+    put(api, "/pictures/{id}/tags", body)
+    put(api, "/pictures/{id}/approval", body)
   }
 
   words = List.filled_by(8, i => "w{i}")
   meanings = List.filled(100, Meaning { kind: tags[9], color: tags[9], compare: "bigger" })
-  for word in words {
-    put(api, "/languages/en/words/{word}", json.encode(Word { meanings }))
-  }
+  word_body = json.encode(Word { meanings })
+  for word in words { put(api, "/languages/en/words/{word}", word_body) }
 
   rounds = List.filled_by(200, i => "r{i}")
   round = json.object().put("request", text).put("answer", ids[0]).put("others", ids[1..]).finish()
