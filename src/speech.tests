@@ -1,0 +1,58 @@
+import ./meanings { Meaning, Word }
+
+// `recorded` has the words of the language "xx".
+fn unlisted(recorded: [Spelling], text: Str, listed: [Spelling]) -> List<Text> {
+  var state = State {}
+  for spelling in recorded {
+    state.words.put(("xx", unicode.name_key(spelling)), Word { spelling, meanings: [Meaning {}] })
+  }
+
+  unlisted_words(state, "xx", text, listed)
+}
+
+test "a recorded word is found wherever it's spoken, and only once" {
+  words: List<Spelling> = ["bigger", "red", "cup", "ball"]
+  expect unlisted(words, "Find the bigger red cup", ["bigger", "cup"]) == ["red"]
+  expect unlisted(words, "Red! The bigger RED cup", ["bigger"]) == ["red", "cup"]
+  expect unlisted(words, "Find the bigger red cup", ["Bigger", "RED", "cup"]) == []
+}
+
+test "a word is found beside punctuation, and however its accents are typed" {
+  expect unlisted(["ours", "où"], "Ou\u{300} est l'ours?", ["est"]) == ["où", "ours"]
+  expect unlisted(["pequeña"], "¿PEQUEN\u{303}A-taza?", ["taza"]) == ["pequeña"]
+}
+
+test "in an alphabet with capitals, only a whole word counts" {
+  expect unlisted(["bus", "hat", "an"], "Busca that candle", ["candle"]) == []
+  expect unlisted(["кот"], "Который из них?", ["них"]) == []
+  expect unlisted(["кот"], "Где большой кот?", ["большой"]) == ["кот"]
+}
+
+test "in other scripts, any part of the text counts" {
+  expect unlisted(["あかい", "コップ"], "あかいコップはどれ?", ["コップ"]) == ["あかい"]
+  expect unlisted(["红", "红色"], "找红色的杯子", ["杯子"]) == ["红", "红色"]
+  expect unlisted(["컵"], "빨간 컵을 찾아요", ["빨간"]) == ["컵"]
+  expect unlisted(["t"], "あかいTシャツ", ["あかい"]) == ["t"]
+}
+
+test "a piece of a listed word doesn't count, unless it's spoken outside it too" {
+  words: List<Spelling> = ["teddy bear", "bear", "おおきい", "き"]
+  expect unlisted(words, "Find the teddy bear", ["teddy bear"]) == []
+  expect unlisted(words, "Find the teddy bear, not the bear", ["teddy bear"]) == ["bear"]
+  expect unlisted(words, "おおきいの", ["おおきい"]) == []
+  expect unlisted(words, "おおきいき", ["おおきい"]) == ["き"]
+}
+
+test "listing a piece of a word doesn't hide the whole" {
+  expect unlisted(["big", "bigger"], "Find the bigger one", ["big"]) == ["bigger"]
+  expect unlisted(["light blue", "blue"], "The light blue one", ["blue"]) == ["light blue"]
+}
+
+test "another language's words aren't heard" {
+  var state = State {}
+  for language in ["e", "en-gb", "es"] {
+    state.words.put((language, "red"), Word { spelling: "red", meanings: [Meaning {}] })
+  }
+
+  expect unlisted_words(state, "en", "Find the red cup", ["cup"]) == []
+}
