@@ -5,6 +5,11 @@
   every released round has one answer under the recorded meanings, and not as of when. We take the
   safer reading: the meaning is always accepted, and a release that it spoils is held back from the
   game until it's sound again. The same goes for new tags and a larger minimum difference.
+- **Which of a text's words count?** The child hears them all, so a round needs one answer by the
+  words that its translation lists, and again with every other recorded word that's in its text. A
+  word that isn't recorded counts for nothing, since we can't tell "the" from a forgotten "red". So
+  recording "can" holds back "Can you find the cup?", until the translator records "can you" with
+  the meaning `{}` and lists it, or rewords the text, and the pack is released again.
 - **What is a size?** We take it as a number from 1 to 100, the percentage of its card that a picture
   fills. The minimum difference is in those points, and there's one for the whole service.
 - **Does the minimum difference apply to "little" as well as to "smaller"?** We apply it to both. If
@@ -16,7 +21,7 @@
 
 ## Rules that must always hold
 1. A toddler who taps a reasonable picture is never told that it's wrong: in every round that the
-   game is given, exactly one picture fits the request, and that one is the answer.
+   game is given, exactly one picture fits the request as it's spoken, and that one is the answer.
 2. A toddler never has to tell two pictures apart by less than the editor's minimum difference.
 3. Always tapping the same place doesn't win: across a pack, the counts of correct answers in each
    position differ by at most one.
@@ -40,6 +45,9 @@
   recording. A reworded request needs a new translation, and a reworded text a new recording.
 - A translation needs a round with its request, and each of its words has to appear in its text. A
   recording needs a translation with its text.
+- An unlisted word is found by its recorded spelling. In an alphabet with capitals it has to be a whole
+  word, so "cups" isn't "cup". In other scripts it may be any part of the text. A piece of a listed word
+  doesn't count, as with "bear" in "teddy bear". An unlisted word never mends a round.
 - A round with no translations isn't reported as sound.
 - There are at most three proposals, and those most like the picture that they replace come first: by
   kind, then color, then size. The answer is never replaced. A language is left out if its words are
@@ -49,8 +57,8 @@
   recordings until the next one, and each release deals the positions anew. A pack can't be deleted
   while it has one. Its title isn't translated.
 - While a release is held back, its recordings and its approved pictures can still be fetched.
-- Sizes: 2 to 6 pictures in a round, 200 rounds in a pack, 10 kinds and 10 colors on a picture, 8 words
-  in a translation, 100 meanings of a word, 300 characters in a request or a title, and 5 MiB in a
+- Sizes: 2 to 6 pictures in a round, 200 rounds in a pack, 10 kinds and 10 colors on a picture, 8 recorded
+  words in a text, 100 meanings of a word, 300 characters in a request or a title, and 5 MiB in a
   file. A page has up to 200 items, or 20 releases.
 - Quotas: 20,000 pictures, 100,000 rounds, 200,000 words, 500,000 translations, 10,000 packs and
   50 GiB of files.

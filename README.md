@@ -48,7 +48,8 @@ word's *sound* can mean, as with pear and pair.
 
 A picture fits if it has one of the meanings of every word. Doubt counts against the round: a
 comparison rules a picture out only if another beats it by the minimum difference however the words
-are taken. A check reports these problems:
+are taken. A round is checked by the words that its translation lists, and again with any other
+recorded words that are in its text. A check reports these problems:
 
 | Problem | Meaning |
 |-|-|
@@ -57,6 +58,8 @@ are taken. A check reports these problems:
 | `answer_does_not_fit` | The words don't pick out the author's answer |
 | `no_clear_comparison` | The answer has nothing to be compared with, or doesn't win by the minimum |
 | `not_translated`, `unknown_word` | The language lacks the request, or one of its words |
+| `unlisted_word` | The text has a recorded word that the translation doesn't list. The problems after it arise once that's heard too |
+| `too_many_words` | The text has more than 8 recorded words, listed or not |
 | `unknown_picture`, `not_approved` | A picture isn't in the approved collection |
 | `unknown_round`, `different_picture_count` | A pack's round is gone, or isn't as wide as its first |
 

@@ -57,17 +57,14 @@ fn playable(state: State, pack: Id, language: Language) -> GamePack {
 
 spec fn is_sound(state: State, language: Str, release: Release) -> Bool {
   every round in release.rounds {
-    review.is_sound(state, language, round.words, round.pictures, round.answer)
+    review.is_sound(state, language, round.text, round.words, round.pictures, round.answer)
   }
 }
 
 pub fn is_held_back(state: State, language: Str, release: Release) -> Bool {
   claim result == not is_sound(state, language, release)
 
-  release.rounds.any(
-    round => not review.problems(state, language, round.words, round.pictures, round.answer)
-      .is_empty()
-  )
+  release.rounds.any(round => not review.released_problems(state, language, round).is_empty())
 }
 
 spec fn is_copy(shown: GameRound, round: ReleasedRound) -> Bool {

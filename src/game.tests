@@ -1,5 +1,5 @@
 import server/scenarios { anonymous }
-import ./scenes { image, tags_json, voice, with_team }
+import ./scenes { bigger_red_cup, image, tags_json, voice, with_team }
 
 with scenarios
 
@@ -41,6 +41,22 @@ test "a new meaning that makes a released round ambiguous holds the pack back" {
     expect anonymous().get(cups).text_at("error") == "held_back"
     team.define("en", "blue", `{"color":"blue"},{"color":"navy"}`)
     expect anonymous().get(cups).body == released
+  })
+}
+
+test "a word of a released text that's recorded later holds the pack back, if it spoils a round" {
+  with_team(team => {
+    team.draft_bigger_red_cup(["blue-cup-80", "red-cup-50", "red-cup-25"])
+    expect team.editor.post(cups, "").status() == 201
+    team.define("en", "find", `{}`)
+    expect anonymous().get(cups).status() == 200
+
+    // It's the released text that counts, whatever the translation says by now.
+    team.translate("en", bigger_red_cup, "Find the bigger cup", ["bigger", "cup"])
+    team.define("en", "red", `{"color":"red"}`)
+    expect anonymous().get(cups).text_at("error") == "held_back"
+    report = team.author.get("{cups}/check")
+    expect [0, 1].map(at => report.text_at("rounds.0.problems.{at}.word")) == ["find", "red"]
   })
 }
 

@@ -50,7 +50,7 @@ fn check_release(
     access.admit(state, caller.id)
     var rounds = List<RoundProblems>()
     for round in error.found(state.releases.get((pack, language))).rounds {
-      problems = review.problems(state, language, round.words, round.pictures, round.answer)
+      problems = review.released_problems(state, language, round)
       if not problems.is_empty() { rounds.push(RoundProblems { round: round.id, problems }) }
     }
 

@@ -28,6 +28,16 @@ test "a pack isn't released in a language where it's ambiguous or silent" {
   })
 }
 
+test "a pack isn't released if a word that's spoken, but not listed, points to a wrong picture" {
+  with_team(team => {
+    team.define("en", "red", `{"color":"red"}`)
+    team.draft_bigger_red_cup(["blue-cup-80", "red-cup-50", "red-cup-25"])
+    expect team.editor.post("/releases/cups/en", "").json_at("report.rounds.0.problems.0")
+      == `{"problem":"unlisted_word","word":"red"}`
+    expect team.editor.get("/releases/cups/en").status() == 404
+  })
+}
+
 test "a released pack can't be deleted until it's withdrawn" {
   with_team(team => {
     team.prepare_cups(1)

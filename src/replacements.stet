@@ -35,10 +35,13 @@ fn propose(caller: SignedIn<Text>, request: Request, id: Id, scope: Scope) -> Re
     var languages = List<Text>(), prompts = List<Prompt>()
     for language in scope.languages(state, round) {
       translation = state.translations.get((round.request, language)) else continue
-      prompt = review.prompt_for(state, language, translation.words) else continue
-      if not fit.is_described(prompt, answer.tags, answer.tags.size) { continue }
+      heard = review.prompts_for(state, language, translation.text, translation.words) else continue
+      if not heard.all(prompt => fit.is_described(prompt, answer.tags, answer.tags.size)) {
+        continue
+      }
+
       languages.push(language)
-      prompts.push(prompt)
+      prompts += heard
     }
 
     if languages.is_empty() { return Replacements {} }

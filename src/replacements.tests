@@ -43,3 +43,16 @@ test "a language that no swap can help doesn't hold up the others" {
     expect found.json_at("languages") == `["en","ja"]` and found.int_at("proposals.size") == 1
   })
 }
+
+test "a proposal also suits the words that the translation doesn't list" {
+  with_team(team => {
+    team.draft_bigger_red_cup(["red-cup-80", "blue-cup-50"])
+    team.define("en", "red", `{"color":"red"}`)
+    team.add_pictures(["green-cup-50", "red-cup-25"])
+    expect team.author.get("/rounds/bigger/replacements").json_at("proposals")
+      == `[{"others":["red-cup-25"],"swaps":[{"remove":"blue-cup-50","add":"red-cup-25"}]}]`
+
+    team.define("en", "red", `{"color":"crimson"}`)
+    expect team.author.get("/rounds/bigger/replacements").body == `{"languages":[],"proposals":[]}`
+  })
+}

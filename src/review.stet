@@ -6,11 +6,15 @@ import ./fairness
 import ./fit { Flaw }
 import ./meanings { Meaning, Prompt, Tags, Word }
 import ./names { Id, Spelling }
-import ./state { Round, State }
+import ./release { ReleasedRound }
+import ./speech
+import ./state { max_words, Round, State }
 
 pub type ProblemKind =
   | not_translated
   | unknown_word
+  | unlisted_word  // The problems after it arise once such words are heard too.
+  | too_many_words
   | unknown_picture
   | not_approved
   | answer_does_not_fit
@@ -33,42 +37,81 @@ pub data Problem is Json {
 pub fn draft_problems(state: State, language: Str, round: Round) -> List<Problem> {
   translation = state.translations.get((round.request, language))
     else return [Problem { problem: :not_translated }]
-  problems(state, language, translation.words, round.pictures_with_answer_at(0), 0)
+  problems(
+    state,
+    language,
+    translation.text,
+    translation.words,
+    round.pictures_with_answer_at(0),
+    0,
+  )
+}
+
+pub fn released_problems(state: State, language: Str, round: ReleasedRound) -> List<Problem> {
+  problems(state, language, round.text, round.words, round.pictures, round.answer)
 }
 
 pub spec fn is_sound(
   state: State,
   language: Str,
+  text: Str,
   words: [Spelling],
   ids: [Id],
   answer: Int,
 ) -> Bool {
   (every id in ids { state.pictures.row(id)?.status == :approved })
-    and prompt_for(state, language, words) is some(prompt)
+    and prompts_for(state, language, text, words) is some(prompts)
     and tags_for(state, ids) is some(pictures)
-    and fairness.has_one_answer(prompt, pictures, answer)
+    and every prompt in prompts { fairness.has_one_answer(prompt, pictures, answer) }
 }
 
-pub fn problems(
+fn problems(
   state: State,
   language: Str,
+  text: Str,
   words: [Spelling],
   ids: [Id],
   answer: Size,
 ) -> List<Problem> {
   require answer < ids.size
-  claim result.is_empty() == is_sound(state, language, words, ids, answer)
+  claim result.is_empty() == is_sound(state, language, text, words, ids, answer)
 
-  var found = missing_words(state, language, words) + unapproved_pictures(state, ids)
-  if prompt_for(state, language, words) is some(prompt) and tags_for(state, ids) is some(pictures) {
-    found += fit.flaws(prompt, pictures, answer).map(flaw => explain(flaw, prompt, ids, pictures))
+  found = unapproved_pictures(state, ids)
+  prompts = prompts_for(state, language, text, words)
+    else return word_problems(state, language, words) + found
+  pictures = tags_for(state, ids) else return found
+  for prompt in prompts {
+    flaws = fit.flaws(prompt, pictures, answer)
+    if flaws.is_empty() { continue }
+    unlisted = prompt.words[words.size..].map(word => Problem {
+      problem: :unlisted_word,
+      word: word.spelling,
+    })
+
+    return found + unlisted + flaws.map(flaw => explain(flaw, prompt, ids, pictures))
   }
 
   found
 }
 
+// The ways of hearing a text that each have to leave one answer. The first has just the listed
+// words. If the text has other recorded words, the second has those too, after the listed ones. It
+// doesn't replace the first, since a word that was only found by its spelling may not be meant, and
+// so mustn't be what rules a picture out.
+//
+// Returns none if a listed word hasn't been recorded, or there are too many words in all.
+pub fn prompts_for(state: State, language: Str, text: Str, words: [Spelling]) -> List<Prompt>? {
+  listed = try prompt_for(state, language, words)
+  keys = speech.unlisted_words(state, language, text, words)
+  if keys.is_empty() { return [listed] }
+  if words.size + keys.size > max_words { return none }
+
+  unlisted = keys.map(key => state.words.get((language, key)) else panic("it was just found"))
+  [listed, Prompt { ..listed, words: listed.words + unlisted }]
+}
+
 // Returns none if one of the words hasn't been recorded.
-pub fn prompt_for(state: State, language: Str, spellings: [Spelling]) -> Prompt? {
+fn prompt_for(state: State, language: Str, spellings: [Spelling]) -> Prompt? {
   claim (result is none)
     == any spelling in spellings { recorded(state, language, spelling) is none }
   claim if result is some(prompt) {
@@ -99,10 +142,11 @@ fn tags_for(state: State, ids: [Id]) -> List<Tags>? {
   pictures
 }
 
-fn missing_words(state: State, language: Str, words: [Spelling]) -> List<Problem> {
-  words
-    .filter(word => recorded(state, language, word) is none)
-    .map(word => Problem { problem: :unknown_word, word })
+// Says why `prompts_for` returned none.
+fn word_problems(state: State, language: Str, words: [Spelling]) -> List<Problem> {
+  missing = words.filter(word => recorded(state, language, word) is none)
+  if missing.is_empty() { return [Problem { problem: :too_many_words }] }
+  missing.map(word => Problem { problem: :unknown_word, word })
 }
 
 fn unapproved_pictures(state: State, ids: [Id]) -> List<Problem> {

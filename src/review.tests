@@ -1,5 +1,5 @@
 import server/scenarios
-import ./scenes { Team, with_team }
+import ./scenes { Team, bigger_red_cup, with_team }
 
 with scenarios
 
@@ -70,5 +70,59 @@ test "a picture that fits gets one reason for each word" {
     expect problems_in(team, "little", "en")
       == `[{"problem":"also_fits","picture":"red-cup-40",`
         + `"because":[{"word":"little","meaning":{"min_size":1,"max_size":40}}]}]`
+  })
+}
+
+test "a word that the translation doesn't list is still heard" {
+  with_team(team => {
+    team.draft_bigger_red_cup(["blue-cup-80", "red-cup-50", "red-cup-25"])
+    team.define("en", "red", `{"color":"red"}`)
+    problems = json.decode<List<Problem>>(problems_in(team, "bigger", "en"))
+    expect problems.map(it => (it.problem, it.word else it.picture else ""))
+      == [(:unlisted_word, "red"), (:answer_does_not_fit, ""), (:also_fits, "red-cup-50")]
+  })
+}
+
+test "an unlisted word that agrees with the answer is no problem" {
+  with_team(team => {
+    team.draft_bigger_red_cup(["red-cup-80", "red-cup-50", "blue-cup-25"])
+    team.define("en", "red", `{"color":"red"}`)
+    expect problems_in(team, "bigger", "en") == "[]"
+  })
+}
+
+// It may only look like the recorded word, as the "can" in "Can you find it?" does.
+test "an unlisted word isn't trusted to rule a picture out" {
+  with_team(team => {
+    team.draft_bigger_red_cup(["red-cup-50", "blue-cup-80", "red-cup-25"])
+    team.define("en", "red", `{"color":"red"}`)
+    expect team.author.get("/rounds/bigger/check").json_at("sound") == "false"
+    team.translate("en", bigger_red_cup, bigger_red_cup, ["bigger", "red", "cup"])
+    expect team.author.get("/rounds/bigger/check").json_at("sound") == "true"
+  })
+}
+
+test "a word that only looks like a recorded one is set aside by listing a phrase around it" {
+  with_team(team => {
+    team.draft_blue_cup()
+    team.define("en", "can", `{"kind":"can"}`)
+    team.translate("en", "Find the blue cup", "Can you find the blue cup?", ["blue", "cup"])
+    expect problems_in(team, "blue", "en")
+      == `[{"problem":"unlisted_word","word":"can"},{"problem":"answer_does_not_fit"}]`
+
+    team.define("en", "can you", `{}`)
+    team.translate("en", "Find the blue cup", "Can you find the blue cup?", ["can you", "blue"])
+    expect problems_in(team, "blue", "en") == "[]"
+  })
+}
+
+test "a text may have eight recorded words, listed or not" {
+  with_team(team => {
+    team.draft_blue_cup()
+    team.translate("en", "Find the blue cup", "a b c d e f g blue cup", ["blue", "cup"])
+    for word in ["a", "b", "c", "d", "e", "f"] { team.define("en", word, `{}`) }
+    expect problems_in(team, "blue", "en") == "[]"
+    team.define("en", "g", `{}`)
+    expect problems_in(team, "blue", "en") == `[{"problem":"too_many_words"}]`
   })
 }

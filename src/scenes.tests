@@ -91,6 +91,20 @@ pub fn Team.draft_blue_cup(self) {
   @translate("ja", "Find the blue cup", "あおいコップはどれ?", ["あおい", "コップ"])
 }
 
+pub const bigger_red_cup = "Find the bigger red cup"
+
+// Drafts and records "bigger", and the pack "cups" of that round. Its translation doesn't list
+// "red", which has no meanings yet.
+pub fn Team.draft_bigger_red_cup(self, pictures: [Text]) {
+  @add_pictures(pictures.map(id => id[..]))
+  @draft_round("bigger", bigger_red_cup, pictures)
+  @define("en", "bigger", `{"compare":"bigger"}`)
+  @define("en", "cup", `{"kind":"cup"}`)
+  @translate("en", bigger_red_cup, bigger_red_cup, ["bigger", "cup"])
+  @record("en", bigger_red_cup)
+  @save_pack("cups", ["bigger"])
+}
+
 // The start of an Ogg file, made different for each text.
 pub fn voice(text: Str) -> Text { "OggS, a voice saying {text}" }
 

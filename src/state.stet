@@ -42,10 +42,13 @@ pub RoundIndexes is store.Indexes<Text, Round> {
   fn add_keys(edit self, _id: Text, round: Round) { @request.add(round.request) }
 }
 
-// `text` is what the child hears, and `words` are those in it that pick out the picture.
+// `text` is what the child hears, and `words` are those in it that pick out the picture, according
+// to its translator.
 pub data Translation { text: Line, words: Spellings }
 
-pub type Spellings = List<Spelling> where 1 <= it.size <= 8, "must have 1 to 8 words"
+pub const max_words = 8
+
+pub type Spellings = List<Spelling> where 1 <= it.size <= max_words, "must have 1 to 8 words"
 
 pub data TranslationIndexes { language: store.Index<Text>, spoken: store.Index<(Text, Text)> }
 

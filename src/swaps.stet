@@ -13,7 +13,8 @@ pub data Drafted { id: Id, tags: Tags? }
 // The round's wrong pictures after some have been swapped, in the same order.
 pub data Proposal { others: List<Candidate> }
 
-// `prompts` has the request in each language, and `collection` the pictures to choose from.
+// `prompts` has the ways of hearing the request in each language, and `collection` the pictures to
+// choose from.
 pub data Puzzle {
   prompts: List<Prompt>,
   answer: Candidate,
