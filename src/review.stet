@@ -101,13 +101,48 @@ fn problems(
 //
 // Returns none if a listed word hasn't been recorded, or there are too many words in all.
 pub fn prompts_for(state: State, language: Str, text: Str, words: [Spelling]) -> List<Prompt>? {
+  claim (result is none)
+    == ((any word in words { recorded(state, language, word) is none })
+      or words.size + speech.unlisted_words(state, language, text, words).size > max_words)
+
+  claim if result is some(prompts) {
+    1 <= prompts.size <= 2
+      and prompt_for(state, language, words) == some(prompts[0])
+      and hears_everything(state, language, text, words, prompts[prompts.size - 1])
+  }
+
   listed = try prompt_for(state, language, words)
   keys = speech.unlisted_words(state, language, text, words)
-  if keys.is_empty() { return [listed] }
   if words.size + keys.size > max_words { return none }
+  if keys.is_empty() { return [listed] }
 
   unlisted = keys.map(key => state.words.get((language, key)) else panic("it was just found"))
   [listed, Prompt { ..listed, words: listed.words + unlisted }]
+}
+
+// The prompt has the listed words, then each other recorded word in the text, and no more.
+spec fn hears_everything(
+  state: State,
+  language: Str,
+  text: Str,
+  words: [Spelling],
+  prompt: Prompt,
+) -> Bool {
+  prompt.min_difference == state.min_difference
+    and prompt.words.size >= words.size
+    and (every at, spelling in words {
+      recorded(state, language, spelling) == some(prompt.words[at])
+    })
+    and (every key: Text {
+      if state.words.row((language, key)) is some(word) and speech.is_unlisted(text, words, key) {
+        prompt.words.has(word)
+      }
+    })
+    and every word in prompt.words[words.size..] {
+      any key: Text {
+        state.words.row((language, key)) == some(word) and speech.is_unlisted(text, words, key)
+      }
+    }
 }
 
 // Returns none if one of the words hasn't been recorded.

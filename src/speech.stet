@@ -4,32 +4,116 @@ import unicode
 import ./names { Spelling }
 import ./state { State }
 
+// The word that's filed under `key` is spoken somewhere in the text, other than in a listed word.
+pub spec fn is_unlisted(text: Str, listed: [Spelling], key: Str) -> Bool {
+  stands_apart(unicode.name_key(text), keys_of(listed), key)
+}
+
+spec fn stands_apart(spoken: Str, listed: [Text], key: Str) -> Bool {
+  any start in 0..spoken.size { stands_apart_at(spoken, listed, key, start) }
+}
+
+spec fn stands_apart_at(spoken: Str, listed: [Text], key: Str, start: Int) -> Bool {
+  key.size > 0
+    and appears_at(spoken, key, start)
+    and is_edge(spoken, start)
+    and is_edge(spoken, start + key.size)
+    and not lies_within(spoken, listed, start, start + key.size)
+}
+
+spec fn lies_within(spoken: [u8], listed: [Text], start: Int, end: Int) -> Bool {
+  any word in listed {
+    any at in 0..start + 1 { appears_at(spoken, word, at) and end <= at + word.size }
+  }
+}
+
 // Returns their keys in `state.words`, in the order that they're spoken.
 pub fn unlisted_words(state: State, language: Str, text: Str, listed: [Spelling]) -> List<Text> {
-  find_unlisted(state, language, unicode.name_key(text), listed.map(word => unicode.name_key(word)))
+  claim every key: Text {
+    result.has(key)
+      == (state.words.row((language, key)) is not none and is_unlisted(text, listed, key))
+  }
+
+  claim result.all_distinct(key => key)
+
+  find_unlisted(state, language, unicode.name_key(text), keys_of(listed))
 }
+
+fn keys_of(words: [Spelling]) -> List<Text> { words.map(word => unicode.name_key(word)) }
 
 // A language may have 200,000 words, so this looks up the parts of the text.
 fn find_unlisted(state: State, language: Str, spoken: Str, listed: [Text]) -> List<Text> {
+  claim every key: Text {
+    result.has(key)
+      == (state.words.row((language, key)) is not none and stands_apart(spoken, listed, key))
+  }
+
+  claim result.all_distinct(key => key)
+
   var found = List<Text>()
   for start in 0..spoken.size {
-    if not is_edge(spoken, start) { continue }
-    for end in start + 1..spoken.size + 1 {
-      if not is_edge(spoken, end) { continue }
-      part = spoken[start..end]
-      if state.words.count_prefix((language, part)) == 0 { break }
-      if state.words.has((language, part)) and not is_covered(spoken, listed, start, end) {
-        found.push_unique(part)
-      }
+    invariant every key: Text {
+      found.has(key)
+        == (state.words.row((language, key)) is not none
+          and any at in 0..start { stands_apart_at(spoken, listed, key, at) })
+    }
+
+    for key in starting_at(state, language, spoken, listed, start) { found.push_unique(key) }
+  }
+
+  found
+}
+
+fn starting_at(
+  state: State,
+  language: Str,
+  spoken: Str,
+  listed: [Text],
+  start: Size,
+) -> List<Text> {
+  require start < spoken.size
+  claim every key: Text {
+    result.has(key)
+      == (state.words.row((language, key)) is not none
+        and stands_apart_at(spoken, listed, key, start))
+  }
+
+  var found = List<Text>()
+  if not is_edge(spoken, start) { return found }
+  for end in start + 1..spoken.size + 1 {
+    invariant every key: Text {
+      found.has(key)
+        == (state.words.row((language, key)) is not none
+          and stands_apart_at(spoken, listed, key, start)
+          and start + key.size < end)
+    }
+
+    if not is_edge(spoken, end) { continue }
+    part = spoken[start..end]
+    if not begins_a_word(state, language, part) { break }
+    if state.words.has((language, part)) and not is_covered(spoken, listed, start, end) {
+      found.push(part)
     }
   }
 
   found
 }
 
+fn begins_a_word(state: State, language: Str, part: Str) -> Bool {
+  claim every key: Text {
+    if state.words.row((language, key)) is not none and key.starts_with(part) { result }
+  }
+
+  state.words.count_prefix((language, part)) > 0
+}
+
 // Whether a word can start or end at this byte. The alphabets that have capitals put spaces between
 // their words, so there's no "bus" in "Busca". In any other script, a word may be anywhere.
 fn is_edge(spoken: Str, at: Int) -> Bool {
+  claim if at == 0 or at == spoken.size or spoken.get(at) == ' ' or spoken.get(at - 1) == ' ' {
+    result
+  }
+
   if not spoken.is_boundary(at) { return false }
   var before = spoken[..at], after = spoken[at..]
   not (has_case(before.next_back()) and has_case(after.next_char()))
@@ -41,6 +125,9 @@ fn has_case(character: Char?) -> Bool {
 
 // Whether these bytes are a listed word or a piece of one, as "bear" is of "teddy bear".
 fn is_covered(spoken: [u8], listed: [Text], start: Size, end: Size) -> Bool {
+  require start <= spoken.size
+  claim result == lies_within(spoken, listed, start, end)
+
   for word in listed {
     for at in max(end - word.size, 0)..start + 1 {
       if spoken[at..].starts_with(word) { return true }
