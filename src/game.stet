@@ -4,6 +4,7 @@ import json { Json }
 import server/attachments
 import server/http { Anyone, Request }
 import server/verbs { Verbs }
+import ./media { Media }
 import ./names { Id, Language }
 import ./positions { are_balanced }
 import ./release { Release, ReleasedRound }
@@ -41,8 +42,10 @@ fn playable(state: State, pack: Id, language: Language) -> GamePack {
     == (state.releases.row((pack, language)) is some(saved) and is_sound(state, language, saved))
   claim if succeeds {
     state.releases.row((pack, language)) is some(saved)
+      and result.release == saved.id
+      and result.title == saved.title
       and result.rounds.size == saved.rounds.size
-      and (every at, round in result.rounds { is_copy(round, saved.rounds[at]) })
+      and (every at, round in result.rounds { is_copy(round, saved.rounds[at], pack, language) })
       and are_balanced(result.rounds.map(round => round.answer), saved.width)
   }
 
@@ -51,7 +54,7 @@ fn playable(state: State, pack: Id, language: Language) -> GamePack {
     fail error.conflict("This pack is being corrected.", code: "held_back")
   }
 
-  rounds = release.rounds.map(round => for_game(round, "/releases/{pack}/{language}"))
+  rounds = release.rounds.map(round => for_game(round, pack, language))
   GamePack { release: release.id, released_at: release.released_at, title: release.title, rounds }
 }
 
@@ -67,15 +70,23 @@ pub fn is_held_back(state: State, language: Str, release: Release) -> Bool {
   release.rounds.any(round => not review.released_problems(state, language, round).is_empty())
 }
 
-spec fn is_copy(shown: GameRound, round: ReleasedRound) -> Bool {
-  shown.text == round.text
+// Each link is to this release, and names the picture that it's beside or the round's own
+// recording.
+spec fn is_copy(shown: GameRound, round: ReleasedRound, pack: Id, language: Language) -> Bool {
+  shown.id == round.id
+    and shown.text == round.text
     and shown.answer == round.answer
     and shown.pictures.map(picture => picture.id) == round.pictures
+    and (every picture in shown.pictures {
+      picture.url == "/releases/{pack}/{language}/pictures/{picture.id}"
+    })
+    and shown.recording == "/releases/{pack}/{language}/recordings/{round.recording.file.sha256}"
 }
 
-fn for_game(round: ReleasedRound, base: Str) -> GameRound {
-  claim is_copy(result, round)
+fn for_game(round: ReleasedRound, pack: Id, language: Language) -> GameRound {
+  claim is_copy(result, round, pack, language)
 
+  base = "/releases/{pack}/{language}"
   GameRound {
     id: round.id,
     text: round.text,
@@ -93,15 +104,23 @@ fn show_picture(
   language: Language,
   id: Id,
 ) {
-  image = database.read(request, state => {
-    release = error.found(state.releases.get((pack, language)))
-    picture = error.found(state.pictures.get(id))
-    is_released = release.rounds.any(round => round.pictures.has(id))
-    if not is_released or picture.status != :approved { fail error.not_found() }
-    picture.image
-  })
-
+  image = database.read(request, state => released_image(state, pack, language, id))
   attachments.show(request, database.upload_folder(), image.file, image.media_type, edit out)
+}
+
+// A picture's link leads to that picture's own image, just while it's released and approved.
+fn released_image(state: State, pack: Id, language: Language, id: Id) -> Media {
+  claim succeeds
+    == (state.pictures.row(id)?.status == :approved
+      and state.releases.row((pack, language)) is some(saved)
+      and any round in saved.rounds { round.pictures.has(id) })
+  claim if succeeds { state.pictures.row(id)?.image == some(result) }
+
+  release = error.found(state.releases.get((pack, language)))
+  picture = error.found(state.pictures.get(id))
+  is_released = release.rounds.any(round => round.pictures.has(id))
+  if not is_released or picture.status != :approved { fail error.not_found() }
+  picture.image
 }
 
 fn play_recording(
@@ -112,12 +131,24 @@ fn play_recording(
   language: Language,
   sha256: Str,
 ) {
-  sound = database.read(request, state => {
-    release = error.found(state.releases.get((pack, language)))
-    round = release.rounds.first_where(it => it.recording.file.sha256 == sha256)
-      else fail error.not_found()
-    round.recording
-  })
-
+  sound = database.read(request, state => released_recording(state, pack, language, sha256))
   attachments.show(request, database.upload_folder(), sound.file, sound.media_type, edit out)
+}
+
+// A recording's link leads to one of the release's own files that has that hash, and so those
+// bytes.
+fn released_recording(state: State, pack: Id, language: Language, sha256: Str) -> Media {
+  claim succeeds
+    == (state.releases.row((pack, language)) is some(saved)
+      and any round in saved.rounds { round.recording.file.sha256 == sha256 })
+  claim if succeeds {
+    result.file.sha256 == sha256
+      and state.releases.row((pack, language)) is some(saved)
+      and any round in saved.rounds { round.recording == result }
+  }
+
+  release = error.found(state.releases.get((pack, language)))
+  round =
+    release.rounds.first_where(it => it.recording.file.sha256 == sha256) else fail error.not_found()
+  round.recording
 }

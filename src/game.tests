@@ -1,5 +1,5 @@
 import server/scenarios { anonymous }
-import ./scenes { bigger_red_cup, image, tags_json, voice, with_team }
+import ./scenes { Team, bigger_red_cup, image, tags_json, voice, with_team }
 
 with scenarios
 
@@ -14,6 +14,75 @@ test "the game gets balanced rounds, whose links lead to the right picture and v
       expect anonymous().get(round.pictures[round.answer].url).body == image("blue-cup-50")
       expect anonymous().get(round.recording).body == voice("Find the blue cup")
     }
+  })
+}
+
+// Drafts, translates and records a round that asks for the first picture. Every language gets its
+// own text, as in "es: blue cup".
+fn draft_in_two_languages(team: Team, pictures: [Text]) {
+  [color, kind, _] = pictures[0].split('-').list() else panic("an id has three parts")
+  request = "{color} {kind}"
+  team.draft_round(pictures[0], request, pictures)
+  for language in ["en", "es"] {
+    team.define(language, color, "\{\"color\":\"{color}\"}")
+    team.define(language, kind, "\{\"kind\":\"{kind}\"}")
+    team.translate(language, request, "{language}: {request}", [color, kind])
+    team.record(language, "{language}: {request}")
+  }
+}
+
+test "every link of every round leads to its own picture or voice, in each pack and language" {
+  with_team(team => {
+    drafts: List<List<Text>> = [
+      ["blue-cup-50", "red-cup-50", "blue-hat-50"],
+      ["red-hat-50", "blue-hat-50", "red-ball-50"],
+      ["red-cup-50", "green-cup-50", "blue-cup-50"],
+      ["green-ball-50", "red-ball-50", "green-hat-50"],
+    ]
+    team.add_pictures(Set.of(drafts.flat_map(it => it)).keys().map(id => id[..]))
+    for pictures in drafts { draft_in_two_languages(team, pictures) }
+
+    packs = [("first", drafts[..3]), ("second", drafts[2..])]
+    for (pack, rounds) in packs {
+      team.save_pack(pack, rounds.map(pictures => pictures[0]))
+      for language in ["en", "es"] {
+        expect team.editor.post("/releases/{pack}/{language}", "").status() == 201
+      }
+    }
+
+    for (pack, rounds) in packs {
+      for language in ["en", "es"] {
+        shown = json.decode<GamePack>(anonymous().get("/releases/{pack}/{language}").body).rounds
+        expect shown.size == rounds.size
+        for at, round in shown { expect_round(round, language, rounds[at]) }
+      }
+    }
+  })
+}
+
+fn expect_round(round: GameRound, language: Str, drafted: [Text]) {
+  expect round.id == drafted[0] and round.pictures[round.answer].id == drafted[0]
+  expect round.text == "{language}: {drafted[0].trim_suffix("-50").replace("-", " ")}"
+  expect round.pictures.map(picture => "{picture.id}").sorted() == drafted.sorted()
+
+  sound = anonymous().get(round.recording)
+  expect sound.body == voice(round.text) and sound.header("content-type") == "audio/ogg"
+  for picture in round.pictures {
+    shown = anonymous().get(picture.url)
+    expect shown.body == image(picture.id) and shown.header("content-type") == "image/gif"
+  }
+}
+
+test "a link that the game already has never plays the voice of a later release" {
+  with_team(team => {
+    team.release_cups(1)
+    earlier = anonymous().get(cups).text_at("rounds.0.recording")
+    team.translate("en", "Find the blue cup", "Tap the blue cup", ["blue", "cup"])
+    team.record("en", "Tap the blue cup")
+    expect team.editor.post(cups, "").status() == 201
+    expect anonymous().get(earlier).status() == 404
+    later = anonymous().get(cups).text_at("rounds.0.recording")
+    expect anonymous().get(later).body == voice("Tap the blue cup")
   })
 }
 
