@@ -38,7 +38,7 @@ pub fn Release.new(
 ) -> Release {
   proved require every round in rounds { round.pictures.size == width }
   proved require are_balanced(rounds.map(round => round.answer), width)
-  claim result.rounds == old rounds
+  claim result.id == id and result.title == title and result.rounds == old rounds
 
   Release { id, released_at, title, width, rounds }
 }

@@ -23,16 +23,14 @@ data NotReady is Json { error: Text, message: Text, report: PackReport }
 fn publish(caller: SignedIn<Text>, request: Request, pack: Id, language: Language) -> Response {
   database.write(request, caller, (state, tx) => {
     access.permit(state, tx, :decide)
-    draft = error.found(state.packs.get(pack))
-    report = pack_review.report(state, draft, language)
+    var rng = random.new(Random.below(Int.max_value()))
+    report = release_if_ready(edit state, pack, language, tx.new_id(), tx.now, edit rng)
     if not report.ready {
       message = "The pack isn't ready in that language."
       return http.json(409, json.encode(NotReady { error: "not_ready", message, report }))
     }
 
-    var rng = random.new(Random.below(Int.max_value()))
-    made = lay_out(state, draft, language, tx.new_id(), tx.now, edit rng)
-    state.releases.put((pack, language), made)
+    made = state.releases.get((pack, language)) else panic("a ready pack is released")
     answers_by_position =
       List.filled_by(made.width, at => made.rounds.count(round => round.answer == at))
     http.json_of(201, Released {
@@ -43,7 +41,40 @@ fn publish(caller: SignedIn<Text>, request: Request, pack: Id, language: Languag
   })
 }
 
-// The pack's report has to be ready.
+// A pack is released exactly when its rounds are sound, equally wide and recorded.
+fn release_if_ready(
+  edit state: State,
+  pack: Id,
+  language: Language,
+  id: Str,
+  now: Moment,
+  edit rng: random.Rng,
+) -> PackReport {
+  claim succeeds == ((old state).packs.row(pack) is not none)
+  claim if succeeds and (old state).packs.row(pack) is some(draft) {
+    result.ready == pack_review.is_ready(old state, draft, language)
+      and if result.ready {
+        state.releases.row((pack, language)) is some(made)
+          and made.id == id
+          and is_release_of(old state, draft, language, made)
+      }
+  }
+
+  // Nothing else changes, and a refusal leaves the last release as it was.
+  claim identical(state, State { ..old state, releases: state.releases })
+  claim state.releases.differs_only_at((old state).releases, (pack, language))
+  claim if fails or not result.ready { identical(state, old state) }
+
+  draft = error.found(state.packs.get(pack))
+  report = pack_review.report(state, draft, language)
+  if report.ready {
+    made = lay_out(state, draft, language, id, now, edit rng)
+    state.releases.put((pack, language), made)
+  }
+
+  report
+}
+
 fn lay_out(
   state: State,
   pack: Pack,
@@ -52,8 +83,9 @@ fn lay_out(
   now: Moment,
   edit rng: random.Rng,
 ) -> Release {
-  claim result.rounds.size == pack.rounds.size
-  claim every at, round in result.rounds { is_faithful(state, language, pack.rounds[at], round) }
+  proved require pack_review.is_ready(state, pack, language)
+  claim result.id == id and is_release_of(state, pack, language, result)
+  claim never panics
 
   first = state.rounds.get(pack.rounds[0]) else panic("a ready pack's rounds exist")
   width = first.others.size + 1
@@ -66,10 +98,17 @@ fn lay_out(
   Release(id, now, pack.title, width, rounds)
 }
 
+spec fn is_release_of(state: State, pack: Pack, language: Str, made: Release) -> Bool {
+  made.title == pack.title
+    and made.rounds.size == pack.rounds.size
+    and every at, round in made.rounds { is_faithful(state, language, pack.rounds[at], round) }
+}
+
 // The released round has the draft's pictures and answer, its translation, and the recording of
 // that very text.
 spec fn is_faithful(state: State, language: Str, id: Id, released: ReleasedRound) -> Bool {
-  state.rounds.row(id) is some(draft)
+  released.id == id
+    and state.rounds.row(id) is some(draft)
     and released.pictures[released.answer] == draft.answer
     and released.pictures.without(released.answer) == draft.others
     and state.translations.row((draft.request, language)) is some(translation)

@@ -38,6 +38,35 @@ test "a pack isn't released if a word that's spoken, but not listed, points to a
   })
 }
 
+test "any one fault in a pack's last round stops its release, until it's mended" {
+  with_team(team => {
+    team.prepare_cups(2)
+    team.draft_picture("pink-cup-50")
+    team.draft_round("other", "Tap the blue cup", ["blue-cup-50", "red-cup-50"])
+    team.translate("en", "Tap the blue cup", "Tap the blue cup", ["blue", "cup"])
+    cups: List<Text> = ["blue-cup-50", "red-cup-50", "green-cup-50"]
+    faults: List<(Text, List<Text>, Text)> = [
+      ("Find the blue cup", cups.reversed(), "answer_does_not_fit"),
+      ("Find the blue cup", cups[..2], "different_picture_count"),
+      ("Find the blue cup", cups[..2] + ["pink-cup-50"], "not_approved"),
+      ("Find the blue cup", cups[..2] + ["gone"], "unknown_picture"),
+      ("Where's the blue cup?", cups, "not_translated"),
+      ("Tap the blue cup", cups, `"missing":["Tap the blue cup"]`),
+    ]
+    for (request, pictures, reason) in faults {
+      team.draft_round("blue-1", request, pictures)
+      refused = team.editor.post("/releases/cups/en", "")
+      expect refused.status() == 409 and refused.json_at("report").contains(reason)
+      expect team.editor.get("/releases/cups/en").status() == 404
+    }
+
+    team.record("en", "Tap the blue cup")
+    expect team.editor.post("/releases/cups/en", "").int_at("recordings") == 2
+    expect team.editor.get("/releases/cups/en").status() == 200
+    expect team.editor.post("/releases/hats/en", "").status() == 404
+  })
+}
+
 test "a released pack can't be deleted until it's withdrawn" {
   with_team(team => {
     team.prepare_cups(1)

@@ -34,7 +34,14 @@ pub data Problem is Json {
   because: List<Reason>? = none,
 }
 
+pub spec fn is_sound_draft(state: State, language: Str, round: Round) -> Bool {
+  state.translations.row((round.request, language)) is some(said)
+    and is_sound(state, language, said.text, said.words, [round.answer] + round.others, 0)
+}
+
 pub fn draft_problems(state: State, language: Str, round: Round) -> List<Problem> {
+  claim result.is_empty() == is_sound_draft(state, language, round)
+
   translation = state.translations.get((round.request, language))
     else return [Problem { problem: :not_translated }]
   problems(
