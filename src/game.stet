@@ -58,7 +58,7 @@ fn playable(state: State, pack: Id, language: Language) -> GamePack {
   GamePack { release: release.id, released_at: release.released_at, title: release.title, rounds }
 }
 
-spec fn is_sound(state: State, language: Str, release: Release) -> Bool {
+pub spec fn is_sound(state: State, language: Str, release: Release) -> Bool {
   every round in release.rounds {
     review.is_sound(state, language, round.text, round.words, round.pictures, round.answer)
   }

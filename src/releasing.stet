@@ -5,10 +5,12 @@ import random
 import server/http { Request, Response, SignedIn }
 import server/verbs { Verbs }
 import ./access
+import ./game
 import ./names { Id, Language }
 import ./pack_review { PackReport }
 import ./positions
 import ./release { Release, ReleasedRound }
+import ./review
 import ./state { database, Pack, State }
 
 pub fn add_routes(edit router: http.Router<Text>) {
@@ -41,7 +43,8 @@ fn publish(caller: SignedIn<Text>, request: Request, pack: Id, language: Languag
   })
 }
 
-// A pack is released exactly when its rounds are sound, equally wide and recorded.
+// A pack is released exactly when its rounds are sound, equally wide and recorded. What's released
+// then passes the game's check, wherever its answers were dealt.
 fn release_if_ready(
   edit state: State,
   pack: Id,
@@ -57,6 +60,7 @@ fn release_if_ready(
         state.releases.row((pack, language)) is some(made)
           and made.id == id
           and is_release_of(old state, draft, language, made)
+          and game.is_sound(old state, language, made)
       }
   }
 
@@ -85,6 +89,7 @@ fn lay_out(
 ) -> Release {
   proved require pack_review.is_ready(state, pack, language)
   claim result.id == id and is_release_of(state, pack, language, result)
+  claim game.is_sound(state, language, result)
   claim never panics
 
   first = state.rounds.get(pack.rounds[0]) else panic("a ready pack's rounds exist")
@@ -93,6 +98,14 @@ fn lay_out(
   var rounds = List<ReleasedRound>()
   for at, round_id in pack.rounds {
     rounds.push(lay_out_round(state, language, round_id, width, answers[at]))
+  }
+
+  prove every at, round in rounds {
+    review.is_sound(state, language, round.text, round.words, round.pictures, round.answer)
+  } by {
+    if state.rounds.row(pack.rounds[at]) is some(draft) {
+      review.dealt_draft_is_sound(state, language, draft, round)
+    }
   }
 
   Release(id, now, pack.title, width, rounds)
