@@ -1,5 +1,6 @@
 // The stored data, and the rules that every change has to follow. Rows are kept in memory, and each
 // change is synced to a log on disk before its response is sent.
+import unicode
 import server/saved_state { Tx }
 import server/store
 import ./meanings { Difference, Tags, Word }
@@ -174,6 +175,25 @@ pub State is saved_state.Stored {
         and releases.all_changes(before.releases, (_, _, _) => is_editor),
     )
     proved require kept_releases
+
+    kept_voices = tx.keeps_rule(
+      "a round is only released with the recording of its own text, in its own language",
+      releases.all_changes(before.releases, ((_, language), _, now) => {
+        made = now else return true
+        made.rounds.all(round => recordings.get((language, round.text)) == some(round.recording))
+      }),
+    )
+    proved require kept_voices
+
+    kept_spoken = tx.keeps_rule(
+      "a translation only lists words that are in its text",
+      translations.all_changes(before.translations, (_, _, now) => {
+        said = now else return true
+        spoken = unicode.name_key(said.text)
+        said.words.all(word => spoken.contains(unicode.name_key(word)))
+      }),
+    )
+    proved require kept_spoken
   }
 }
 

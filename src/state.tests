@@ -2,6 +2,7 @@
 // would notice if a rule were weakened or removed.
 import server/attachments
 import ./meanings { Meaning }
+import ./release { ReleasedRound }
 
 fn media(contents: Str) -> Media {
   Media { file: attachments.fake_file(contents), media_type: "" }
@@ -19,6 +20,8 @@ fn who_may(make_edit: fn(edit State)) -> Text {
   before.team.put("author", Teammate { role: :author })
   before.team.put("translator", Teammate { role: :translator, languages: ["es"] })
   for status in PictureStatus.all { before.pictures.put(status.name, picture(status)) }
+
+  before.recordings.put(("es", "la taza"), media("a voice saying la taza"))
 
   var allowed = List<Text>()
   for user in ["editor", "author", "translator", "stranger"] {
@@ -69,4 +72,33 @@ test "a language is changed only by its translators and the editors" {
   translation = Translation { text: "a", words: ["a"] }
   expect who_may(state => state.translations.put(("a", language), translation)) == allowed
   expect who_may(state => state.recordings.put((language, "a"), media("a"))) == allowed
+}
+
+fn who_may_release(language: Str, text: Line, voice: Str) -> Text {
+  recording = media("a voice saying {voice}")
+  round = ReleasedRound {
+    id: "a",
+    text,
+    words: ["taza"],
+    recording,
+    pictures: ["a", "b"],
+    answer: 0,
+  }
+
+  who_may(state => state.releases.put(("a", language), Release("1", Moment.epoch(), "A", 2, [
+    round,
+  ])))
+}
+
+test "a round is only released with the recording of its own text, in its own language" {
+  expect who_may_release("es", "la taza", voice: "la taza") == "editor"
+  expect who_may_release("es", "la taza", voice: "la taza roja") == ""
+  expect who_may_release("es", "la taza roja", voice: "la taza") == ""
+  expect who_may_release("ja", "la taza", voice: "la taza") == ""
+}
+
+test "a translation only lists words that are in its text" {
+  (word, allowed) = each(("TAZA", "editor translator"), ("roja", ""))
+  translation = Translation { text: "La taza", words: ["la", word] }
+  expect who_may(state => state.translations.put(("a", "es"), translation)) == allowed
 }
