@@ -27,4 +27,8 @@ fn is_written(text: Str, max_characters: Int) -> Bool {
   not unicode.trim(text).is_empty() and text.char_count() <= max_characters
 }
 
-pub fn are_distinct(ids: [Id]) -> Bool { Set.of(ids).size == ids.size }
+pub fn are_distinct(ids: [Id]) -> Bool {
+  claim result == ids.all_distinct(id => id)
+
+  Set.of(ids).size == ids.size
+}

@@ -4,6 +4,7 @@ import json { Json }
 import server/http { Request, SignedIn }
 import server/verbs { Verbs }
 import ./access
+import ./fairness
 import ./fit
 import ./meanings { Prompt }
 import ./names { Id }
@@ -28,35 +29,74 @@ fn propose(caller: SignedIn<Text>, request: Request, id: Id, scope: Scope) -> Re
   database.read(request, state => {
     access.admit(state, caller.id)
     round = error.found(state.rounds.get(id))
-    answer = state.pictures.get(round.answer) else return Replacements {}
-
-    // Swapping the wrong pictures is no help in a language whose words are missing, or don't
-    // describe the answer.
-    var languages = List<Text>(), prompts = List<Prompt>()
-    for language in scope.languages(state, round) {
-      translation = state.translations.get((round.request, language)) else continue
-      heard = review.prompts_for(state, language, translation.text, translation.words) else continue
-      if not heard.all(prompt => fit.is_described(prompt, answer.tags, answer.tags.size)) {
-        continue
-      }
-
-      languages.push(language)
-      prompts += heard
-    }
-
-    if languages.is_empty() { return Replacements {} }
-    puzzle = Puzzle {
-      prompts,
-      answer: Candidate { id: round.answer, tags: answer.tags },
-      others: round.others.map(other => Drafted {
-        id: other,
-        tags: state.pictures.get(other)?.tags,
-      }),
-      collection: approved_collection(state),
-    }
-
-    Replacements { languages, proposals: puzzle.proposals().map(proposal => view(round, proposal)) }
+    replacements(state, round, scope.languages(state, round))
   })
+}
+
+fn replacements(state: State, round: Round, wanted: [Text]) -> Replacements {
+  claim every language: Text {
+    result.languages.has(language) == (wanted.has(language) and can_help(state, round, language))
+  }
+
+  claim every proposal in result.proposals {
+    can_be_saved(round, proposal.others)
+      and (every id in proposal.others { state.pictures.row(id)?.status == :approved })
+      and every language in result.languages {
+        leaves_one_answer(state, round, language, proposal.others)
+      }
+  }
+
+  answer = state.pictures.get(round.answer) else return Replacements {}
+  var languages = List<Text>(), prompts = List<Prompt>()
+  for at, language in wanted {
+    invariant every each: Text {
+      languages.has(each) == (wanted[..at].has(each) and can_help(state, round, each))
+    }
+
+    invariant every each in languages {
+      prompts_in(state, round, each) is some(heard)
+        and every prompt in heard { prompts.has(prompt) }
+    }
+
+    heard = prompts_in(state, round, language) else continue
+    if not heard.all(prompt => fit.is_described(prompt, answer.tags, answer.tags.size)) { continue }
+    languages.push(language)
+    prompts += heard
+  }
+
+  if languages.is_empty() { return Replacements {} }
+  puzzle = Puzzle {
+    prompts,
+    answer: Candidate { id: round.answer, tags: answer.tags },
+    others: round.others.map(other => Drafted { id: other, tags: state.pictures.get(other)?.tags }),
+    collection: approved_collection(state),
+  }
+
+  Replacements { languages, proposals: puzzle.proposals().map(proposal => view(round, proposal)) }
+}
+
+// Swapping the wrong pictures is no help in a language whose words are missing, or don't describe
+// the answer.
+spec fn can_help(state: State, round: Round, language: Str) -> Bool {
+  state.pictures.row(round.answer) is some(answer)
+    and prompts_in(state, round, language) is some(prompts)
+    and every prompt in prompts { fairness.is_described(prompt, answer.tags) }
+}
+
+spec fn can_be_saved(round: Round, others: [Id]) -> Bool {
+  others.size == round.others.size
+    and others.all_distinct(id => id)
+    and not others.has(round.answer)
+}
+
+spec fn leaves_one_answer(state: State, round: Round, language: Str, others: [Id]) -> Bool {
+  state.translations.row((round.request, language)) is some(said)
+    and review.has_one_answer(state, language, said.text, said.words, [round.answer] + others, 0)
+}
+
+fn prompts_in(state: State, round: Round, language: Str) -> List<Prompt>? {
+  said = try state.translations.get((round.request, language))
+  review.prompts_for(state, language, said.text, said.words)
 }
 
 fn approved_collection(state: State) -> List<Candidate> {
@@ -78,6 +118,8 @@ fn approved_collection(state: State) -> List<Candidate> {
 }
 
 fn view(round: Round, proposal: Proposal) -> ProposalView {
+  claim result.others == proposal.others.map(other => other.id)
+
   others = proposal.others.map(other => other.id)
   var swapped = List<Swap>()
   for slot, drafted in round.others {

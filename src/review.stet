@@ -86,7 +86,18 @@ pub spec fn is_sound(
   answer: Int,
 ) -> Bool {
   (every id in ids { state.pictures.row(id)?.status == :approved })
-    and prompts_for(state, language, text, words) is some(prompts)
+    and has_one_answer(state, language, text, words, ids, answer)
+}
+
+pub spec fn has_one_answer(
+  state: State,
+  language: Str,
+  text: Str,
+  words: [Spelling],
+  ids: [Id],
+  answer: Int,
+) -> Bool {
+  prompts_for(state, language, text, words) is some(prompts)
     and tags_for(state, ids) is some(pictures)
     and every prompt in prompts { fairness.has_one_answer(prompt, pictures, answer) }
 }

@@ -64,7 +64,8 @@ pub fn Puzzle.proposals(self) -> List<Proposal> {
 
 pub spec fn Puzzle.is_solved_by(self, proposal: Proposal) -> Bool {
   proposal.others.size == @others.size
-    and (every other in proposal.others { @collection.has(other) })
+    and proposal.others.all_distinct(other => other.id)
+    and (every other in proposal.others { other.id != @answer.id and @collection.has(other) })
     and every prompt in @prompts {
       fairness.has_one_answer(prompt, [@answer.tags] + proposal.others.map(other => other.tags), 0)
     }
@@ -77,7 +78,8 @@ fn Puzzle.works(self, proposal: Proposal) -> Bool {
   pictures += proposal.others.map(other => other.tags)
   proposal.others.size == @others.size
     and @prompts.all(prompt => fit.flaws(prompt, pictures, 0).is_empty())
-    and proposal.others.all(other => @collection.has(other))
+    and names.are_distinct(proposal.others.map(other => other.id))
+    and proposal.others.all(other => other.id != @answer.id and @collection.has(other))
 }
 
 // Whether the picture is plainly wrong beside the answer, in every language.
