@@ -89,3 +89,138 @@ test "if one wrong picture can be swapped to mend a round, a swap is proposed" (
   expect proposed([prompt], round, more.map(sketch => sketch.id())).is_empty()
     == (is_sound or not is_mended_by.has(true))
 }
+
+test "a proposal can't show a picture twice" {
+  round: List<Text> = ["blue-cup-50", "red-cup-50", "red-ball-50"]
+  search = puzzle([ask([[cup]])], round, round + ["red-hat-50"])
+  (ball, hat) = (candidate("red-ball-50"), candidate("red-hat-50"))
+  expect search.works(Proposal { others: [hat, ball] })
+  expect not search.works(Proposal { others: [ball, ball] })
+}
+
+// How a language says each part of a request, such as "the bigger blue cup". A broad word covers
+// the other color or kind too.
+type Breadth = unsaid | exact | broad
+type SizeWord = unsaid | bigger | smaller | small | little
+data Wording { size: SizeWord, color: Breadth, kind: Breadth }
+
+fn Wording.prompt(self, answer: Sketch) -> Prompt {
+  (smaller, small) = (Meaning { compare: :smaller }, Meaning { max_size: 45 })
+  size: Meanings = match @size {
+    :unsaid => [Meaning {}]
+    :bigger => [bigger]
+    :smaller => [smaller]
+    :small => [small]
+    :little => [small, smaller]
+  }
+
+  color: Meanings = match @color {
+    :unsaid => [Meaning {}]
+    :exact => [Meaning { color: answer.color.name }]
+    :broad => [blue, green]
+  }
+
+  kind: Meanings = match @kind {
+    :unsaid => [Meaning {}]
+    :exact => [Meaning { kind: answer.kind.name }]
+    :broad => [cup, Meaning { kind: "mug" }]
+  }
+
+  ask([size, color, kind])
+}
+
+// The pictures of a small world. Most are wrong in every language, or few rounds could be mended.
+type Shown = sketched(Sketch) | red_cup(Step) | blue_hat(Step) | red_hat(Step)
+data World { answer: Sketch, wordings: Wordings, others: Others, spares: Spares, retired: Retired }
+type Wordings = List<Wording> where 1 <= it.size <= 3
+type Others = List<Shown> where 1 <= it.size <= 5
+type Spares = List<Shown> where it.size <= 6
+type Retired = List<Step> where it.size <= 2  // places among `others`, counted from 1
+
+// Two pictures may have the same tags, so they're numbered.
+fn numbered(name: Str, pictures: [Shown]) -> List<Candidate> {
+  List.filled_by(pictures.size, at => {
+    like = match pictures[at] {
+      :sketched(sketch) => sketch.id()
+      :red_cup(step) => "red-cup-{step * 15}"
+      :blue_hat(step) => "blue-hat-{step * 15}"
+      :red_hat(step) => "red-hat-{step * 15}"
+    }
+
+    Candidate { id: "{name}-{at}", tags: candidate(like).tags }
+  })
+}
+
+fn is_sound(search: Puzzle, others: [Candidate]) -> Bool {
+  var pictures: List<Tags> = [search.answer.tags]
+  for other in others { pictures.push(other.tags) }
+  Set.of(others.map(other => other.id)).size == others.size
+    and others.all(other => search.collection.has(other))
+    and search.prompts.all(prompt => fit.flaws(prompt, pictures, 0).is_empty())
+}
+
+// Tries every way to swap pictures, and returns the fewest swaps that leave the round sound.
+fn fewest_swaps(search: Puzzle, drafted: [Candidate]) -> Int? {
+  var fewest: Int? = none
+  for chosen in 0..1 << search.collection.size {
+    if chosen.count_ones() != drafted.size { continue }
+    var others = List<Candidate>()
+    for at, picture in search.collection {
+      if ((chosen >> at) & 1) == 1 { others.push(picture) }
+    }
+
+    swaps = others.count(other => not drafted.has(other))
+    if is_sound(search, others) { fewest = min(fewest else swaps, swaps) }
+  }
+
+  fewest
+}
+
+fn expect_search_agrees(world: World) {
+  (answer, drafted) = (candidate(world.answer.id()), numbered("other", world.others))
+  var collection: List<Candidate> = [answer]
+  for at, other in drafted {
+    if not world.retired.any(place => place == at + 1) { collection.push(other) }
+  }
+
+  search = Puzzle {
+    prompts: world.wordings.map(wording => wording.prompt(world.answer)),
+    answer,
+    others: drafted.map(other => Drafted { id: other.id, tags: other.tags }),
+    collection: collection + numbered("spare", world.spares),
+  }
+
+  proposals = search.proposals()
+  fewest = fewest_swaps(search, drafted)
+  expect proposals.size <= 3
+    and Set.of(proposals.map(it => it.others.map(other => other.id))).size == proposals.size
+  for proposal in proposals {
+    expect proposal.others.size == drafted.size and is_sound(search, proposal.others)
+
+    // It changes no more than it has to, and what's kept stays in its place.
+    expect fewest
+      == List.filled_by(drafted.size, at => at).count(at => proposal.others[at] != drafted[at])
+  }
+
+  // The search may only miss a mend of several swaps, where no one picture gives every language
+  // something to compare the answer with.
+  one_will_do = search.collection.any(picture => is_sound(search, [picture]))
+  if fewest is some(swaps) and (swaps == 1 or (swaps > 1 and one_will_do)) {
+    expect not proposals.is_empty()
+  }
+}
+
+test "in rounds of any width and several languages, the search agrees with trying every swap" (
+  world: World,
+) {
+  expect_search_agrees(world)
+}
+
+// NOTES.md allows this. One language needs a smaller green thing, and the other a bigger cup.
+test "the search misses a mend that needs two particular pictures at once" {
+  prompts: List<Prompt> = [ask([[bigger], [green]]), ask([[Meaning { compare: :smaller }], [cup]])]
+  more: List<Text> = ["red-cup-75", "green-mug-15"]
+  expect proposed(prompts, ["green-cup-45", "blue-mug-15", "blue-hat-15"], more) == []
+  expect proposed(prompts, ["green-cup-45", "red-cup-75", "blue-hat-15"], more[1..])
+    == ["red-cup-75 green-mug-15"]
+}
