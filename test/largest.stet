@@ -79,6 +79,17 @@ fn draft_pack(api: web.Client) {
   put(api, "/packs/big", json.object().put("title", "Big").put("rounds", rounds).finish())
 }
 
+// The costliest text to judge. It's as long as can be, in a script where a word may start anywhere,
+// and one of its eight recorded words isn't listed, so each round is judged twice.
+fn release_longest_text(api: web.Client) {
+  longest = text + "あ".repeat(300 - text.size)
+  listed = List.filled_by(7, i => "w{i}")
+  body = json.object().put("request", text).put("text", longest).put("words", listed).finish()
+  put(api, "/languages/en/translations", body)
+  upload(api, "PUT", "/languages/en/recording?text={longest}", "OggS")
+  _ = api.request("/releases/big/en", web.Request { method: "POST" })
+}
+
 fn main() {
   url = settings.url("URL") else panic("URL isn't set")
   game = web.Client { site: web.site(url) }
@@ -110,6 +121,12 @@ fn main() {
   put(editor, "/settings", `{"min_difference":99}`)
   report = editor.get_json<Report>("/releases/big/en/check")
   if not report.held_back or report.rounds.size != 200 { panic("the release isn't held back") }
+
+  put(editor, "/settings", `{"min_difference":19}`)
+  release_longest_text(editor)
+  if game.get_json<Pack>("/releases/big/en").rounds.size != 200 {
+    panic("the longest text isn't served")
+  }
 
   if exec.stop(server, :term, 10s) is not :exited(0) { panic("the server didn't stop cleanly") }
 }
