@@ -109,14 +109,6 @@ pub proof fn position_does_not_matter(
   require dealt[answer] == drafted[0], dealt.without(answer) == drafted[1..]
   claim has_one_answer(prompt, dealt, answer)
 
-  prove every picture in dealt { drafted.has(picture) }
-  prove every picture in drafted { dealt.has(picture) }
-  prove every picture in dealt {
-    fits(prompt, dealt, picture) == fits(prompt, drafted, picture)
-  } by {
-    order_does_not_matter(prompt, dealt, drafted, picture)
-  }
-
   order_does_not_matter(prompt, dealt, drafted, drafted[0])
 }
 
@@ -125,12 +117,4 @@ proof fn order_does_not_matter(prompt: Prompt, these: [Tags], those: [Tags], pic
   require every each in those { these.has(each) }
   claim fits(prompt, these, picture) == fits(prompt, those, picture)
   claim clearly_fits(prompt, these, picture) == clearly_fits(prompt, those, picture)
-
-  prove every way: Direction {
-    loses(prompt, these, picture, way) == loses(prompt, those, picture, way)
-  }
-
-  prove every way: Direction {
-    wins(prompt, these, picture, way) == wins(prompt, those, picture, way)
-  }
 }

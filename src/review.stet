@@ -46,12 +46,9 @@ pub proof fn dealt_draft_is_sound(state: State, language: Str, draft: Round, dea
   require dealt.pictures.without(dealt.answer) == draft.others
   claim is_sound(state, language, dealt.text, dealt.words, dealt.pictures, dealt.answer)
 
-  prove every id in dealt.pictures { ([draft.answer] + draft.others).has(id) }
-
   if prompts_for(state, language, dealt.text, dealt.words) is some(prompts)
       and tags_for(state, [draft.answer] + draft.others) is some(before)
       and tags_for(state, dealt.pictures) is some(after) {
-    prove after.without(dealt.answer) == before[1..]
     prove every prompt in prompts { fairness.has_one_answer(prompt, after, dealt.answer) } by {
       fairness.position_does_not_matter(prompt, before, after, dealt.answer)
     }

@@ -52,12 +52,6 @@ fn find_unlisted(state: State, language: Str, spoken: Str, listed: [Text]) -> Li
 
   var found = List<Text>()
   for start in 0..spoken.size {
-    invariant every key: Text {
-      found.has(key)
-        == (state.words.row((language, key)) is not none
-          and any at in 0..start { stands_apart_at(spoken, listed, key, at) })
-    }
-
     for key in starting_at(state, language, spoken, listed, start) { found.push_unique(key) }
   }
 
