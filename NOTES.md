@@ -27,7 +27,8 @@
    position differ by at most one.
 4. No released round is silent, or plays a recording that was made for other words.
 5. A toddler only sees pictures that an editor has approved.
-6. A proposed replacement comes from the approved collection, and really leaves one answer.
+6. A proposed replacement comes from the approved collection, can be saved, and really leaves one
+   answer.
 7. Only an editor approves or releases, and only a language's translators and the editors say what
    its words mean.
 
@@ -52,7 +53,7 @@
 - There are at most three proposals, and those most like the picture that they replace come first: by
   kind, then color, then size. The answer is never replaced. A language is left out if its words are
   missing or don't describe the answer. The search can miss a mend that needs two particular pictures
-  at once.
+  at once, as when two languages compare the answer with different ones.
 - Only a pack's latest release in a language is kept. It keeps its rounds, texts, choice of words and
   recordings until the next one, and each release deals the positions anew. A pack can't be deleted
   while it has one. Its title isn't translated.

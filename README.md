@@ -58,7 +58,7 @@ recorded words that are in its text. A check reports these problems:
 | `answer_does_not_fit` | The words don't pick out the author's answer |
 | `no_clear_comparison` | The answer has nothing to be compared with, or doesn't win by the minimum |
 | `not_translated`, `unknown_word` | The language lacks the request, or one of its words |
-| `unlisted_word` | The text has a recorded word that the translation doesn't list. The problems after it arise once that's heard too |
+| `unlisted_word` | The text has a recorded word that the translation doesn't list. The problems after it arise once such words are heard too |
 | `too_many_words` | The text has more than 8 recorded words, listed or not |
 | `unknown_picture`, `not_approved` | A picture isn't in the approved collection |
 | `unknown_round`, `different_picture_count` | A pack's round is gone, or isn't as wide as its first |
@@ -95,11 +95,15 @@ is mended and released again.
 
 ## What's proved, and what's tested
 
-**Checked on every call, by a check that's proved.** The game is given a pack exactly when it's
-released and every round's pictures are approved and leave one answer, under the meanings, tags and
-minimum difference that are recorded at that moment. src/fairness.stet defines "one answer". Each
-proposal is checked in the same way: its wrong pictures are approved, and leave one answer in each
-language that the search was given.
+**Checked on every call, by a check that's proved.**
+- The game is given a pack exactly when it's released and every round is *sound*: its pictures are
+  approved, and leave one answer under the meanings, tags and minimum difference that are recorded at
+  that moment. That goes for its listed words, and for those together with the other recorded words
+  in its text, up to 8 in all. src/fairness.stet defines "one answer".
+- An editor's pack is released exactly when its rounds are sound, equally wide and recorded. A refusal
+  changes nothing, and a release changes nothing else.
+- A proposal's wrong pictures are approved, as many as the draft's, and different from each other and
+  from the answer. They leave one answer in each language that the reply names.
 
 **Proved.**
 - In a round with one answer, whichever one meaning a child takes for each word, a picture that has
@@ -107,19 +111,30 @@ language that the search was given.
 - There, a picture with the answer's kinds and colors differs from it by the minimum. If a word can
   only mean bigger, or only smaller, the answer beats some picture by the minimum, and every other
   picture that the words describe.
+- The search of a text finds just the recorded words that are in it, from one word boundary to
+  another, and not inside a listed word. A space and the ends of the text are boundaries.
 - In every release, and in the pack that the game is given, the counts of answers in each position
   differ by at most one.
-- A round is released with its draft's pictures and answer, its translation, and the recording
-  that's filed under that exact text.
+- A round is released with its draft's pictures and answer and its translation, and is still sound
+  wherever its answer is dealt. A pack's report lists just the texts that have no recording.
+- The game is given each round as it was released. A picture's link names that picture, and a
+  recording's link the hash of that round's recording. Looking up the first gives that picture's image,
+  just while it's released and approved, and the second gives the release's file with that hash.
+- No route releases a round without the recording that's filed under its exact text and language, or
+  saves a translation that lists a word which isn't in its text.
 - No route lets anyone change pictures, rounds, words, translations, recordings, packs, releases or
   the minimum difference without the role for it. An approved picture's image never changes.
 
-The proofs take the store's word for its rows, and are about calls that return.
+The proofs take the store's word for its rows, and are about calls that return. Apart from the last
+two, each is about a function that a route calls, and stops short of HTTP.
 
-**Only tested.** Finding a word by its spelling. The reports' details, and the refusal to release a
-pack that isn't ready. That a replacement is found when there is one, its ranking, and what the route gives the
-search. The links to files, and the JSON. Who may read, and who may change the team, which is also
-checked at each change. Races, crashes and the largest pack.
+**Only tested.** That each route calls its function and sends the result, so following a link to a
+file's bytes, the statuses and the JSON. How case and accents are ignored in a spelling, and the word
+boundaries other than spaces. The reports' other details. That a replacement is found when there is
+one, which is compared with trying every swap in small collections, and its ranking. Who may read, and
+who may change the team, which is also checked at each change. Races, crashes and the largest pack.
 
 **Left to people.** That the tags and meanings are true and complete, and that a recording says its
-text. A file is only recognized by its first bytes.
+text. A file is only recognized by its first bytes. The service knows no grammar, so it doesn't hear a
+word that isn't recorded as it's spelled in the text, such as "not", or "cups" for "cup". A listed word
+is taken on trust if it's any part of the text, even "red" in "colored".
