@@ -1,5 +1,5 @@
 import server/scenarios { kill, start }
-import ./scenes { image, tags_json, with_team }
+import ./scenes { Team, image, tags_json, with_team }
 
 with scenarios
 
@@ -40,6 +40,23 @@ test "an editor approves the tags that they saw, and then an author can't change
     expect team.editor.put("{path}/approval", blue).text_at("status") == "approved"
     expect team.author.put("{path}/tags", red).status() == 403
     expect team.editor.put("{path}/tags", red).text_at("status") == "approved"
+  })
+}
+
+// Returns what the editor sends to approve the picture that they're looking at now.
+fn look_at(team: Team, path: Str) -> Text { team.editor.get(path).json_at("tags") }
+
+test "an image that's swapped after the editor looked at it isn't approved" {
+  with_team(team => {
+    team.draft_picture("red-cup-30")
+    path = "/pictures/red-cup-30"
+    approval = look_at(team, path)
+    expect team.author.delete(path).status() == 204
+    upload = "{path}?kind=cup&color=red&size=30"
+    expect team.author.call_with_bytes("POST", upload, image("a spider")).status() == 201
+
+    expect team.editor.put("{path}/approval", approval).status() == 409
+    expect team.editor.get(path).text_at("status") == "draft"
   })
 }
 
