@@ -52,11 +52,56 @@ test "an image that's swapped after the editor looked at it isn't approved" {
     path = "/pictures/red-cup-30"
     approval = look_at(team, path)
     expect team.author.delete(path).status() == 204
-    upload = "{path}?kind=cup&color=red&size=30"
-    expect team.author.call_with_bytes("POST", upload, image("a spider")).status() == 201
+    again = "{path}?kind=cup&color=red&size=30"
+    expect team.author.call_with_bytes("POST", again, image("a spider")).status() == 201
 
     expect team.editor.put("{path}/approval", approval).status() == 409
     expect team.editor.get(path).text_at("status") == "draft"
+  })
+}
+
+// Two of each, so that an author often ends up where they began.
+type Subject = cup | spider
+type Shade = red | blue
+data Draft { subject: Subject, shade: Shade }
+type AuthorStep = retag(Shade) | delete | upload_again(Draft)
+type AuthorSteps = List<AuthorStep> where it.size <= 4
+
+fn upload(team: Team, path: Str, draft: Draft) {
+  query = "kind=cup&color={draft.shade}&size=30"
+  expect team.author.call_with_bytes("POST", "{path}?{query}", image(draft.subject.name)).status()
+    == 201
+}
+
+test "whatever an author does meanwhile, just what the editor saw is approved" (
+  steps: AuthorSteps,
+) {
+  with_team(team => {
+    (path, seen) = ("/pictures/new", Draft { subject: :cup, shade: :red })
+    upload(team, path, seen)
+    approval = look_at(team, path)
+
+    var current: Draft? = seen
+    for step in steps {
+      match step {
+        :retag(shade) => {
+          _ = team.author.put("{path}/tags", tags_json("{shade}-cup-30"))
+          current = current.map(draft => Draft { ..draft, shade })
+        }
+        :delete => {
+          _ = team.author.delete(path)
+          current = none
+        }
+        :upload_again(draft) => {
+          _ = team.author.delete(path)
+          upload(team, path, draft)
+          current = draft
+        }
+      }
+    }
+
+    expected = if current == some(seen) { 200 } else if current is none { 404 } else { 409 }
+    expect team.editor.put("{path}/approval", approval).status() == expected
   })
 }
 
