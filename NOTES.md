@@ -39,8 +39,8 @@
   so pt-br shares nothing with pt.
 - A word's spelling ignores case, and how an accent was typed. A request and a spoken text are exact.
 - A PUT replaces the whole thing, and the last one wins. So send all of a word's meanings each time.
-- A picture's image can't be replaced. Only an editor retags an approved picture, which stays approved.
-  Only a picture that was never approved can be deleted, and a retired one can be approved again.
+- Only a picture that was never approved can be deleted, and its id may then be used for another image.
+  Only an editor retags an approved picture, which stays approved. A retired one can be approved again.
 - A round may name pictures, and a pack rounds, that don't exist. Their checks say so.
 - Rounds with the same request share a translation, and translations with the same text share a
   recording. A reworded request needs a new translation, and a reworded text a new recording.

@@ -22,7 +22,8 @@ api() { method=$1 route=$2; shift 2; curl -s -w '\n' -X $method -H "Authorizatio
 
 for color in blue green red; do
   api POST "/pictures/$color-cup?kind=cup&color=$color&size=50" --data-binary @$color.png
-  api PUT /pictures/$color-cup/approval --json '{"kinds":["cup"],"colors":["'$color'"],"size":50}'
+  hash=$(sha256sum $color.png | cut -c1-64)
+  api PUT /pictures/$color-cup/approval --json '{"kinds":["cup"],"colors":["'$color'"],"size":50,"sha256":"'$hash'"}'
 done
 api PUT /rounds/blue --json '{"request":"Find the blue cup","answer":"blue-cup","others":["green-cup"]}'
 api PUT /languages/ja/words/aoi --json '{"meanings":[{"color":"blue"},{"color":"green"}]}'
@@ -77,7 +78,7 @@ and `from`, which is the last page's `next`.
 | `GET /pictures`; `GET`, `POST`, `DELETE /pictures/:id` | author | A PNG, JPEG, GIF or WebP, with `?kind=…&color=…&size=…`. Kinds and colors may repeat |
 | `GET /pictures/:id/image` | | |
 | `PUT /pictures/:id/tags` | author | `kinds`, `colors`, `size` |
-| `PUT`, `DELETE /pictures/:id/approval` | editor | The tags that the editor checked. DELETE retires the picture |
+| `PUT`, `DELETE /pictures/:id/approval` | editor | The tags that the editor checked, and the `sha256` of the image that they saw, which is in a picture's JSON. DELETE retires the picture |
 | `GET /rounds`; `GET`, `PUT`, `DELETE /rounds/:id` | author | `request`, `answer`, `others` |
 | `GET /rounds/:id/check`, `/rounds/:id/replacements` | | For all of the round's languages, or for `?language=…` |
 | `GET /languages/:language/words`; `PUT`, `DELETE …/words/:spelling` | translator | `meanings`. The reply's `unused_tags` are on no picture, so may be misspelled |

@@ -4,7 +4,10 @@ import tasks
 import server/access_test { Customer }
 import server/request_search
 import server/scenarios { Reply, TestClient, anonymous }
-import ./scenes { Team, hire, image, log_in, sign_up, tags_json, voice, with_server, with_team }
+import ./scenes {
+  Team, approval_json, hire, image, image_hash, log_in, sign_up, tags_json, voice, with_server,
+  with_team,
+}
 
 with scenarios
 
@@ -93,7 +96,7 @@ test "each write is refused to every role that it isn't meant for" {
       not_editors,
       "PUT",
       "/pictures/red-cup-50/approval",
-      tags_json("red-cup-50"),
+      approval_json(tags_json("red-cup-50"), image_hash("red-cup-50")),
     )
     expect_only(editor, not_editors, "PUT", "/team/fay", `{"role":"author"}`)
     for path in ["/packs/a", cups, "/pictures/red-cup-50/approval", "/team/fay"] {
@@ -122,7 +125,8 @@ test "when a release races with a meaning that spoils it, the game isn't left wi
 test "when an approval races with new tags, only tags that the editor saw are approved" {
   with_team(team => {
     team.draft_picture("red-cup-50")
-    (path, seen) = ("/pictures/red-cup-50", tags_json("red-cup-50"))
+    path = "/pictures/red-cup-50"
+    seen = approval_json(tags_json("red-cup-50"), image_hash("red-cup-50"))
     statuses = simulate(only: [], () => tasks.map_index(2, i => {
       if i == 0 { return team.editor.put("{path}/approval", seen).status() }
       team.author.put("{path}/tags", tags_json("blue-cup-50")).status()

@@ -25,10 +25,10 @@ pub fn add_routes(edit router: http.Router<Text>) {
   })
 }
 
-data PictureView is Json { id: Text, status: PictureStatus, tags: Tags }
+data PictureView is Json { id: Text, status: PictureStatus, tags: Tags, sha256: Text }
 
 fn view(id: Str, picture: Picture) -> PictureView {
-  PictureView { id, status: picture.status, tags: picture.tags }
+  PictureView { id, status: picture.status, tags: picture.tags, sha256: picture.image.file.sha256 }
 }
 
 fn list(caller: SignedIn<Text>, request: Request, wanted: Wanted) -> Page<PictureView> {
@@ -109,12 +109,19 @@ fn retag(caller: SignedIn<Text>, request: Request, id: Id, tags: Tags) -> Respon
   })
 }
 
-// The editor sends the tags that they checked, in case an author has changed them since.
-fn approve(caller: SignedIn<Text>, request: Request, id: Id, checked: Tags) -> Response {
+// What the editor looked at. Since then, an author may have changed the tags, or deleted the draft
+// and uploaded another image under its id.
+data Checked is Json { kinds: Kinds, colors: Colors = [], size: PictureSize, sha256: Text }
+
+fn approve(caller: SignedIn<Text>, request: Request, id: Id, checked: Checked) -> Response {
   database.write(request, caller, (state, tx) => {
     access.permit(state, tx, :decide)
     picture = error.found(state.pictures.get(id))
-    if picture.tags != checked {
+    if picture.image.file.sha256 != checked.sha256 {
+      fail error.conflict("That isn't the picture's image.", code: "image_differs")
+    }
+
+    if picture.tags != Tags { kinds: checked.kinds, colors: checked.colors, size: checked.size } {
       fail error.conflict("Those aren't the picture's tags.", code: "tags_differ")
     }
 

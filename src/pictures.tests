@@ -1,5 +1,5 @@
 import server/scenarios { kill, start }
-import ./scenes { Team, image, tags_json, with_team }
+import ./scenes { Team, approval_json, image, image_hash, tags_json, with_team }
 
 with scenarios
 
@@ -11,7 +11,8 @@ test "a picture and its tags outlast a crash" {
     start([])
 
     expect team.translator.get("/pictures").json_at("items.0")
-      == `{"id":"mug","status":"draft","tags":{"kinds":["mug","cup"],"colors":["red","white"],"size":30}}`
+      == `{"id":"mug","status":"draft","tags":{"kinds":["mug","cup"],"colors":["red","white"],"size":30},`
+        + "\"sha256\":\"{image_hash("mug")}\"}"
     shown = team.translator.get("/pictures/mug/image")
     expect shown.body == image("mug") and shown.header("content-type") == "image/gif"
   })
@@ -35,16 +36,22 @@ test "an editor approves the tags that they saw, and then an author can't change
     team.draft_picture("red-cup-30")
     (path, red, blue) = ("/pictures/red-cup-30", tags_json("red-cup-30"), tags_json("blue-cup-30"))
     expect team.author.put("{path}/tags", blue).status() == 200
-    expect team.author.put("{path}/approval", blue).status() == 403
-    expect team.editor.put("{path}/approval", red).text_at("error") == "tags_differ"
-    expect team.editor.put("{path}/approval", blue).text_at("status") == "approved"
+
+    (approval, hash) = ("{path}/approval", image_hash("red-cup-30"))
+    expect team.author.put(approval, approval_json(blue, hash)).status() == 403
+    expect team.editor.put(approval, approval_json(red, hash)).text_at("error") == "tags_differ"
+    expect team.editor.put(approval, blue).status() == 400
+    expect team.editor.put(approval, approval_json(blue, hash)).text_at("status") == "approved"
     expect team.author.put("{path}/tags", red).status() == 403
     expect team.editor.put("{path}/tags", red).text_at("status") == "approved"
   })
 }
 
 // Returns what the editor sends to approve the picture that they're looking at now.
-fn look_at(team: Team, path: Str) -> Text { team.editor.get(path).json_at("tags") }
+fn look_at(team: Team, path: Str) -> Text {
+  shown = team.editor.get(path)
+  approval_json(shown.json_at("tags"), shown.text_at("sha256"))
+}
 
 test "an image that's swapped after the editor looked at it isn't approved" {
   with_team(team => {
@@ -55,7 +62,7 @@ test "an image that's swapped after the editor looked at it isn't approved" {
     again = "{path}?kind=cup&color=red&size=30"
     expect team.author.call_with_bytes("POST", again, image("a spider")).status() == 201
 
-    expect team.editor.put("{path}/approval", approval).status() == 409
+    expect team.editor.put("{path}/approval", approval).text_at("error") == "image_differs"
     expect team.editor.get(path).text_at("status") == "draft"
   })
 }

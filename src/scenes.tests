@@ -1,5 +1,7 @@
 // Helpers for the tests that run the real server on a simulated network, disk and clock.
+import codec
 import json
+import sha256
 import server/scenarios { TestClient, anonymous, as_user }
 import ./main
 
@@ -49,6 +51,12 @@ pub fn tags_json(id: Str) -> Text {
   "\{\"kinds\":[\"{kind}\"],\"colors\":[\"{color}\"],\"size\":{size}}"
 }
 
+pub fn image_hash(id: Str) -> Text { codec.hex(sha256.sha256(image(id))) }
+
+pub fn approval_json(tags: Str, hash: Str) -> Text {
+  "{tags.trim_suffix("}")},\"sha256\":\"{hash}\"}"
+}
+
 pub fn Team.draft_picture(self, id: Str) {
   (color, kind, size) = tags_in(id)
   path = "/pictures/{id}?kind={kind}&color={color}&size={size}"
@@ -58,7 +66,8 @@ pub fn Team.draft_picture(self, id: Str) {
 pub fn Team.add_pictures(self, ids: [Str]) {
   for id in ids {
     @draft_picture(id)
-    expect @editor.put("/pictures/{id}/approval", tags_json(id)).status() == 200
+    approval = approval_json(tags_json(id), image_hash(id))
+    expect @editor.put("/pictures/{id}/approval", approval).status() == 200
   }
 }
 

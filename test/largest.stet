@@ -10,6 +10,8 @@ import web
 data Login is Json { name: Text, password: Text }
 data Session is Json { token: Text }
 data Tags is Json { kinds: List<Text>, colors: List<Text>, size: Int }
+data Approval is Json { kinds: List<Text>, colors: List<Text>, size: Int, sha256: Text }
+data Uploaded is Json { sha256: Text }
 data Meaning is Json { kind: Text, color: Text, compare: Text }
 data Word is Json { meanings: List<Meaning> }
 data Picture is Json { id: Text, url: Text }
@@ -54,10 +56,12 @@ fn draft_pack(api: web.Client) {
   tags = List.filled_by(10, i => "{i}".pad_start(40, 'x'))
   ids = List.filled_by(6, i => "p{i}")
   for i, id in ids {
-    body = json.encode(Tags { kinds: copy tags, colors: copy tags, size: 100 - 19 * i })
+    size = 100 - 19 * i
     upload(api, "POST", "/pictures/{id}?kind=x&size=1", "GIF89a")
-    put(api, "/pictures/{id}/tags", body)
-    put(api, "/pictures/{id}/approval", body)
+    put(api, "/pictures/{id}/tags", json.encode(Tags { kinds: tags, colors: tags, size }))
+    sha256 = api.get_json<Uploaded>("/pictures/{id}").sha256
+    approval = Approval { kinds: tags, colors: tags, size, sha256 }
+    put(api, "/pictures/{id}/approval", json.encode(approval))
   }
 
   words = List.filled_by(8, i => "w{i}")
