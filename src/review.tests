@@ -116,6 +116,23 @@ test "a word that only looks like a recorded one is set aside by listing a phras
   })
 }
 
+test "listing a piece of a recorded word doesn't hide that word's meanings" {
+  with_team(team => {
+    (language, text, piece, whole) = each(
+      ("en", "Find the blueish cup", "blue", "blueish"),
+      ("ja", "あおいコップはどれ?", "あお", "あおい"),
+    )
+    team.draft_blue_cup()
+    team.define(language, piece, `{"color":"blue"}`)
+    team.define(language, whole, `{"color":"blue"},{"color":"green"}`)
+    team.translate(language, "Find the blue cup", text, [piece])
+
+    problems = json.decode<List<Problem>>(problems_in(team, "blue", language))
+    expect problems.map(it => (it.problem, it.word else it.picture else ""))
+      == [(:unlisted_word, whole), (:also_fits, "green-cup-50")]
+  })
+}
+
 test "a text may have eight recorded words, listed or not" {
   with_team(team => {
     team.draft_blue_cup()
