@@ -1,0 +1,101 @@
+// Draws requests whose spoken words are known, and taps as a toddler might. This uses neither the
+// search of the text nor the definition of one answer, so it checks how they're put together.
+import server/attachments
+import ./meanings { Word }
+import ./media { Media }
+import ./names { Id }
+import ./review
+import ./state { Picture, Round, State, Translation }
+
+// Few values, so that pictures and words often overlap.
+type Color = blue | green | red
+type Step = Int where 1 <= it <= 4
+data Cup { color: Color, step: Step }
+type OtherCups = List<Cup> where 1 <= it.size <= 3
+
+// Every color word can mean the answer's color, or few rounds would be sound. The text's color word
+// is `whole`, and `piece` is another recorded word that's inside it.
+type SizeWord = any_size | bigger | smaller
+type MoreColors = List<Color> where it.size <= 2
+type Listing = whole | piece | both
+
+data Request {
+  answer: Cup,
+  others: OtherCups,
+  size: SizeWord,
+  whole: MoreColors,
+  piece: MoreColors,
+  listing: Listing,
+}
+
+data Script { size: Text, whole: Text, piece: Text, space: Text }
+
+const scripts: List<Script> = [
+  Script { size: "sized", whole: "blueish", piece: "blue", space: " " },
+  Script { size: "sized", whole: "sea blue", piece: "blue", space: " " },
+  Script { size: "おおきさ", whole: "あおい", piece: "あお", space: "" },
+]
+
+fn Cup.tags(self) -> Tags {
+  Tags { kinds: ["cup"], colors: [@color.name], size: @step * 20 }
+}
+
+fn Request.cups(self) -> List<Cup> { [@answer] + @others }
+
+fn Request.is_sound(self, script: Script) -> Bool {
+  var state = State {}
+  image = Media { file: attachments.fake_file(""), media_type: "" }
+  for at, cup in @cups() {
+    state.pictures.put("p{at}", Picture { tags: cup.tags(), image, status: :approved })
+  }
+
+  size = match @size {
+    :any_size => Meaning {}
+    :bigger => Meaning { compare: :bigger }
+    :smaller => Meaning { compare: :smaller }
+  }
+
+  state.words.put(("xx", script.size), Word { spelling: script.size, meanings: [size] })
+  for (spelling, more) in [(script.whole, @whole), (script.piece, @piece)] {
+    meanings = ([@answer.color] + more).map(color => Meaning { color: color.name })
+    state.words.put(("xx", spelling), Word { spelling, meanings })
+  }
+
+  text = [script.size, script.whole].join(script.space)
+  state.translations.put(("Find it", "xx"), Translation {
+    text,
+    words: match @listing {
+      :whole => [script.size, script.whole]
+      :piece => [script.size, script.piece]
+      :both => [script.size, script.piece, script.whole]
+    },
+  })
+
+  others = List.filled_by(@others.size, at => Id("p{at + 1}"))
+  review.draft_problems(state, "xx", Round { request: "Find it", answer: "p0", others }).is_empty()
+}
+
+// The child takes the color word to mean one color, and compares the cups that have it.
+fn Request.is_reasonable(self, tapped: Cup) -> Bool {
+  (tapped.color == @answer.color or @whole.has(tapped.color)) and @cups().all(cup => {
+    cup.color != tapped.color or match @size {
+      :any_size => true
+      :bigger => cup.step <= tapped.step
+      :smaller => cup.step >= tapped.step
+    }
+  })
+}
+
+test "however a text's words are listed, a sound round has no reasonable wrong tap" (
+  request: Request,
+) {
+  if request.is_sound(each(scripts)) {
+    expect not request.others.any(cup => request.is_reasonable(cup))
+  }
+}
+
+test "a piece that means the same as its whole word may be listed in its place" (drawn: Request) {
+  (request, script) = (Request { ..drawn, piece: drawn.whole }, each(scripts))
+  expect Request { ..request, listing: each(:piece, :both) }.is_sound(script)
+    == Request { ..request, listing: :whole }.is_sound(script)
+}
