@@ -58,9 +58,9 @@ fn draft_pack(api: web.Client) {
   for i, id in ids {
     size = 100 - 19 * i
     upload(api, "POST", "/pictures/{id}?kind=x&size=1", "GIF89a")
-    put(api, "/pictures/{id}/tags", json.encode(Tags { kinds: tags, colors: tags, size }))
+    put(api, "/pictures/{id}/tags", json.encode(Tags { kinds: copy tags, colors: copy tags, size }))
     sha256 = api.get_json<Uploaded>("/pictures/{id}").sha256
-    approval = Approval { kinds: tags, colors: tags, size, sha256 }
+    approval = Approval { kinds: copy tags, colors: copy tags, size, sha256 }
     put(api, "/pictures/{id}/approval", json.encode(approval))
   }
 
