@@ -117,10 +117,9 @@ fn problems(
   for prompt in prompts {
     flaws = fit.flaws(prompt, pictures, answer)
     if flaws.is_empty() { continue }
-    unlisted = prompt.words[words.size..].map(word => Problem {
-      problem: :unlisted_word,
-      word: word.spelling,
-    })
+    unlisted = prompt.words
+      .filter(word => not prompts[0].words.has(word))
+      .map(word => Problem { problem: :unlisted_word, word: word.spelling })
 
     return found + unlisted + flaws.map(flaw => explain(flaw, prompt, ids, pictures))
   }
@@ -128,10 +127,11 @@ fn problems(
   found
 }
 
-// The ways of hearing a text that each have to leave one answer. The first has just the listed
-// words. If the text has other recorded words, the second has those too, after the listed ones. It
-// doesn't replace the first, since a word that was only found by its spelling may not be meant, and
-// so mustn't be what rules a picture out.
+// The ways of hearing a text that each have to leave one answer:
+// - The listed words alone, since a word that was only found by its spelling may not be meant, and
+//   so mustn't be what rules a picture out.
+// - Those and the other recorded words in the text.
+// - The whole words in place of listed pieces of them, since a whole may mean more than its piece.
 //
 // Returns none if a listed word hasn't been recorded, or there are too many words in all.
 pub fn prompts_for(state: State, language: Str, text: Str, words: [Spelling]) -> List<Prompt>? {
@@ -140,18 +140,32 @@ pub fn prompts_for(state: State, language: Str, text: Str, words: [Spelling]) ->
       or words.size + speech.unlisted_words(state, language, text, words).size > max_words)
 
   claim if result is some(prompts) {
-    1 <= prompts.size <= 2
+    prompts.size >= 1
       and prompt_for(state, language, words) == some(prompts[0])
-      and hears_everything(state, language, text, words, prompts[prompts.size - 1])
+      and (any prompt in prompts { hears_everything(state, language, text, words, prompt) })
+      and every prompt in prompts { prompt.min_difference == state.min_difference }
   }
 
   listed = try prompt_for(state, language, words)
   keys = speech.unlisted_words(state, language, text, words)
   if words.size + keys.size > max_words { return none }
-  if keys.is_empty() { return [listed] }
 
-  unlisted = keys.map(key => state.words.get((language, key)) else panic("it was just found"))
-  [listed, Prompt { ..listed, words: listed.words + unlisted }]
+  all = Prompt { ..listed, words: listed.words + found_words(state, language, keys) }
+  prove hears_everything(state, language, text, words, all)
+  var prompts: List<Prompt> = [listed]
+  prompts.push_unique(all)
+  if speech.whole_words(text, words, keys) is some(whole) {
+    prompts.push_unique(Prompt { ..listed, words: found_words(state, language, whole) })
+  }
+
+  prompts
+}
+
+fn found_words(state: State, language: Str, keys: [Text]) -> List<Word> {
+  claim result.size == keys.size
+  claim every at, word in result { state.words.row((language, keys[at])) == some(word) }
+
+  keys.map(key => state.words.get((language, key)) else panic("it was just found"))
 }
 
 // The prompt has the listed words, then each other recorded word in the text, and no more.

@@ -1,5 +1,5 @@
-// Finds the recorded words that a text has, and that its translation doesn't list. A child hears
-// those too.
+// Finds what a child hears in a text, beyond what its translation lists: the other recorded words,
+// and the whole words that listed ones are pieces of.
 import unicode
 import ./names { Spelling }
 import ./state { State }
@@ -37,6 +37,35 @@ pub fn unlisted_words(state: State, language: Str, text: Str, listed: [Spelling]
   claim result.all_distinct(key => key)
 
   find_unlisted(state, language, unicode.name_key(text), keys_of(listed))
+}
+
+// Returns the keys of the listed words. But where one is only spoken as a piece of a longer
+// recorded word, as "blue" may be of "blueish", that word takes its place. Returns none if there's
+// no piece.
+pub fn whole_words(text: Str, listed: [Spelling], unlisted: [Text]) -> List<Text>? {
+  keys = keys_of(listed)
+  heard = keys + unlisted
+  pieces = keys.filter(key => is_piece(text, heard, key))
+  if pieces.is_empty() { return none }
+
+  around = unlisted.filter(key => pieces.any(piece => key.contains(piece)))
+  (keys + around).filter(key => not is_piece(text, heard, key))
+}
+
+// Whether one of the heard words has this one inside it, and the text never has it by itself.
+fn is_piece(text: Str, heard: [Text], key: Str) -> Bool {
+  longer = heard.filter(other => other != key and other.contains(key))
+  if longer.is_empty() { return false }
+
+  spoken = unicode.name_key(text)
+  for start in 0..spoken.size {
+    if not spoken.bytes[start..].starts_with(key) { continue }
+    end = start + key.size
+    is_whole = is_edge(spoken, start) and is_edge(spoken, end)
+    if is_whole and not is_covered(spoken, longer, start, end) { return false }
+  }
+
+  true
 }
 
 fn keys_of(words: [Spelling]) -> List<Text> { words.map(word => unicode.name_key(word)) }
@@ -117,12 +146,12 @@ fn has_case(character: Char?) -> Bool {
   character is some(c) and (unicode.is_lower(c) or unicode.is_upper(c))
 }
 
-// Whether these bytes are a listed word or a piece of one, as "bear" is of "teddy bear".
-fn is_covered(spoken: [u8], listed: [Text], start: Size, end: Size) -> Bool {
+// Whether these bytes are one of the words or a piece of one, as "bear" is of "teddy bear".
+fn is_covered(spoken: [u8], words: [Text], start: Size, end: Size) -> Bool {
   require start <= spoken.size
-  claim result == lies_within(spoken, listed, start, end)
+  claim result == lies_within(spoken, words, start, end)
 
-  for word in listed {
+  for word in words {
     for at in max(end - word.size, 0)..start + 1 {
       if spoken[at..].starts_with(word) { return true }
     }
