@@ -102,6 +102,24 @@ test "an unlisted word isn't trusted to rule a picture out" {
   })
 }
 
+test "an unlisted word doesn't mend a round that another one spoils" {
+  with_team(team => {
+    pictures: List<Text> = ["black-cup-10", "black-cup-35", "brown-cup-70"]
+    team.add_pictures(pictures.map(id => id[..]))
+    team.draft_round("dark", "Smaller dark cup", pictures)
+    team.define("en", "smaller", `{"compare":"smaller"}`)
+    team.define("en", "dark", `{"color":"black"},{"color":"brown"}`)
+    team.translate("en", "Smaller dark cup", "Little one, find the smaller dark cup", ["smaller"])
+    expect team.author.get("/rounds/dark/check").json_at("sound") == "false"
+
+    // "Little" is the child here, and not the cup.
+    team.define("en", "little", `{"max_size":40}`)
+    problems = json.decode<List<Problem>>(problems_in(team, "dark", "en"))
+    expect problems.map(it => (it.problem, it.word else it.picture else ""))
+      == [(:unlisted_word, "little"), (:unlisted_word, "dark"), (:also_fits, "brown-cup-70")]
+  })
+}
+
 test "a word that only looks like a recorded one is set aside by listing a phrase around it" {
   with_team(team => {
     team.draft_blue_cup()
