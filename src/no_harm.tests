@@ -17,7 +17,10 @@ type OtherCups = List<Cup> where 1 <= it.size <= 3
 // is `whole`, and `piece` is another recorded word that's inside it.
 type SizeWord = any_size | bigger | smaller
 type MoreColors = List<Color> where it.size <= 2
-type Listing = whole | piece | both
+type Listing = whole | piece | both | neither
+
+// Another recorded word in the text, which suits the answer but is said of something else.
+type Aside = unsaid | as_small | as_big | same_color
 
 data Request {
   answer: Cup,
@@ -26,6 +29,7 @@ data Request {
   whole: MoreColors,
   piece: MoreColors,
   listing: Listing,
+  aside: Aside,
 }
 
 data Script { size: Text, whole: Text, piece: Text, space: Text }
@@ -61,13 +65,22 @@ fn Request.is_sound(self, script: Script) -> Bool {
     state.words.put(("xx", spelling), Word { spelling, meanings })
   }
 
-  text = [script.size, script.whole].join(script.space)
+  aside = match @aside {
+    :unsaid | :same_color => Meaning { color: @answer.color.name }
+    :as_small => Meaning { max_size: min(@answer.step * 20 + 20, 100) }
+    :as_big => Meaning { min_size: max(@answer.step * 20 - 20, 1) }
+  }
+
+  state.words.put(("xx", "aside"), Word { spelling: "aside", meanings: [aside] })
+  var text = [script.size, script.whole].join(script.space)
+  if @aside != :unsaid { text.add(", aside") }
   state.translations.put(("Find it", "xx"), Translation {
     text,
     words: match @listing {
       :whole => [script.size, script.whole]
       :piece => [script.size, script.piece]
       :both => [script.size, script.piece, script.whole]
+      :neither => [script.size]
     },
   })
 
