@@ -49,8 +49,8 @@ word's *sound* can mean, as with pear and pair.
 
 A picture fits if it has one of the meanings of every word. Doubt counts against the round: a
 comparison rules a picture out only if another beats it by the minimum difference however the words
-are taken. A round is checked by the words that its translation lists, and again with any other
-recorded words that are in its text. If a listed word is only spoken inside a longer recorded one, as
+are taken. A round is checked by the words that its translation lists, and again with any or all of
+the other recorded words in its text. If a listed word is only spoken inside a longer recorded one, as
 "blue" may be in "blueish", it's also checked with the longer one in its place. A check reports these problems:
 
 | Problem | Meaning |

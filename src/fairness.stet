@@ -3,7 +3,7 @@
 //
 // Doubt always counts against the round. A wrong picture is ruled out only if it's wrong however
 // the words are taken, and the answer has to be clearly right.
-import ./meanings { Direction, Meaning, Prompt, Tags }
+import ./meanings { Direction, Meaning, Prompt, Tags, Word }
 
 // The picture would have this meaning if it had this size, leaving aside any comparison.
 pub spec fn matches_at(meaning: Meaning, picture: Tags, size: Int) -> Bool {
@@ -35,10 +35,13 @@ pub spec fn beats(prompt: Prompt, winner: Tags, loser: Tags, direction: Directio
 
 // Whichever way a child takes the words, if they describe `picture`, they describe `other`.
 pub spec fn is_always_a_rival(prompt: Prompt, other: Tags, picture: Tags) -> Bool {
-  every word in prompt.words {
-    every meaning in word.meanings {
-      if matches(meaning, picture) { matches(meaning, other) }
-    }
+  (every word in prompt.words { always_covers(word, other, picture) })
+    and every word in prompt.doubtful { always_covers(word, other, picture) }
+}
+
+spec fn always_covers(word: Word, other: Tags, picture: Tags) -> Bool {
+  every meaning in word.meanings {
+    if matches(meaning, picture) { matches(meaning, other) }
   }
 }
 

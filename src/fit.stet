@@ -1,6 +1,6 @@
 // Finds what keeps a round from having exactly one answer. fairness.stet defines the terms.
 import ./fairness
-import ./meanings { Direction, Meaning, Prompt, Tags }
+import ./meanings { Direction, Meaning, Prompt, Tags, Word }
 
 // The numbers are positions among the round's pictures.
 pub type Flaw =
@@ -107,7 +107,11 @@ fn lead(picture: Tags, other: Tags, direction: Direction) -> Int {
 fn is_always_a_rival(prompt: Prompt, other: Tags, picture: Tags) -> Bool {
   claim result == fairness.is_always_a_rival(prompt, other, picture)
 
-  prompt.words.all(word => word.meanings.all(meaning => {
+  always_cover(prompt.words, other, picture) and always_cover(prompt.doubtful, other, picture)
+}
+
+fn always_cover(words: [Word], other: Tags, picture: Tags) -> Bool {
+  words.all(word => word.meanings.all(meaning => {
     not matches(meaning, picture, picture.size) or matches(meaning, other, other.size)
   }))
 }

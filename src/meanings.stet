@@ -32,5 +32,6 @@ pub type Meanings = List<Meaning> where 1 <= it.size <= 100, "must have 1 to 100
 pub data Word { spelling: Text, meanings: Meanings }
 
 // A request as a child hears it: the words that pick out a picture, and the smallest difference in
-// size that the child can be expected to see.
-pub data Prompt { words: List<Word>, min_difference: Difference }
+// size that the child can be expected to see. The child may also heed any of the `doubtful` words.
+// Those never rule a picture out, but they can leave it fewer to be compared with.
+pub data Prompt { words: List<Word>, doubtful: List<Word> = [], min_difference: Difference }

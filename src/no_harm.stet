@@ -14,10 +14,13 @@ spec fn shows_all(picture: Tags, heard: [Meaning]) -> Bool {
   every meaning in heard { shows(picture, meaning) }
 }
 
-// `heard` has one meaning for each word.
+// `heard` has one meaning for each word, and then any meanings of the doubtful ones.
 spec fn is_a_way_to_hear(prompt: Prompt, heard: [Meaning]) -> Bool {
-  heard.size == prompt.words.size
-    and every at, word in prompt.words { word.meanings.has(heard[at]) }
+  heard.size >= prompt.words.size
+    and (every at, word in prompt.words { word.meanings.has(heard[at]) })
+    and every at in prompt.words.size..heard.size {
+      any word in prompt.doubtful { word.meanings.has(heard[at]) }
+    }
 }
 
 // The child taps a picture that shows all that they heard. If they heard "bigger", no other such

@@ -117,9 +117,10 @@ fn problems(
   for prompt in prompts {
     flaws = fit.flaws(prompt, pictures, answer)
     if flaws.is_empty() { continue }
-    unlisted = prompt.words
+    heard = prompt.words + prompt.doubtful
+    unlisted = heard
       .filter(word => not prompts[0].words.has(word))
-      .map(word => Problem { problem: :unlisted_word, word: word.spelling })
+      .map(word => { Problem { problem: :unlisted_word, word: word.spelling } })
 
     return found + unlisted + flaws.map(flaw => explain(flaw, prompt, ids, pictures))
   }
@@ -131,6 +132,7 @@ fn problems(
 // - The listed words alone, since a word that was only found by its spelling may not be meant, and
 //   so mustn't be what rules a picture out.
 // - Those and the other recorded words in the text.
+// - Those and any few of the others, since one may be meant and another not.
 // - The whole words in place of listed pieces of them, since a whole may mean more than its piece.
 //
 // Returns none if a listed word hasn't been recorded, or there are too many words in all.
@@ -142,20 +144,32 @@ pub fn prompts_for(state: State, language: Str, text: Str, words: [Spelling]) ->
   claim if result is some(prompts) {
     prompts.size >= 1
       and prompt_for(state, language, words) == some(prompts[0])
-      and (any prompt in prompts { hears_everything(state, language, text, words, prompt) })
+      and (any prompt in prompts { hears_everything(state, language, text, words, prompt.words) })
       and every prompt in prompts { prompt.min_difference == state.min_difference }
+  }
+
+  claim if result is some(prompts)
+      and speech.unlisted_words(state, language, text, words).size > 1 {
+    any prompt in prompts {
+      prompt.words == prompts[0].words
+        and hears_everything(state, language, text, words, prompt.words + prompt.doubtful)
+    }
   }
 
   listed = try prompt_for(state, language, words)
   keys = speech.unlisted_words(state, language, text, words)
   if words.size + keys.size > max_words { return none }
 
-  all = Prompt { ..listed, words: listed.words + found_words(state, language, keys) }
-  prove hears_everything(state, language, text, words, all)
+  unlisted = found_words(state, language, keys)
+  all = Prompt { ..listed, words: listed.words + unlisted }
+  prove hears_everything(state, language, text, words, all.words)
   var prompts: List<Prompt> = [listed]
   prompts.push_unique(all)
-  if speech.whole_words(text, words, keys) is some(whole) {
-    prompts.push_unique(Prompt { ..listed, words: found_words(state, language, whole) })
+  if unlisted.size > 1 { prompts.push(Prompt { ..listed, doubtful: unlisted }) }
+  if speech.whole_words(text, words, keys) is some(whole_keys) {
+    whole = found_words(state, language, whole_keys)
+    doubtful = unlisted.filter(word => not whole.has(word))
+    prompts.push(Prompt { ..listed, words: whole, doubtful })
   }
 
   prompts
@@ -168,25 +182,22 @@ fn found_words(state: State, language: Str, keys: [Text]) -> List<Word> {
   keys.map(key => state.words.get((language, key)) else panic("it was just found"))
 }
 
-// The prompt has the listed words, then each other recorded word in the text, and no more.
+// `heard` has the listed words, then each other recorded word in the text, and no more.
 spec fn hears_everything(
   state: State,
   language: Str,
   text: Str,
   words: [Spelling],
-  prompt: Prompt,
+  heard: [Word],
 ) -> Bool {
-  prompt.min_difference == state.min_difference
-    and prompt.words.size >= words.size
-    and (every at, spelling in words {
-      recorded(state, language, spelling) == some(prompt.words[at])
-    })
+  heard.size >= words.size
+    and (every at, spelling in words { recorded(state, language, spelling) == some(heard[at]) })
     and (every key: Text {
       if state.words.row((language, key)) is some(word) and speech.is_unlisted(text, words, key) {
-        prompt.words.has(word)
+        heard.has(word)
       }
     })
-    and every word in prompt.words[words.size..] {
+    and every word in heard[words.size..] {
       any key: Text {
         state.words.row((language, key)) == some(word) and speech.is_unlisted(text, words, key)
       }
@@ -199,6 +210,7 @@ fn prompt_for(state: State, language: Str, spellings: [Spelling]) -> Prompt? {
     == any spelling in spellings { recorded(state, language, spelling) is none }
   claim if result is some(prompt) {
     prompt.min_difference == state.min_difference
+      and prompt.doubtful.is_empty()
       and prompt.words.size == spellings.size
       and every at, word in prompt.words { recorded(state, language, spellings[at]) == some(word) }
   }

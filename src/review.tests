@@ -136,9 +136,9 @@ test "a word that only looks like a recorded one is set aside by listing a phras
 
 test "listing a piece of a recorded word doesn't hide that word's meanings" {
   with_team(team => {
-    (language, text, piece, whole) = each(
-      ("en", "Find the blueish cup", "blue", "blueish"),
-      ("ja", "あおいコップはどれ?", "あお", "あおい"),
+    (language, text, piece, whole, cup) = each(
+      ("en", "Find the blueish cup", "blue", "blueish", "cup"),
+      ("ja", "あおいコップはどれ?", "あお", "あおい", "コップ"),
     )
     team.draft_blue_cup()
     team.define(language, piece, `{"color":"blue"}`)
@@ -147,7 +147,7 @@ test "listing a piece of a recorded word doesn't hide that word's meanings" {
 
     problems = json.decode<List<Problem>>(problems_in(team, "blue", language))
     expect problems.map(it => (it.problem, it.word else it.picture else ""))
-      == [(:unlisted_word, whole), (:also_fits, "green-cup-50")]
+      == [(:unlisted_word, whole), (:unlisted_word, cup), (:also_fits, "green-cup-50")]
   })
 }
 
