@@ -55,6 +55,14 @@ test "two ambiguous pictures get two different replacements, or there's no propo
   expect proposed(prompts, round, ["red-ball-50", "red-hat-90"])[0] == "red-ball-50 red-hat-90"
 }
 
+test "the same pictures aren't proposed again in another order" {
+  round: List<Text> = ["blue-cup-50", "red-cup-50", "red-cup-51", "red-cup-52"]
+  more: List<Text> = ["red-ball-50", "red-hat-60", "red-dog-70", "red-cat-80"]
+  choices =
+    proposed([ask([[cup]])], round, more).map(others => others.words().list().sorted().join(" "))
+  expect choices == ["red-ball-50 red-dog-70 red-hat-60", "red-ball-50 red-cat-80 red-hat-60"]
+}
+
 test "a comparison is given something to compare with" {
   more: List<Text> = ["red-hat-50", "red-cup-41", "blue-cup-40"]
   expect proposed([ask([[bigger], [cup]])], ["red-cup-60", each("red-ball-50", "red-cup-50")], more)
