@@ -201,7 +201,8 @@ fn expect_search_agrees(world: World) {
   proposals = search.proposals()
   fewest = fewest_swaps(search, drafted)
   expect proposals.size <= 3
-    and Set.of(proposals.map(it => it.others.map(other => other.id))).size == proposals.size
+    and Set.of(proposals.map(it => it.others.map(other => other.id).sorted())).size
+      == proposals.size
   for proposal in proposals {
     expect proposal.others.size == drafted.size and is_sound(search, proposal.others)
 
