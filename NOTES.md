@@ -50,7 +50,7 @@
   word, so "cups" isn't "cup". In other scripts it may be any part of the text. A piece of a listed word
   doesn't count, as with "bear" in "teddy bear". An unlisted word never mends a round.
 - A round with no translations isn't reported as sound.
-- There are at most three proposals, and those most like the picture that they replace come first: by
+- There are at most three proposals, no two with the same pictures. Those most like the picture that they replace come first: by
   kind, then color, then size. The answer is never replaced. A language is left out if its words are
   missing or don't describe the answer. The search can miss a mend that needs two particular pictures
   at once, as when two languages compare the answer with different ones.

@@ -51,7 +51,8 @@ pub fn Puzzle.proposals(self) -> List<Proposal> {
       candidate = @collection[index]
       if not @is_safe(candidate) { continue }
       proposal = fill(spares, slot, candidate) else continue
-      if not @works(proposal) { continue }
+      is_repeat = proposals.any(earlier => earlier.others.all(other => proposal.others.has(other)))
+      if is_repeat or not @works(proposal) { continue }
       proposals.push(proposal)
       if proposals.size == max_proposals { return proposals }
     }
