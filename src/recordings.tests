@@ -43,3 +43,12 @@ test "a recording has to be a sound" {
     }
   })
 }
+
+test "a phone's photo doesn't count as a recording" {
+  with_team(team => {
+    team.draft_blue_cup()
+    photo = concat([[0, 0, 0, 24], "ftypheic", [0, 0, 0, 0], "mif1heic"])
+    expect team.translator.call_with_bytes("PUT", path, photo).status() == 415
+    expect not is_recorded(team)
+  })
+}
