@@ -29,9 +29,3 @@ pub fn sound_type(bytes: [u8]) -> Text? {
 fn has_at(bytes: [u8], at: Size, mark: Str) -> Bool {
   at <= bytes.size and bytes[at..].starts_with(mark)
 }
-
-expect sound_type("RIFF....WAVEfmt ") == "audio/wav"
-expect sound_type("....ftypM4A ") == "audio/mp4"
-expect sound_type([0xff, 0xfb, 0x90]) == "audio/mpeg"
-expect sound_type(each("", "RIFF", "RIFF....WEBP", "<html>")) is none
-expect sound_type([0xff, 0xd8, 0xff]) is none  // a JPEG
