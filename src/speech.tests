@@ -28,6 +28,11 @@ test "in an alphabet with capitals, only a whole word counts" {
   expect unlisted(["кот"], "Где большой кот?", ["большой"]) == ["кот"]
 }
 
+test "an accent that has no character of its own doesn't split a word" {
+  expect unlisted(["ко", "шка"], "Где ко\u{301}шка?", ["где"]) == []
+  expect unlisted(["ọkọ", "ọkọ\u{300}"], "Wá ọkọ\u{300}", ["wá"]) == ["ọkọ\u{300}"]
+}
+
 test "in other scripts, any part of the text counts" {
   expect unlisted(["あかい", "コップ"], "あかいコップはどれ?", ["コップ"]) == ["あかい"]
   expect unlisted(["红", "红色"], "找红色的杯子", ["杯子"]) == ["红", "红色"]
