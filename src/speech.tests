@@ -33,6 +33,29 @@ test "an accent that has no character of its own doesn't split a word" {
   expect unlisted(["ọkọ", "ọkọ\u{300}"], "Wá ọkọ\u{300}", ["wá"]) == ["ọkọ\u{300}"]
 }
 
+type Base = latin | cyrillic | greek
+type Accent = plain | acute | grave_and_dot | tie
+data Letter { base: Base, accent: Accent }
+type Letters = List<Letter> where 1 <= it.size <= 5
+
+fn Letter.written(self) -> Text {
+  ["e", "о", "α"][Int(@base)] + ["", "\u{301}", "\u{323}\u{300}", "\u{361}"][Int(@accent)]
+}
+
+test "in an alphabet with capitals, no part of a word is heard, whatever its accents" (
+  letters: Letters,
+) {
+  word = unicode.name_key(letters.map(letter => letter.written()).join(""))
+  var parts = List<Spelling>()
+  for start in 0..word.size {
+    for end in start + 1..=word.size {
+      if word.is_boundary(start) and word.is_boundary(end) { parts.push(word[start..end]) }
+    }
+  }
+
+  expect unlisted(parts, "Find {word}!", ["find"]) == [word]
+}
+
 test "in other scripts, any part of the text counts" {
   expect unlisted(["あかい", "コップ"], "あかいコップはどれ?", ["コップ"]) == ["あかい"]
   expect unlisted(["红", "红色"], "找红色的杯子", ["杯子"]) == ["红", "红色"]
