@@ -139,12 +139,20 @@ fn is_edge(spoken: Str, at: Int) -> Bool {
 
   if not spoken.is_boundary(at) { return false }
   var before = spoken[..at], after = spoken[at..]
-  not (has_case(before.next_back()) and has_case(after.next_char()))
+  next = after.next_char() else return true
+  if not has_case(next) and not is_accent(next) { return true }
+
+  // An accent is part of the letter before it.
+  while before.next_back() is some(previous) {
+    if not is_accent(previous) { return not has_case(previous) }
+  }
+
+  true
 }
 
-fn has_case(character: Char?) -> Bool {
-  character is some(c) and (unicode.is_lower(c) or unicode.is_upper(c))
-}
+fn has_case(c: Char) -> Bool { unicode.is_lower(c) or unicode.is_upper(c) }
+
+fn is_accent(c: Char) -> Bool { unicode.category(c) == :nonspacing_mark }
 
 // Whether these bytes are one of the words or a piece of one, as "bear" is of "teddy bear".
 fn is_covered(spoken: [u8], words: [Text], start: Size, end: Size) -> Bool {
