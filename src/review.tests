@@ -1,5 +1,5 @@
 import server/scenarios
-import ./scenes { Team, bigger_red_cup, with_team }
+import ./scenes { Team, bigger_red_cup, hire, with_team }
 
 with scenarios
 
@@ -148,6 +148,26 @@ test "listing a piece of a recorded word doesn't hide that word's meanings" {
     problems = json.decode<List<Problem>>(problems_in(team, "blue", language))
     expect problems.map(it => (it.problem, it.word else it.picture else ""))
       == [(:unlisted_word, whole), (:unlisted_word, cup), (:also_fits, "green-cup-50")]
+  })
+}
+
+test "a Turkish word is the same at the start of a sentence" {
+  with_team(team => {
+    team.add_pictures(["red-cup-10", "red-hat-90"])
+    team.draft_round("big", "Find the big cup", ["red-cup-10", "red-hat-90"])
+    tuna = Team {
+      ..team,
+      translator: hire(team.editor, "tuna", `{"role":"translator","languages":["tr"]}`),
+    }
+
+    tuna.define("tr", "iri", `{"min_size":60}`)
+    tuna.define("tr", "bardak", `{"kind":"cup"}`)
+    tuna.translate("tr", "Find the big cup", "İri bardak nerede?", ["bardak"])
+    expect problems_in(team, "big", "tr")
+      == `[{"problem":"unlisted_word","word":"iri"},{"problem":"answer_does_not_fit"}]`
+
+    tuna.translate("tr", "Find the big cup", "İri bardak nerede?", ["iri", "bardak"])
+    expect problems_in(team, "big", "tr") == `[{"problem":"answer_does_not_fit"}]`
   })
 }
 
