@@ -76,6 +76,30 @@ test "listing a piece of a word doesn't hide the whole" {
   expect unlisted(["light blue", "blue"], "The light blue one", ["blue"]) == ["light blue"]
 }
 
+// Each of these is a language, its small letters, and their capitals.
+const alphabets: List<(Text, Text, Text)> = [
+  ("tr", "abcçdefgğhıijklmnoöprsştuüvyz", "ABCÇDEFGĞHIİJKLMNOÖPRSŞTUÜVYZ"),
+  ("tr-cy", "ıi", "Iİ"),
+  ("az", "əxıiq", "ƏXIİQ"),
+  ("de", "aäiöüß", "AÄIÖÜẞ"),
+  ("el", "άιϊσςω", "ΆΙΪΣΣΩ"),
+  ("uk", "ґєиіїй", "ҐЄИІЇЙ"),
+]
+
+test "a recorded word is heard in capitals, by each language's own rules" {
+  (language, small, capitals) = each(alphabets)
+  for at, letter in small.char_list() {
+    var state = State {}
+    key = unicode.name_key("{letter}{letter}")
+    state.words.put((language, key), Word { spelling: key, meanings: [Meaning {}] })
+
+    capital = capitals.char_list()[at]
+    for text in ["{capital}{letter}?", "{capital}{capital}!", unicode.nfd("{capital}{letter}")] {
+      expect unlisted_words(state, language, text, []) == [key]
+    }
+  }
+}
+
 test "another language's words aren't heard" {
   var state = State {}
   for language in ["e", "en-gb", "es"] {
