@@ -38,6 +38,8 @@
 - Ids, tags and languages are in lower-case letters, digits and hyphens. A language has no fallback,
   so pt-br shares nothing with pt.
 - A word's spelling ignores case, and how an accent was typed. A request and a spoken text are exact.
+  In Turkish and Azerbaijani, record and list words in small letters: one that's spelled with I or İ is
+  a separate word, and is only found where the text has that capital.
 - A PUT replaces the whole thing, and the last one wins. So send all of a word's meanings each time.
 - Only a picture that was never approved can be deleted, and its id may then be used for another image.
   Only an editor retags an approved picture, which stays approved. A retired one can be approved again.

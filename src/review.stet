@@ -166,7 +166,7 @@ pub fn prompts_for(state: State, language: Str, text: Str, words: [Spelling]) ->
   var prompts: List<Prompt> = [listed]
   prompts.push_unique(all)
   if unlisted.size > 1 { prompts.push(Prompt { ..listed, doubtful: unlisted }) }
-  if speech.whole_words(text, words, keys) is some(whole_keys) {
+  if speech.whole_words(language, text, words, keys) is some(whole_keys) {
     whole = found_words(state, language, whole_keys)
     doubtful = unlisted.filter(word => not whole.has(word))
     prompts.push(Prompt { ..listed, words: whole, doubtful })
@@ -193,13 +193,15 @@ spec fn hears_everything(
   heard.size >= words.size
     and (every at, spelling in words { recorded(state, language, spelling) == some(heard[at]) })
     and (every key: Text {
-      if state.words.row((language, key)) is some(word) and speech.is_unlisted(text, words, key) {
+      if state.words.row((language, key)) is some(word)
+          and speech.is_unlisted(language, text, words, key) {
         heard.has(word)
       }
     })
     and every word in heard[words.size..] {
       any key: Text {
-        state.words.row((language, key)) == some(word) and speech.is_unlisted(text, words, key)
+        state.words.row((language, key)) == some(word)
+          and speech.is_unlisted(language, text, words, key)
       }
     }
 }

@@ -5,8 +5,8 @@ import ./names { Spelling }
 import ./state { State }
 
 // The word that's filed under `key` is spoken somewhere in the text, other than in a listed word.
-pub spec fn is_unlisted(text: Str, listed: [Spelling], key: Str) -> Bool {
-  stands_apart(unicode.name_key(text), keys_of(listed), key)
+pub spec fn is_unlisted(language: Str, text: Str, listed: [Spelling], key: Str) -> Bool {
+  stands_apart(names.searchable(language, text), keys_of(listed), key)
 }
 
 spec fn stands_apart(spoken: Str, listed: [Text], key: Str) -> Bool {
@@ -31,33 +31,33 @@ spec fn lies_within(spoken: [u8], listed: [Text], start: Int, end: Int) -> Bool 
 pub fn unlisted_words(state: State, language: Str, text: Str, listed: [Spelling]) -> List<Text> {
   claim every key: Text {
     result.has(key)
-      == (state.words.row((language, key)) is not none and is_unlisted(text, listed, key))
+      == (state.words.row((language, key)) is not none and is_unlisted(language, text, listed, key))
   }
 
   claim result.all_distinct(key => key)
 
-  find_unlisted(state, language, unicode.name_key(text), keys_of(listed))
+  find_unlisted(state, language, names.searchable(language, text), keys_of(listed))
 }
 
 // Returns the keys of the listed words. But where one is only spoken as a piece of a longer
 // recorded word, as "blue" may be of "blueish", that word takes its place. Returns none if there's
 // no piece.
-pub fn whole_words(text: Str, listed: [Spelling], unlisted: [Text]) -> List<Text>? {
+pub fn whole_words(language: Str, text: Str, listed: [Spelling], unlisted: [Text]) -> List<Text>? {
   keys = keys_of(listed)
   heard = keys + unlisted
-  pieces = keys.filter(key => is_piece(text, heard, key))
+  pieces = keys.filter(key => is_piece(language, text, heard, key))
   if pieces.is_empty() { return none }
 
   around = unlisted.filter(key => pieces.any(piece => key.contains(piece)))
-  (keys + around).filter(key => not is_piece(text, heard, key))
+  (keys + around).filter(key => not is_piece(language, text, heard, key))
 }
 
 // Whether one of the heard words has this one inside it, and the text never has it by itself.
-fn is_piece(text: Str, heard: [Text], key: Str) -> Bool {
+fn is_piece(language: Str, text: Str, heard: [Text], key: Str) -> Bool {
   longer = heard.filter(other => other != key and other.contains(key))
   if longer.is_empty() { return false }
 
-  spoken = unicode.name_key(text)
+  spoken = names.searchable(language, text)
   for start in 0..spoken.size {
     if not spoken.bytes[start..].starts_with(key) { continue }
     end = start + key.size

@@ -187,9 +187,9 @@ pub State is saved_state.Stored {
 
     kept_spoken = tx.keeps_rule(
       "a translation only lists words that are in its text",
-      translations.all_changes(before.translations, (_, _, now) => {
+      translations.all_changes(before.translations, ((_, language), _, now) => {
         said = now else return true
-        spoken = unicode.name_key(said.text)
+        spoken = names.searchable(language, said.text)
         said.words.all(word => spoken.contains(unicode.name_key(word)))
       }),
     )

@@ -50,7 +50,7 @@ fn save(
 
     // A word that the child never hears mustn't be what rules a picture out. Some languages have no
     // spaces, so any part of the text counts.
-    spoken = unicode.name_key(new.text)
+    spoken = names.searchable(language, new.text)
     if not new.words.all(word => spoken.contains(unicode.name_key(word))) {
       fail error.bad_request("Each of the words has to be in the text.", code: "word_not_spoken")
     }
