@@ -51,9 +51,16 @@ fn upload(api: web.Client, method: Str, path: Url, first_bytes: Str) {
   _ = api.request(path, web.Request { method, body: :bytes("application/octet-stream", file) })
 }
 
+fn tag(number: Int) -> Text { "{number}".pad_start(40, 'x') }
+
 // Every meaning fits every picture, by its last kind and color, so only the comparison decides.
+fn largest_word() -> Text {
+  meanings = List.filled(100, Meaning { kind: tag(9), color: tag(9), compare: "bigger" })
+  json.encode(Word { meanings })
+}
+
 fn draft_pack(api: web.Client) {
-  tags = List.filled_by(10, i => "{i}".pad_start(40, 'x'))
+  tags = List.filled_by(10, i => tag(i))
   ids = List.filled_by(6, i => "p{i}")
   for i, id in ids {
     size = 100 - 19 * i
@@ -65,8 +72,7 @@ fn draft_pack(api: web.Client) {
   }
 
   words = List.filled_by(8, i => "w{i}")
-  meanings = List.filled(100, Meaning { kind: tags[9], color: tags[9], compare: "bigger" })
-  word_body = json.encode(Word { meanings })
+  word_body = largest_word()
   for word in words { put(api, "/languages/en/words/{word}", word_body) }
 
   rounds = List.filled_by(200, i => "r{i}")
@@ -83,11 +89,11 @@ fn draft_pack(api: web.Client) {
   put(api, "/packs/big", json.object().put("title", "Big").put("rounds", rounds).finish())
 }
 
-// The costliest text to judge. It's as long as can be, in a script where a word may start anywhere,
-// and one of its eight recorded words isn't listed, so each round is judged twice.
-fn release_longest_text(api: web.Client) {
-  longest = text + "あ".repeat(300 - text.size)
-  listed = List.filled_by(7, i => "w{i}")
+// The text is as long as can be, in a script where a word may start anywhere. It lists the words
+// from w0 on, `listed_count` in all.
+fn release_longest_text(api: web.Client, start_of_text: Str, listed_count: Size) {
+  longest = start_of_text + "あ".repeat(300 - start_of_text.size)
+  listed = List.filled_by(listed_count, i => "w{i}")
   body = json.object().put("request", text).put("text", longest).put("words", listed).finish()
   put(api, "/languages/en/translations", body)
   upload(api, "PUT", "/languages/en/recording?text={longest}", "OggS")
@@ -127,9 +133,17 @@ fn main() {
   if not report.held_back or report.rounds.size != 200 { panic("the release isn't held back") }
 
   put(editor, "/settings", `{"min_difference":19}`)
-  release_longest_text(editor)
+  release_longest_text(editor, text, listed_count: 7)
   if game.get_json<Pack>("/releases/big/en").rounds.size != 200 {
     panic("the longest text isn't served")
+  }
+
+  // With two unlisted words, one of which has a listed piece, each round is judged in all four
+  // ways.
+  release_longest_text(editor, "w0x w1 w2 w3 w4 w5 w6", listed_count: 6)
+  put(editor, "/languages/en/words/w0x", largest_word())
+  if game.get_json<Pack>("/releases/big/en").rounds.size != 200 {
+    panic("the text with the most hearings isn't served")
   }
 
   if exec.stop(server, :term, 10s) is not :exited(0) { panic("the server didn't stop cleanly") }
