@@ -6,10 +6,29 @@
   safer reading: the meaning is always accepted, and a release that it spoils is held back from the
   game until it's sound again. The same goes for new tags and a larger minimum difference.
 - **Which of a text's words count?** The child hears them all, so a round needs one answer by the
-  words that its translation lists, and again with every other recorded word that's in its text. A
+  words that its translation lists, and again with any of the other recorded words in its text. A
   word that isn't recorded counts for nothing, since we can't tell "the" from a forgotten "red". So
   recording "can" holds back "Can you find the cup?", until the translator records "can you" with
   the meaning `{}` and lists it, or rewords the text, and the pack is released again.
+- **Should a listed word have to be a whole word?** It may be any part of the text, so that "cup" can be
+  listed for "cups". If the word around it is recorded, the round needs one answer by that word too. If
+  it isn't, a slip gets through: "Find the colored cup" can list "red", and be released with a red cup
+  and an orange one. The alternative is to record and list every form of a word.
+- **Should a corrected list of words reach a pack that's out?** It doesn't until the next release. If a
+  translator lists "rot" for "rote" afterward, the draft's check fails, but the game is still given the
+  round. Recording "rote" does hold it back. The alternative is to judge a release by today's
+  translation too, while its text is the same.
+- **Should a PUT of a word be able to drop meanings unasked?** It can, so recording German "orange" (the
+  color) erases "Orange" (the fruit), and a round that the fruit spoiled becomes sound. The alternative
+  is to refuse a PUT that doesn't name the meanings that it replaces.
+- **May two pictures have the same image?** They may, since tags are left to people. The game isn't
+  sent sizes, so one file that's approved as both 20 and 80 makes a "little cup" round whose pictures
+  look the same. The alternative is to refuse such a round.
+- **Should a recording be listened to?** Only its first bytes are read, so a WAV with no samples counts
+  as recorded. The alternative is to have an editor approve each one, as they do pictures.
+- **Should every start of a pack be balanced, or only the whole?** We balance every start, for a child
+  who stops early. So with two pictures, each second round's answer is opposite the one before, which
+  an older child could learn. The alternative is to shuffle the whole pack's positions.
 - **What is a size?** We take it as a number from 1 to 100, the percentage of its card that a picture
   fills. The minimum difference is in those points, and there's one for the whole service.
 - **Does the minimum difference apply to "little" as well as to "smaller"?** We apply it to both. If
@@ -49,13 +68,14 @@
 - A translation needs a round with its request, and each of its words has to appear in its text. A
   recording needs a translation with its text.
 - An unlisted word is found by its recorded spelling. In an alphabet with capitals it has to be a whole
-  word, so "cups" isn't "cup". In other scripts it may be any part of the text. A piece of a listed word
-  doesn't count, as with "bear" in "teddy bear". An unlisted word never mends a round.
+  word, so "cups" isn't "cup". In other scripts it may be any part of the text. A phrase is only found
+  with the same spaces, hyphens and apostrophes. A piece of a listed word doesn't count, as with "bear"
+  in "teddy bear". An unlisted word never mends a round, unless it's a longer word around a listed piece.
 - A round with no translations isn't reported as sound.
-- There are at most three proposals, no two with the same pictures. Those most like the picture that they replace come first: by
-  kind, then color, then size. The answer is never replaced. A language is left out if its words are
-  missing or don't describe the answer. The search can miss a mend that needs two particular pictures
-  at once, as when two languages compare the answer with different ones.
+- There are at most three proposals, no two with the same pictures. Those most like the picture that
+  they replace come first: by kind, then color, then size. The answer is never replaced. A language is
+  left out if its words are missing or don't describe the answer. The search can miss a mend that
+  needs two particular pictures at once, as when two languages compare the answer with different ones.
 - Only a pack's latest release in a language is kept. It keeps its rounds, texts, choice of words and
   recordings until the next one, and each release deals the positions anew. A pack can't be deleted
   while it has one. Its title isn't translated.

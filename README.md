@@ -51,7 +51,8 @@ A picture fits if it has one of the meanings of every word. Doubt counts against
 comparison rules a picture out only if another beats it by the minimum difference however the words
 are taken. A round is checked by the words that its translation lists, and again with any or all of
 the other recorded words in its text. If a listed word is only spoken inside a longer recorded one, as
-"blue" may be in "blueish", it's also checked with the longer one in its place. A check reports these problems:
+"blue" may be in "blueish", it's also checked with the longer one in its place. A check reports these
+problems:
 
 | Problem | Meaning |
 |-|-|
@@ -60,7 +61,7 @@ the other recorded words in its text. If a listed word is only spoken inside a l
 | `answer_does_not_fit` | The words don't pick out the author's answer |
 | `no_clear_comparison` | The answer has nothing to be compared with, or doesn't win by the minimum |
 | `not_translated`, `unknown_word` | The language lacks the request, or one of its words |
-| `unlisted_word` | The text has a recorded word that the translation doesn't list. The problems after it arise once such words are heard too |
+| `unlisted_word` | The text has a recorded word that the translation doesn't list. The problems after it arise once some or all of those words are heard |
 | `too_many_words` | The text has more than 8 recorded words, listed or not |
 | `unknown_picture`, `not_approved` | A picture isn't in the approved collection |
 | `unknown_round`, `different_picture_count` | A pack's round is gone, or isn't as wide as its first |
@@ -101,7 +102,8 @@ is mended and released again.
 - The game is given a pack exactly when it's released and every round is *sound*: its pictures are
   approved, and leave one answer under the meanings, tags and minimum difference that are recorded at
   that moment. That goes for its listed words, and for those together with the other recorded words
-  in its text, up to 8 in all. src/fairness.stet defines "one answer".
+  in its text, up to 8 in all. No wrong picture fits if a child heeds only some of the others.
+  src/fairness.stet defines "one answer".
 - An editor's pack is released exactly when its rounds are sound, equally wide and recorded. A refusal
   changes nothing, and a release changes nothing else.
 - A proposal's wrong pictures are approved, as many as the draft's, and different from each other and
@@ -132,11 +134,13 @@ two, each is about a function that a route calls, and stops short of HTTP.
 
 **Only tested.** That each route calls its function and sends the result, so following a link to a
 file's bytes, the statuses and the JSON. How case and accents are ignored in a spelling, and the word
-boundaries other than spaces. The reports' other details. That a replacement is found when there is
-one, which is compared with trying every swap in small collections, and its ranking. Who may read, and
-who may change the team, which is also checked at each change. Races, crashes and the largest pack.
+boundaries other than spaces. That a longer recorded word is heard in place of a listed piece of it.
+That an approval is of the image and tags that the editor saw. The reports' other details. That a
+replacement is found when there is one, which is compared with trying every swap in small collections,
+and its ranking. Who may read, and who may change the team, which is also checked at each change.
+Races, crashes and the largest pack.
 
 **Left to people.** That the tags and meanings are true and complete, and that a recording says its
 text. A file is only recognized by its first bytes. The service knows no grammar, so it doesn't hear a
 word that isn't recorded as it's spelled in the text, such as "not", or "cups" for "cup". A listed word
-is taken on trust if it's any part of the text, even "red" in "colored".
+is taken on trust if it's any part of a word that isn't recorded, even "red" in "colored".

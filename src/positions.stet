@@ -9,8 +9,8 @@ pub spec fn are_balanced(answers: [Size], width: Int) -> Bool {
   }
 }
 
-// Each answer goes in one of the positions that have been used least, chosen at random. So there's
-// no pattern to learn, and a child who stops early has still seen a balanced pack.
+// Each answer goes in one of the positions that have been used least, chosen at random. So they
+// don't go around in a fixed order, and a child who stops early has still seen a balanced pack.
 pub fn deal(rounds: Size, width: Size, edit rng: random.Rng) -> List<Size> {
   require width >= 1
   claim result.size == rounds and every at in result { at < width }

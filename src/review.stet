@@ -120,7 +120,7 @@ fn problems(
     heard = prompt.words + prompt.doubtful
     unlisted = heard
       .filter(word => not prompts[0].words.has(word))
-      .map(word => { Problem { problem: :unlisted_word, word: word.spelling } })
+      .map(word => Problem { problem: :unlisted_word, word: word.spelling })
 
     return found + unlisted + flaws.map(flaw => explain(flaw, prompt, ids, pictures))
   }
@@ -132,7 +132,7 @@ fn problems(
 // - The listed words alone, since a word that was only found by its spelling may not be meant, and
 //   so mustn't be what rules a picture out.
 // - Those and the other recorded words in the text.
-// - Those and any few of the others, since one may be meant and another not.
+// - Those and just some of the others, since one may be meant and another not.
 // - The whole words in place of listed pieces of them, since a whole may mean more than its piece.
 //
 // Returns none if a listed word hasn't been recorded, or there are too many words in all.
