@@ -122,6 +122,20 @@ test "when a release races with a meaning that spoils it, the game isn't left wi
   })
 }
 
+test "when two people record a word at once, a meaning that was accepted is kept" {
+  with_team(team => {
+    (people, kinds) = ([team.translator, team.editor], ["bat", "club"])
+    statuses = simulate(only: [], () => tasks.map_index(2, i => {
+      people[i].put("/languages/en/words/bat", "\{\"meanings\":[\{\"kind\":\"{kinds[i]}\"}]}")
+        .status()
+    }))
+
+    kept = team.author.get("/languages/en/words").text_at("items.0.meanings.0.kind")
+    outcome = (statuses[0], statuses[1], kept)
+    expect outcome == (200, 409, "bat") or outcome == (409, 200, "club")
+  })
+}
+
 test "when an approval races with new tags, only tags that the editor saw are approved" {
   with_team(team => {
     team.draft_picture("red-cup-50")

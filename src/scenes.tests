@@ -19,7 +19,7 @@ pub fn log_in(name: Str) -> TestClient {
     .with_login(anonymous().post("/login", "name={name}&password={name}+password", :form))
 }
 
-// Abe is an author, and Tia translates English, Spanish and Japanese.
+// Abe is an author, and Tia translates English, German, Spanish and Japanese.
 pub data Team { editor: TestClient, author: TestClient, translator: TestClient }
 
 pub fn hire(editor: TestClient, name: Str, role: Str) -> TestClient {
@@ -32,7 +32,7 @@ pub fn with_team(scene: fn(Team)) {
   with_server(() => {
     editor = log_in("edna")
     author = hire(editor, "abe", `{"role":"author"}`)
-    translator = hire(editor, "tia", `{"role":"translator","languages":["en","es","ja"]}`)
+    translator = hire(editor, "tia", `{"role":"translator","languages":["de","en","es","ja"]}`)
     scene(Team { editor, author, translator })
   })
 }

@@ -23,7 +23,7 @@ test "joining doesn't put someone on the team" {
 test "an editor adds people to the team, and removes them" {
   with_team(team => {
     expect team.author.get("/team").json_at("team.2")
-      == `{"name":"tia","role":"translator","languages":["en","es","ja"]}`
+      == `{"name":"tia","role":"translator","languages":["de","en","es","ja"]}`
     expect team.author.put("/team/abe", `{"role":"editor"}`).status() == 403
     expect team.editor.put("/team/nobody", `{"role":"author"}`).status() == 404
     expect team.editor.delete("/team/abe").status() == 204

@@ -56,3 +56,36 @@ test "a tag that's given twice does no harm" {
     expect team.author.delete("/pictures/red-cup-30").status() == 204
   })
 }
+
+test "a second meaning doesn't erase the first, unless the word is replaced" {
+  with_team(team => {
+    team.add_pictures(["brown-club-50", "brown-bat-50"])
+    team.draft_round("bat", "Find the bat", ["brown-club-50", "brown-bat-50"])
+    team.translate("en", "Find the bat", "Find the bat", ["bat"])
+    team.define("en", "bat", `{"kind":"bat"}`)
+    recorded = team.author.get("/languages/en/words").body
+
+    path = "/languages/en/words/bat"
+    refused = team.translator.put(path, `{"meanings":[{"kind":"club"}]}`)
+    expect refused.status() == 409 and refused.text_at("error") == "drops_meanings"
+    expect refused.json_at("dropped") == `[{"kind":"bat","min_size":1,"max_size":100}]`
+    expect team.author.get("/languages/en/words").body == recorded
+
+    team.define("en", "bat", `{"kind":"club"},{"kind":"bat","min_size":1}`)
+    expect team.author.get("/rounds/bat/check").text_at("languages.0.problems.0.problem")
+      == "also_fits"
+
+    expect team.translator.put(path, `{"meanings":[{"kind":"club"}],"replace":true}`).status()
+      == 200
+    expect team.author.get("/rounds/bat/check").json_at("sound") == "true"
+  })
+}
+
+test "a word doesn't erase one that differs from it by a capital" {
+  with_team(team => {
+    team.define("de", "Orange", `{"kind":"orange"}`)
+    refused = team.translator.put("/languages/de/words/orange", `{"meanings":[{"color":"orange"}]}`)
+    expect refused.status() == 409 and refused.text_at("word") == "Orange"
+    team.define("de", "orange", `{"color":"orange"},{"kind":"orange"}`)
+  })
+}
