@@ -47,7 +47,7 @@ fn list(
   })
 }
 
-data NewWord is Json { meanings: Meanings }
+data NewWord is Json { meanings: Meanings, replace: Bool = false }
 
 fn record(
   caller: SignedIn<Text>,
@@ -59,9 +59,22 @@ fn record(
   database.write(request, caller, (state, tx) => {
     access.permit(state, tx, :translate(language))
     word = Word { spelling, meanings: new.meanings }
-    state.words.put((language, unicode.name_key(spelling)), word)
+    put_word(edit state, language, word, may_replace: new.replace)
     http.json_of(200, view(state, word))
   })
+}
+
+fn put_word(edit state: State, language: Str, word: Word, may_replace: Bool) {
+  // No word loses a meaning, unless it's this one and the translator asked to replace it.
+  claim every key: (Text, Text) {
+    if (old state).words.row(key) is some(was)
+        and not (may_replace and key == (language, unicode.name_key(word.spelling))) {
+      state.words.row(key) is some(now)
+        and every meaning in was.meanings { now.meanings.has(meaning) }
+    }
+  }
+
+  state.words.put((language, unicode.name_key(word.spelling)), word)
 }
 
 fn delete(
