@@ -18,9 +18,6 @@
   translator lists "rot" for "rote" afterward, the draft's check fails, but the game is still given the
   round. Recording "rote" does hold it back. The alternative is to judge a release by today's
   translation too, while its text is the same.
-- **Should a PUT of a word be able to drop meanings unasked?** It can, so recording German "orange" (the
-  color) erases "Orange" (the fruit), and a round that the fruit spoiled becomes sound. The alternative
-  is to refuse a PUT that doesn't name the meanings that it replaces.
 - **May two pictures have the same image?** They may, since tags are left to people. The game isn't
   sent sizes, so one file that's approved as both 20 and 80 makes a "little cup" round whose pictures
   look the same. The alternative is to refuse such a round.
@@ -50,6 +47,7 @@
    answer.
 7. Only an editor approves or releases, and only a language's translators and the editors say what
    its words mean.
+8. A recorded meaning is never lost unless someone asks to replace or delete its word.
 
 ## Other rules that a user would notice
 - There's one team. An editor can't change their own role or remove themselves, and accounts aren't
@@ -59,7 +57,8 @@
 - A word's spelling ignores case, and how an accent was typed. A request and a spoken text are exact.
   In Turkish and Azerbaijani, record and list words in small letters: one that's spelled with I or İ is
   a separate word, and is only found where the text has that capital.
-- A PUT replaces the whole thing, and the last one wins. So send all of a word's meanings each time.
+- A PUT replaces the whole thing, and the last one that's accepted wins. A word's meanings are compared
+  in any order, with defaults filled in, so even widening one needs `replace`.
 - Only a picture that was never approved can be deleted, and its id may then be used for another image.
   Only an editor retags an approved picture, which stays approved. A retired one can be approved again.
 - A round may name pictures, and a pack rounds, that don't exist. Their checks say so.

@@ -83,7 +83,7 @@ and `from`, which is the last page's `next`.
 | `PUT`, `DELETE /pictures/:id/approval` | editor | The tags that the editor checked, and the `sha256` of the image that they saw, which is in a picture's JSON. DELETE retires the picture |
 | `GET /rounds`; `GET`, `PUT`, `DELETE /rounds/:id` | author | `request`, `answer`, `others` |
 | `GET /rounds/:id/check`, `/rounds/:id/replacements` | | For all of the round's languages, or for `?language=…` |
-| `GET /languages/:language/words`; `PUT`, `DELETE …/words/:spelling` | translator | `meanings`. The reply's `unused_tags` are on no picture, so may be misspelled |
+| `GET /languages/:language/words`; `PUT`, `DELETE …/words/:spelling` | translator | `meanings`. If they lack any that are recorded, it's 409 `drops_meanings` with the `word` and the `dropped` ones, unless `replace` is true. The reply's `unused_tags` are on no picture, so may be misspelled |
 | `GET`, `PUT`, `DELETE /languages/:language/translations` | translator | `request`, the spoken `text`, and its `words` that pick out the picture. DELETE takes `?request=…` |
 | `GET`, `PUT`, `DELETE /languages/:language/recording?text=…` | translator | A WAV, MP3, Ogg, FLAC or M4A |
 | `GET /packs`; `GET`, `PUT`, `DELETE /packs/:id` | editor | `title`, `rounds` |
@@ -115,6 +115,8 @@ is mended and released again.
 - There, a picture with the answer's kinds and colors differs from it by the minimum. If a word can
   only mean bigger, or only smaller, the answer beats some picture by the minimum, and every other
   picture that the words describe.
+- Recording a word never takes a meaning from any word, unless it asks to replace that one. It's only
+  refused for that reason if it lacks a meaning, and then nothing changes.
 - The search of a text finds just the recorded words that are in it, from one word boundary to
   another, and not inside a listed word. A space and the ends of the text are boundaries.
 - In every release, and in the pack that the game is given, the counts of answers in each position

@@ -108,7 +108,7 @@ test "a new meaning that makes a released round ambiguous holds the pack back" {
     released = anonymous().get(cups).body
     team.define("en", "blue", `{"color":"blue"},{"color":"green"}`)
     expect anonymous().get(cups).text_at("error") == "held_back"
-    team.define("en", "blue", `{"color":"blue"},{"color":"navy"}`)
+    team.redefine("en", "blue", `{"color":"blue"},{"color":"navy"}`)
     expect anonymous().get(cups).body == released
   })
 }

@@ -52,7 +52,7 @@ test "a proposal also suits the words that the translation doesn't list" {
     expect team.author.get("/rounds/bigger/replacements").json_at("proposals")
       == `[{"others":["red-cup-25"],"swaps":[{"remove":"blue-cup-50","add":"red-cup-25"}]}]`
 
-    team.define("en", "red", `{"color":"crimson"}`)
+    team.redefine("en", "red", `{"color":"crimson"}`)
     expect team.author.get("/rounds/bigger/replacements").body == `{"languages":[],"proposals":[]}`
   })
 }

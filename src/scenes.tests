@@ -76,6 +76,11 @@ pub fn Team.define(self, language: Str, word: Str, meanings: Str) {
   expect @translator.put(path, "\{\"meanings\":[{meanings}]}").status() == 200
 }
 
+pub fn Team.redefine(self, language: Str, word: Str, meanings: Str) {
+  path = "/languages/{language}/words/{word.percent_encode()}"
+  expect @translator.put(path, "\{\"meanings\":[{meanings}],\"replace\":true}").status() == 200
+}
+
 // The first picture is the answer.
 pub fn Team.draft_round(self, id: Str, request: Str, pictures: [Text]) {
   body =

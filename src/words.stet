@@ -5,7 +5,7 @@ import unicode
 import server/http { Request, Response, SignedIn }
 import server/verbs { Verbs }
 import ./access
-import ./meanings { Meanings, Word }
+import ./meanings { Meaning, Meanings, Word }
 import ./names { Language, Spelling }
 import ./paging { Page, Wanted }
 import ./state { database, State }
@@ -48,6 +48,7 @@ fn list(
 }
 
 data NewWord is Json { meanings: Meanings, replace: Bool = false }
+data DropsMeanings is Json { error: Text, message: Text, word: Text, dropped: List<Meaning> }
 
 fn record(
   caller: SignedIn<Text>,
@@ -59,10 +60,21 @@ fn record(
   database.write(request, caller, (state, tx) => {
     access.permit(state, tx, :translate(language))
     word = Word { spelling, meanings: new.meanings }
-    put_word(edit state, language, word, may_replace: new.replace)
+    put_word(edit state, language, word, may_replace: new.replace) catch loss {
+      return http.json(409, json.encode(DropsMeanings {
+        error: "drops_meanings",
+        message: "Send all of the word's meanings, or set replace to true.",
+        word: loss.spelling,
+        dropped: loss.meanings,
+      }))
+    }
+
     http.json_of(200, view(state, word))
   })
 }
+
+// A word's spelling as it's recorded, and the meanings that a PUT would take from it.
+data Loss { spelling: Text, meanings: List<Meaning> }
 
 fn put_word(edit state: State, language: Str, word: Word, may_replace: Bool) {
   // No word loses a meaning, unless it's this one and the translator asked to replace it.
@@ -74,7 +86,23 @@ fn put_word(edit state: State, language: Str, word: Word, may_replace: Bool) {
     }
   }
 
-  state.words.put((language, unicode.name_key(word.spelling)), word)
+  // It's saved as it was sent, and is only refused if it lacks a meaning.
+  claim if succeeds {
+    state.words.row((language, unicode.name_key(word.spelling))) == some(word)
+  } else {
+    identical(state, old state)
+      and not may_replace
+      and state.words.row((language, unicode.name_key(word.spelling))) is some(was)
+      and any meaning in was.meanings { not word.meanings.has(meaning) }
+  }
+
+  filed_under: (Text, Text) = (language, unicode.name_key(word.spelling))
+  if not may_replace and state.words.get(filed_under) is some(recorded) {
+    dropped = recorded.meanings.filter(meaning => not word.meanings.has(meaning))
+    if not dropped.is_empty() { fail Loss { spelling: recorded.spelling, meanings: dropped } }
+  }
+
+  state.words.put(filed_under, word)
 }
 
 fn delete(

@@ -5,7 +5,7 @@ with scenarios
 
 test "a word is the same whatever its case, or how its accents are typed" {
   with_team(team => {
-    team.define("es", "Pequen\u{303}a", `{"max_size":30}`)
+    team.define("es", "Pequen\u{303}a", `{"max_size":40}`)
     team.define("es", "pequeña", `{"max_size":40},{"compare":"smaller"}`)
     words = team.author.get("/languages/es/words")
     expect words.int_at("items.size") == 1 and words.int_at("items.0.meanings.size") == 2
