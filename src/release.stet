@@ -9,6 +9,7 @@ import ./state { Spellings }
 // Those are looked up each time, so that a correction reaches the packs that are already out.
 pub data ReleasedRound {
   id: Id,
+  request: Line? = none,  // Older releases didn't keep it.
   text: Line,
   words: Spellings,
   recording: Media,

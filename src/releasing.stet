@@ -125,6 +125,7 @@ spec fn is_faithful(state: State, language: Str, id: Id, released: ReleasedRound
     and released.pictures[released.answer] == draft.answer
     and released.pictures.without(released.answer) == draft.others
     and state.translations.row((draft.request, language)) is some(translation)
+    and released.request == some(draft.request)
     and released.text == translation.text
     and released.words == translation.words
     and state.recordings.row((language, released.text)) == some(released.recording)
@@ -143,6 +144,7 @@ fn lay_out_round(state: State, language: Str, id: Id, width: Size, answer: Size)
   pictures = draft.pictures_with_answer_at(answer)
   ReleasedRound {
     id,
+    request: draft.request,
     text: translation.text,
     words: translation.words,
     recording,

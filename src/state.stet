@@ -6,7 +6,7 @@ import server/store
 import ./meanings { Difference, Tags, Word }
 import ./media { Media }
 import ./names { Id, Line, Spelling }
-import ./release { Release }
+import ./release { Release, ReleasedRound }
 import ./roles { Teammate }
 
 pub type PictureStatus = draft | approved | retired
@@ -64,6 +64,14 @@ pub data Pack { title: Line, rounds: RoundIds }
 
 pub type RoundIds = List<Id> where 1 <= it.size <= 200, "must have 1 to 200 rounds"
 
+pub data ReleaseIndexes { spoken: store.Index<(Text, Text)> }  // by language and text
+
+pub ReleaseIndexes is store.Indexes<(Text, Text), Release> {
+  fn add_keys(edit self, key: (Text, Text), release: Release) {
+    for round in release.rounds { @spoken.add((key.1, round.text)) }
+  }
+}
+
 pub type State {
   pub min_difference: Difference = 20,
   pub team: store.Table<Text, Teammate> = store.Table(),  // by account id
@@ -85,7 +93,7 @@ pub type State {
   pub packs: store.Table<Text, Pack> = store.Table(max_rows: 10_000),
 
   // The latest release, by pack and language.
-  pub releases: store.Table<(Text, Text), Release> = store.Table(),
+  pub releases: store.Table<(Text, Text), Release, store.InMemory, ReleaseIndexes> = store.Table(),
 }
 
 pub State is store.Tables
@@ -194,7 +202,32 @@ pub State is saved_state.Stored {
       }),
     )
     proved require kept_spoken
+
+    tx.guard_rule(
+      "a released round has the list of words that was last saved for its request and text",
+      translations.all_changes(before.translations, ((_, language), _, now) => {
+        said = now else return true
+        releases
+          .all_with_key(it => it.spoken, (language, said.text))
+          .all(row => has_latest_lists(after, language, row.value()))
+      })
+        and releases.all_changes(before.releases, ((_, language), _, now) => {
+          has_latest_lists(after, language, now else return true)
+        }),
+    )
   }
+}
+
+fn has_latest_lists(state: State, language: Str, release: Release) -> Bool {
+  release.rounds.all(round => round.words == latest_list(state, language, round))
+}
+
+// The words that the round's translation lists, while that has the released text. Once it's
+// reworded or deleted, the round's own list is the latest.
+pub fn latest_list(state: State, language: Str, round: ReleasedRound) -> Spellings {
+  request = round.request else state.rounds.get(round.id)?.request else return round.words
+  said = state.translations.get((request, language)) else return round.words
+  if said.text == round.text { said.words } else { round.words }
 }
 
 fn may_translate(teammate: Teammate?, language: Str) -> Bool {

@@ -71,3 +71,74 @@ test "a corrected list frees a release, whose draft and recording may be gone" {
     expect anonymous().get("/releases/cups/en").body == released
   })
 }
+
+// Two of everything, so that steps often meet. Either request may be given either text. The pack
+// "a" has a round with the request "a", and "both" has a round with each.
+type Asked = a | b
+type Tongue = de | en
+type Wording = find | tap
+data Saying { request: Asked, language: Tongue, wording: Wording }
+
+type Step =
+  | save(Saying, Bool)  // True if it lists "blue", without which every cup fits.
+  | delete(Asked, Tongue)
+  | release(Tongue)
+
+// A scene is only run a few times, so each is long.
+type Steps = List<Step> where 40 <= it.size <= 60
+
+fn Saying.text(self) -> Text { "{@wording.name} the blue cup" }
+
+test "the game gets a pack just when the latest list for each round's request and text is sound" (
+  steps: Steps,
+) {
+  set_time_limit(5m)
+  with_team(team => {
+    team.add_pictures(["blue-cup-50", "red-cup-50"])
+    for id in ["a", "b"] { team.draft_round(id, id, ["blue-cup-50", "red-cup-50"]) }
+    packs: List<(Text, List<Text>)> = [("a", ["a"]), ("both", ["a", "b"])]
+    for (pack, rounds) in packs { team.save_pack(pack, rounds) }
+
+    var start = List<Step>()
+    for language in Tongue.all {
+      team.define(language.name, "blue", `{"color":"blue"}`)
+      team.define(language.name, "cup", `{"kind":"cup"}`)
+      start += Asked.all.map(
+        request => Step.save(Saying { request, language, wording: :find }, true)
+      )
+      start.push(:release(language))
+    }
+
+    var is_sound = Map<Saying, Bool>(), translated = Map<(Text, Tongue), Saying>()
+    var released = Map<(Text, Tongue), List<Saying>>()
+    for step in start + steps {
+      match step {
+        :save(saying, lists_blue) => {
+          words: List<Text> = if lists_blue { ["blue", "cup"] } else { ["cup"] }
+          team.translate(saying.language.name, saying.request.name, saying.text(), words)
+          team.record(saying.language.name, saying.text())
+          is_sound[saying] = lists_blue
+          translated[(saying.request.name, saying.language)] = saying
+        }
+        :delete(request, language) => {
+          _ = team.translator.delete(
+            "/languages/{language.name}/translations?request={request.name}"
+          )
+          _ = translated.swap_remove((request.name, language))
+        }
+        :release(language) => for (pack, rounds) in packs {
+          if team.editor.post("/releases/{pack}/{language.name}", "").status() == 201 {
+            released[(pack, language)] = rounds.map(id => translated[(id, language)])
+          }
+        }
+      }
+
+      for (pack, language), sayings in released {
+        expect anonymous().get("/releases/{pack}/{language.name}").status()
+          == if sayings.all(saying => is_sound[saying]) { 200 } else { 409 }
+      }
+    }
+
+    expect released.size == 4
+  })
+}
