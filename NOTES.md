@@ -14,10 +14,6 @@
   listed for "cups". If the word around it is recorded, the round needs one answer by that word too. If
   it isn't, a slip gets through: "Find the colored cup" can list "red", and be released with a red cup
   and an orange one. The alternative is to record and list every form of a word.
-- **Should a corrected list of words reach a pack that's out?** It doesn't until the next release. If a
-  translator lists "rot" for "rote" afterward, the draft's check fails, but the game is still given the
-  round. Recording "rote" does hold it back. The alternative is to judge a release by today's
-  translation too, while its text is the same.
 - **May two pictures have the same image?** They may, since tags are left to people. The game isn't
   sent sizes, so one file that's approved as both 20 and 80 makes a "little cup" round whose pictures
   look the same. The alternative is to refuse such a round.
@@ -48,6 +44,7 @@
 7. Only an editor approves or releases, and only a language's translators and the editors say what
    its words mean.
 8. A recorded meaning is never lost unless someone asks to replace or delete its word.
+9. The game is never given a round that the latest list for its request and text shows to be unsound.
 
 ## Other rules that a user would notice
 - There's one team. An editor can't change their own role or remove themselves, and accounts aren't
@@ -75,9 +72,11 @@
   they replace come first: by kind, then color, then size. The answer is never replaced. A language is
   left out if its words are missing or don't describe the answer. The search can miss a mend that
   needs two particular pictures at once, as when two languages compare the answer with different ones.
-- Only a pack's latest release in a language is kept. It keeps its rounds, texts, choice of words and
+- Only a pack's latest release in a language is kept. It keeps its rounds, requests, texts and
   recordings until the next one, and each release deals the positions anew. A pack can't be deleted
   while it has one. Its title isn't translated.
+- Older releases didn't keep their requests. Each of their rounds goes by the request that its draft has
+  when a list is saved, or when the server starts. If the draft is gone, the round keeps its list.
 - While a release is held back, its recordings and its approved pictures can still be fetched.
 - Sizes: 2 to 6 pictures in a round, 200 rounds in a pack, 10 kinds and 10 colors on a picture, 8 recorded
   words in a text, 100 meanings of a word, 300 characters in a request or a title, and 5 MiB in a

@@ -94,7 +94,9 @@ and `from`, which is the last page's `next`.
 
 A release is judged again whenever the game asks for it. If a later meaning, tag, retirement or
 minimum difference has spoiled a round, the game gets 409 `held_back` until that's undone or the pack
-is mended and released again.
+is mended and released again. Saving a translation replaces the list of words in every released round
+that has its language, request and exact text, which may hold a release back or free it. Rewording or
+deleting the translation afterward doesn't undo that.
 
 ## What's proved, and what's tested
 
@@ -129,7 +131,8 @@ is mended and released again.
 - No route releases a round without the recording that's filed under its exact text and language, or
   saves a translation that lists a word which isn't in its text.
 - No route lets anyone change pictures, rounds, words, translations, recordings, packs, releases or
-  the minimum difference without the role for it. An approved picture's image never changes.
+  the minimum difference without the role for it, except that a released round takes its translation's
+  list of words. An approved picture's image never changes.
 
 The proofs take the store's word for its rows, and are about calls that return. Apart from the last
 two, each is about a function that a route calls, and stops short of HTTP.

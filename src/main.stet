@@ -10,6 +10,7 @@ import server/http
 import server/members
 import server/saved_state
 import ./accounts
+import ./corrections
 import ./difference
 import ./game
 import ./media
@@ -56,6 +57,7 @@ pub fn main() {
   http_config.validate(host)
   with saved_state.Store = database.open(saved_state.Options { files: media.quota }) {
     team.add_first_editor()
+    corrections.catch_up()
     cores.each(config.core_count(port), _ => {
       http.serve(
         host,

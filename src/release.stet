@@ -40,6 +40,7 @@ pub fn Release.new(
   proved require every round in rounds { round.pictures.size == width }
   proved require are_balanced(rounds.map(round => round.answer), width)
   claim result.id == id and result.title == title and result.rounds == old rounds
+  claim result.released_at == released_at and result.width == width
 
   Release { id, released_at, title, width, rounds }
 }

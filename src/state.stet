@@ -178,17 +178,22 @@ pub State is saved_state.Stored {
     proved require kept_languages
 
     kept_releases = tx.keeps_rule(
-      "only an editor changes packs and releases",
+      "only an editor changes packs and releases, except that a release follows a saved list",
       packs.all_changes(before.packs, (_, _, _) => is_editor)
-        and releases.all_changes(before.releases, (_, _, _) => is_editor),
+        and releases.all_changes(before.releases, ((_, language), was, now) => {
+          is_editor or is_correction(after, language, was, now)
+        }),
     )
     proved require kept_releases
 
     kept_voices = tx.keeps_rule(
       "a round is only released with the recording of its own text, in its own language",
-      releases.all_changes(before.releases, ((_, language), _, now) => {
+      releases.all_changes(before.releases, ((_, language), was, now) => {
         made = now else return true
-        made.rounds.all(round => recordings.get((language, round.text)) == some(round.recording))
+        is_correction(after, language, was, now)
+          or made.rounds.all(
+            round => recordings.get((language, round.text)) == some(round.recording)
+          )
       }),
     )
     proved require kept_voices
@@ -218,7 +223,17 @@ pub State is saved_state.Stored {
   }
 }
 
-fn has_latest_lists(state: State, language: Str, release: Release) -> Bool {
+// Whether a release is as it was, except that its rounds have taken their latest lists.
+fn is_correction(state: State, language: Str, before: Release?, after: Release?) -> Bool {
+  (some(was), some(now)) = (before, after) else return false
+  (now.id, now.released_at, now.title, now.width) == (was.id, was.released_at, was.title, was.width)
+    and now.rounds == was.rounds.map(round => ReleasedRound {
+      ..round,
+      words: latest_list(state, language, round),
+    })
+}
+
+pub fn has_latest_lists(state: State, language: Str, release: Release) -> Bool {
   release.rounds.all(round => round.words == latest_list(state, language, round))
 }
 

@@ -12,6 +12,21 @@ fn picture(status: PictureStatus) -> Picture {
   Picture { tags: Tags { kinds: ["cup"], size: 50 }, image: media("cup"), status }
 }
 
+// This is already out, and its recording has been deleted since.
+fn red_cup() -> ReleasedRound {
+  ReleasedRound {
+    id: "red",
+    request: "Red cup",
+    text: "la taza roja",
+    words: ["taza"],
+    recording: media("a voice saying la taza roja"),
+    pictures: ["a", "b"],
+    answer: 0,
+  }
+}
+
+fn release_of(round: ReleasedRound) -> Release { Release("1", Moment.epoch(), "A", 2, [round]) }
+
 // Returns who may make this edit, out of an editor, an author, a translator of Spanish and a
 // stranger.
 fn who_may(make_edit: fn(edit State)) -> Text {
@@ -22,6 +37,7 @@ fn who_may(make_edit: fn(edit State)) -> Text {
   for status in PictureStatus.all { before.pictures.put(status.name, picture(status)) }
 
   before.recordings.put(("es", "la taza"), media("a voice saying la taza"))
+  before.releases.put(("out", "es"), release_of(red_cup()))
 
   var allowed = List<Text>()
   for user in ["editor", "author", "translator", "stranger"] {
@@ -85,9 +101,7 @@ fn who_may_release(language: Str, text: Line, voice: Str) -> Text {
     answer: 0,
   }
 
-  who_may(state => state.releases.put(("a", language), Release("1", Moment.epoch(), "A", 2, [
-    round,
-  ])))
+  who_may(state => state.releases.put(("a", language), release_of(round)))
 }
 
 test "a round is only released with the recording of its own text, in its own language" {
@@ -101,4 +115,23 @@ test "a translation only lists words that are in its text" {
   (word, allowed) = each(("TAZA", "editor translator"), ("roja", ""))
   translation = Translation { text: "La taza", words: ["la", word] }
   expect who_may(state => state.translations.put(("a", "es"), translation)) == allowed
+}
+
+// Saves a translation of "Red cup" that lists "roja" too, and puts this round in its release.
+fn who_may_correct(text: Line, round: ReleasedRound) -> Text {
+  who_may(state => {
+    state.translations.put(("Red cup", "es"), Translation { text, words: ["taza", "roja"] })
+    state.releases.put(("out", "es"), release_of(round))
+  })
+}
+
+test "a released round takes the list that's saved for its request and text, and no other change" {
+  corrected = ReleasedRound { ..red_cup(), words: ["taza", "roja"] }
+  expect who_may_correct("la taza roja", corrected) == "editor translator"
+  expect who_may_correct("la taza roja", red_cup()) == ""
+  expect who_may_correct("la taza roja", ReleasedRound { ..corrected, words: ["roja"] }) == ""
+  expect who_may_correct("la taza roja", ReleasedRound { ..corrected, answer: 1 }) == ""
+  expect who_may_correct("una taza roja", corrected) == ""
+  expect who_may_correct("una taza roja", red_cup()) == "editor translator"
+  expect who_may(state => state.releases.remove(("out", "es"))) == "editor"
 }

@@ -5,6 +5,7 @@ import unicode
 import server/http { Request, Response, SignedIn }
 import server/verbs { Verbs }
 import ./access
+import ./corrections
 import ./names { Language, Line }
 import ./paging { Page, Wanted }
 import ./state { database, Spellings, State, Translation }
@@ -61,6 +62,7 @@ fn save(
 
     translation = Translation { text: new.text, words: new.words }
     state.translations.put((new.request, language), translation)
+    corrections.apply(edit state, language, new.text)
     http.json_of(200, view(state, new.request, language, translation))
   })
 }

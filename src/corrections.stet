@@ -1,0 +1,40 @@
+// Carries a translation's list of words into the releases that are already out.
+import server/rules
+import ./release { Release, ReleasedRound }
+import ./state { database, has_latest_lists, latest_list, State }
+
+// Call this in the change that saves a translation with this text.
+pub fn apply(edit state: State, language: Str, text: Str) {
+  for key in state.releases.all_with_key(it => it.spoken, (language, text)).keys() {
+    correct(edit state, key)
+  }
+}
+
+// An older build saved lists without correcting its releases. Call this before serving them.
+pub fn catch_up() {
+  for key in out_of_date(database.state()) {
+    database.change(rules.no_caller(), (state, _) => correct(edit state, key))
+  }
+}
+
+fn out_of_date(state: State) -> List<(Text, Text)> {
+  state.releases.all().filter_map(row => {
+    if has_latest_lists(state, row.key().1, row.value()) { none } else { some(row.key()) }
+  })
+}
+
+fn correct(edit state: State, key: (Text, Text)) {
+  language = key.1
+  release = state.releases.get(key) else panic("it was just found")
+  if has_latest_lists(state, language, release) { return }
+
+  rounds = release.rounds.map(round => ReleasedRound {
+    ..round,
+    words: latest_list(state, language, round),
+  })
+
+  state.releases.put(
+    key,
+    Release(release.id, release.released_at, release.title, release.width, rounds),
+  )
+}
