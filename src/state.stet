@@ -68,6 +68,12 @@ pub data ReleaseIndexes { spoken: store.Index<(Text, Text)> }  // by language an
 
 pub ReleaseIndexes is store.Indexes<(Text, Text), Release> {
   fn add_keys(edit self, key: (Text, Text), release: Release) {
+    claim every added: (Text, Text) {
+      @spoken.has(added)
+        == ((old @spoken).has(added)
+          or any round in release.rounds { added == (key.1, round.text) })
+    }
+
     for round in release.rounds { @spoken.add((key.1, round.text)) }
   }
 }
@@ -208,7 +214,7 @@ pub State is saved_state.Stored {
     )
     proved require kept_spoken
 
-    tx.guard_rule(
+    kept_lists = tx.keeps_rule(
       "a released round has the list of words that was last saved for its request and text",
       translations.all_changes(before.translations, ((_, language), _, now) => {
         said = now else return true
@@ -220,11 +226,12 @@ pub State is saved_state.Stored {
           has_latest_lists(after, language, now else return true)
         }),
     )
+    proved require kept_lists
   }
 }
 
 // Whether a release is as it was, except that its rounds have taken their latest lists.
-fn is_correction(state: State, language: Str, before: Release?, after: Release?) -> Bool {
+pub fn is_correction(state: State, language: Str, before: Release?, after: Release?) -> Bool {
   (some(was), some(now)) = (before, after) else return false
   (now.id, now.released_at, now.title, now.width) == (was.id, was.released_at, was.title, was.width)
     and now.rounds == was.rounds.map(round => ReleasedRound {
