@@ -129,6 +129,32 @@ test "a word of a released text that's recorded later holds the pack back, if it
   })
 }
 
+test "an everyday word that's marked frees the packs that it held back, and counts where it's listed" {
+  with_team(team => {
+    (text, path) = ("あかいコップはどこ？", "/releases/cups/ja")
+    team.add_pictures(["red-cup-50", "blue-cup-50", "white-tooth-50", "gold-tooth-50"])
+    team.draft_round("red", "Find the red cup", ["red-cup-50", "blue-cup-50"])
+    team.define("ja", "あかい", `{"color":"red"}`)
+    team.define("ja", "コップ", `{"kind":"cup"}`)
+    team.translate("ja", "Find the red cup", text, ["あかい", "コップ"])
+    team.record("ja", text)
+    team.save_pack("cups", ["red"])
+    released = team.editor.post(path, "").text_at("release")
+
+    team.define("ja", "は", `{"kind":"tooth"}`)
+    expect anonymous().get(path).status() == 409
+    team.define_only_when_listed("ja", "は", `{"kind":"tooth"}`)
+    expect anonymous().get(path).text_at("release") == released
+
+    team.draft_round("tooth", "Find the tooth", ["white-tooth-50", "red-cup-50"])
+    team.translate("ja", "Find the tooth", "はをみつけてね", ["は"])
+    expect team.author.get("/rounds/tooth/check").json_at("sound") == "true"
+    team.draft_round("tooth", "Find the tooth", ["white-tooth-50", "gold-tooth-50"])
+    expect team.author.get("/rounds/tooth/check").text_at("languages.0.problems.0.problem")
+      == "also_fits"
+  })
+}
+
 test "a new tag, a retired picture or a deleted word holds the pack back too" {
   with_team(team => {
     team.release_cups(1)

@@ -134,6 +134,18 @@ test "a word that only looks like a recorded one is set aside by listing a phras
   })
 }
 
+test "marking one word doesn't hide another that isn't listed" {
+  with_team(team => {
+    team.draft_bigger_red_cup(["blue-cup-80", "red-cup-50", "red-cup-25"])
+    team.define_only_when_listed("en", "can", `{"kind":"can"}`)
+    team.define("en", "red", `{"color":"red"}`)
+    team.translate("en", bigger_red_cup, "Can you find the bigger red cup?", ["bigger", "cup"])
+    problems = json.decode<List<Problem>>(problems_in(team, "bigger", "en"))
+    expect problems.map(it => (it.problem, it.word else it.picture else ""))
+      == [(:unlisted_word, "red"), (:answer_does_not_fit, ""), (:also_fits, "red-cup-50")]
+  })
+}
+
 test "listing a piece of a recorded word doesn't hide that word's meanings" {
   with_team(team => {
     (language, text, piece, whole, cup) = each(
@@ -178,6 +190,12 @@ test "a text may have eight recorded words, listed or not" {
     for word in ["a", "b", "c", "d", "e", "f"] { team.define("en", word, `{}`) }
     expect problems_in(team, "blue", "en") == "[]"
     team.define("en", "g", `{}`)
+    expect problems_in(team, "blue", "en") == `[{"problem":"too_many_words"}]`
+
+    // A marked word only counts toward the limit where it's listed.
+    team.define_only_when_listed("en", "g", `{}`)
+    expect problems_in(team, "blue", "en") == "[]"
+    team.translate("en", "Find the blue cup", "a b c d e f g blue cup", ["g", "blue", "cup"])
     expect problems_in(team, "blue", "en") == `[{"problem":"too_many_words"}]`
   })
 }

@@ -81,6 +81,12 @@ pub fn Team.redefine(self, language: Str, word: Str, meanings: Str) {
   expect @translator.put(path, "\{\"meanings\":[{meanings}],\"replace\":true}").status() == 200
 }
 
+pub fn Team.define_only_when_listed(self, language: Str, word: Str, meanings: Str) {
+  path = "/languages/{language}/words/{word.percent_encode()}"
+  body = "\{\"meanings\":[{meanings}],\"only_when_listed\":true}"
+  expect @translator.put(path, body).json_at("only_when_listed") == "true"
+}
+
 // The first picture is the answer.
 pub fn Team.draft_round(self, id: Str, request: Str, pictures: [Text]) {
   body =

@@ -89,3 +89,12 @@ test "a word doesn't erase one that differs from it by a capital" {
     team.define("de", "orange", `{"color":"orange"},{"kind":"orange"}`)
   })
 }
+
+test "a word's mark is shown, and is cleared by a PUT that leaves it out" {
+  with_team(team => {
+    team.define_only_when_listed("en", "can", `{"kind":"can"}`)
+    expect team.author.get("/languages/en/words").json_at("items.0.only_when_listed") == "true"
+    team.define("en", "can", `{"kind":"can"}`)
+    expect team.author.get("/languages/en/words").json_at("items.0.only_when_listed") == "false"
+  })
+}
