@@ -46,7 +46,7 @@ fn Cup.tags(self) -> Tags {
 
 fn Request.cups(self) -> List<Cup> { [@answer] + @others }
 
-fn Request.is_sound(self, script: Script) -> Bool {
+fn Request.to_state(self, script: Script) -> State {
   var state = State {}
   image = Media { file: attachments.fake_file(""), media_type: "" }
   for at, cup in @cups() {
@@ -84,9 +84,15 @@ fn Request.is_sound(self, script: Script) -> Bool {
     },
   })
 
-  others = List.filled_by(@others.size, at => Id("p{at + 1}"))
-  review.draft_problems(state, "xx", Round { request: "Find it", answer: "p0", others }).is_empty()
+  state
 }
+
+fn Request.problems_in(self, state: State) -> List<review.Problem> {
+  others = List.filled_by(@others.size, at => Id("p{at + 1}"))
+  review.draft_problems(state, "xx", Round { request: "Find it", answer: "p0", others })
+}
+
+fn Request.is_sound(self, script: Script) -> Bool { @problems_in(@to_state(script)).is_empty() }
 
 // The child takes the color word to mean one color, and compares the cups that have it.
 fn Request.is_reasonable(self, tapped: Cup) -> Bool {
@@ -111,4 +117,20 @@ test "a piece that means the same as its whole word may be listed in its place" 
   (request, script) = (Request { ..drawn, piece: drawn.whole }, each(scripts))
   expect Request { ..request, listing: each(:piece, :both) }.is_sound(script)
     == Request { ..request, listing: :whole }.is_sound(script)
+}
+
+test "a marked word counts in full where it's listed, and elsewhere as if it weren't recorded" (
+  request: Request,
+  is_marked: [Bool; 4],
+) {
+  script = each(scripts)
+  var marked = request.to_state(script), plain = request.to_state(script)
+  said = plain.translations.get(("Find it", "xx")) else panic("it's translated")
+  for at, spelling in [script.size, script.whole, script.piece, "aside"] {
+    if not is_marked[at] { continue }
+    expect marked.words.update(("xx", spelling), word => { word.only_when_listed = true })
+    if not said.words.any(word => word == spelling) { plain.words.remove(("xx", spelling)) }
+  }
+
+  expect request.problems_in(marked) == request.problems_in(plain)
 }

@@ -17,7 +17,12 @@ pub fn add_routes(edit router: http.Router<Text>) {
 }
 
 // A tag that no picture has may be misspelled, and would then let an ambiguous round through.
-data WordView is Json { word: Text, meanings: Meanings, unused_tags: List<Text> }
+data WordView is Json {
+  word: Text,
+  meanings: Meanings,
+  only_when_listed: Bool,
+  unused_tags: List<Text>,
+}
 
 fn view(state: State, word: Word) -> WordView {
   var unused_tags = List<Text>()
@@ -31,7 +36,12 @@ fn view(state: State, word: Word) -> WordView {
     }
   }
 
-  WordView { word: word.spelling, meanings: word.meanings, unused_tags }
+  WordView {
+    word: word.spelling,
+    meanings: word.meanings,
+    only_when_listed: word.only_when_listed,
+    unused_tags,
+  }
 }
 
 fn list(
@@ -47,7 +57,7 @@ fn list(
   })
 }
 
-data NewWord is Json { meanings: Meanings, replace: Bool = false }
+data NewWord is Json { meanings: Meanings, only_when_listed: Bool = false, replace: Bool = false }
 data DropsMeanings is Json { error: Text, message: Text, word: Text, dropped: List<Meaning> }
 
 fn record(
@@ -59,7 +69,7 @@ fn record(
 ) -> Response {
   database.write(request, caller, (state, tx) => {
     access.permit(state, tx, :translate(language))
-    word = Word { spelling, meanings: new.meanings }
+    word = Word { spelling, meanings: new.meanings, only_when_listed: new.only_when_listed }
     put_word(edit state, language, word, may_replace: new.replace) catch loss {
       return http.json(409, json.encode(DropsMeanings {
         error: "drops_meanings",
