@@ -8,8 +8,8 @@
 - **Which of a text's words count?** The child hears them all, so a round needs one answer by the
   words that its translation lists, and again with any of the other recorded words in its text. A
   word that isn't recorded counts for nothing, since we can't tell "the" from a forgotten "red". So
-  recording "can" holds back "Can you find the cup?", until the translator records "can you" with
-  the meaning `{}` and lists it, or rewords the text, and the pack is released again.
+  recording "can" holds back "Can you find the cup?", until the translator marks it
+  `only_when_listed`.
 - **Should a listed word have to be a whole word?** It may be any part of the text, so that "cup" can be
   listed for "cups". If the word around it is recorded, the round needs one answer by that word too. If
   it isn't, a slip gets through: "Find the colored cup" can list "red", and be released with a red cup

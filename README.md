@@ -51,8 +51,13 @@ A picture fits if it has one of the meanings of every word. Doubt counts against
 comparison rules a picture out only if another beats it by the minimum difference however the words
 are taken. A round is checked by the words that its translation lists, and again with any or all of
 the other recorded words in its text. If a listed word is only spoken inside a longer recorded one, as
-"blue" may be in "blueish", it's also checked with the longer one in its place. A check reports these
-problems:
+"blue" may be in "blueish", it's also checked with the longer one in its place.
+
+An everyday word, such as "can" or the particle は, can be marked `only_when_listed`. It counts in full
+where a translation lists it, and elsewhere as if it weren't recorded, also for the limit of 8 words.
+**Forgetting to list a marked word isn't caught.**
+
+A check reports these problems:
 
 | Problem | Meaning |
 |-|-|
@@ -83,7 +88,7 @@ and `from`, which is the last page's `next`.
 | `PUT`, `DELETE /pictures/:id/approval` | editor | The tags that the editor checked, and the `sha256` of the image that they saw, which is in a picture's JSON. DELETE retires the picture |
 | `GET /rounds`; `GET`, `PUT`, `DELETE /rounds/:id` | author | `request`, `answer`, `others` |
 | `GET /rounds/:id/check`, `/rounds/:id/replacements` | | For all of the round's languages, or for `?language=…` |
-| `GET /languages/:language/words`; `PUT`, `DELETE …/words/:spelling` | translator | `meanings`. If they lack any that are recorded, it's 409 `drops_meanings` with the `word` and the `dropped` ones, unless `replace` is true. The reply's `unused_tags` are on no picture, so may be misspelled |
+| `GET /languages/:language/words`; `PUT`, `DELETE …/words/:spelling` | translator | `meanings`, and `only_when_listed`, which is false if it's left out. If any recorded meaning is missing, it's 409 `drops_meanings` with the `word` and the `dropped` ones, unless `replace` is true. The reply's `unused_tags` are on no picture, so may be misspelled |
 | `GET`, `PUT`, `DELETE /languages/:language/translations` | translator | `request`, the spoken `text`, and its `words` that pick out the picture. DELETE takes `?request=…` |
 | `GET`, `PUT`, `DELETE /languages/:language/recording?text=…` | translator | A WAV, MP3, Ogg, FLAC or M4A |
 | `GET /packs`; `GET`, `PUT`, `DELETE /packs/:id` | editor | `title`, `rounds` |

@@ -29,7 +29,7 @@ pub data Meaning is Json {
 
 pub type Meanings = List<Meaning> where 1 <= it.size <= 100, "must have 1 to 100 meanings"
 
-// A word that's `only_when_listed` usually means nothing of the kind, as with "can" in "Can you?".
+// `only_when_listed` marks an everyday word, such as "can", that's seldom said of a picture.
 pub data Word { spelling: Text, meanings: Meanings, only_when_listed: Bool = false }
 
 // A request as a child hears it: the words that pick out a picture, and the smallest difference in

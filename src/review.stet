@@ -182,7 +182,7 @@ fn found_words(state: State, language: Str, keys: [Text]) -> List<Word> {
   keys.map(key => state.words.get((language, key)) else panic("it was just found"))
 }
 
-// `heard` has the listed words, then each other recorded word in the text, and no more.
+// `heard` has the listed words, then each other unmarked word in the text, and no more.
 spec fn hears_everything(
   state: State,
   language: Str,
@@ -194,6 +194,7 @@ spec fn hears_everything(
     and (every at, spelling in words { recorded(state, language, spelling) == some(heard[at]) })
     and (every key: Text {
       if state.words.row((language, key)) is some(word)
+          and not word.only_when_listed
           and speech.is_unlisted(language, text, words, key) {
         heard.has(word)
       }
@@ -201,6 +202,7 @@ spec fn hears_everything(
     and every word in heard[words.size..] {
       any key: Text {
         state.words.row((language, key)) == some(word)
+          and not word.only_when_listed
           and speech.is_unlisted(language, text, words, key)
       }
     }

@@ -4,6 +4,11 @@ import unicode
 import ./names { Spelling }
 import ./state { State }
 
+// A word that's marked `only_when_listed` is otherwise as if it weren't recorded.
+pub spec fn counts_unlisted(state: State, language: Str, key: Str) -> Bool {
+  state.words.row((language, key)) is some(word) and not word.only_when_listed
+}
+
 // The word that's filed under `key` is spoken somewhere in the text, other than in a listed word.
 pub spec fn is_unlisted(language: Str, text: Str, listed: [Spelling], key: Str) -> Bool {
   stands_apart(names.searchable(language, text), keys_of(listed), key)
@@ -31,7 +36,7 @@ spec fn lies_within(spoken: [u8], listed: [Text], start: Int, end: Int) -> Bool 
 pub fn unlisted_words(state: State, language: Str, text: Str, listed: [Spelling]) -> List<Text> {
   claim every key: Text {
     result.has(key)
-      == (state.words.row((language, key)) is not none and is_unlisted(language, text, listed, key))
+      == (counts_unlisted(state, language, key) and is_unlisted(language, text, listed, key))
   }
 
   claim result.all_distinct(key => key)
@@ -73,8 +78,7 @@ fn keys_of(words: [Spelling]) -> List<Text> { words.map(word => unicode.name_key
 // A language may have 200,000 words, so this looks up the parts of the text.
 fn find_unlisted(state: State, language: Str, spoken: Str, listed: [Text]) -> List<Text> {
   claim every key: Text {
-    result.has(key)
-      == (state.words.row((language, key)) is not none and stands_apart(spoken, listed, key))
+    result.has(key) == (counts_unlisted(state, language, key) and stands_apart(spoken, listed, key))
   }
 
   claim result.all_distinct(key => key)
@@ -97,8 +101,7 @@ fn starting_at(
   require start < spoken.size
   claim every key: Text {
     result.has(key)
-      == (state.words.row((language, key)) is not none
-        and stands_apart_at(spoken, listed, key, start))
+      == (counts_unlisted(state, language, key) and stands_apart_at(spoken, listed, key, start))
   }
 
   var found = List<Text>()
@@ -106,7 +109,7 @@ fn starting_at(
   for end in start + 1..spoken.size + 1 {
     invariant every key: Text {
       found.has(key)
-        == (state.words.row((language, key)) is not none
+        == (counts_unlisted(state, language, key)
           and stands_apart_at(spoken, listed, key, start)
           and start + key.size < end)
     }
@@ -114,9 +117,8 @@ fn starting_at(
     if not is_edge(spoken, end) { continue }
     part = spoken[start..end]
     if not begins_a_word(state, language, part) { break }
-    if state.words.has((language, part)) and not is_covered(spoken, listed, start, end) {
-      found.push(part)
-    }
+    word = state.words.get((language, part)) else continue
+    if not word.only_when_listed and not is_covered(spoken, listed, start, end) { found.push(part) }
   }
 
   found
