@@ -56,3 +56,35 @@ test "a proposal also suits the words that the translation doesn't list" {
     expect team.author.get("/rounds/bigger/replacements").body == `{"languages":[],"proposals":[]}`
   })
 }
+
+test "a round that shows its answer's file twice isn't released, and that picture is swapped out" {
+  with_team(team => {
+    request = "Find the little cup"
+    team.add_pictures(["red-cup-20", "blue-cup-80"])
+    team.add_picture("red-cup-80", image_of: "red-cup-20")
+    team.draft_round("little", request, ["red-cup-20", "red-cup-80"])
+    team.define("en", "little", `{"max_size":40}`)
+    team.define("en", "cup", `{"kind":"cup"}`)
+    team.translate("en", request, request, ["little", "cup"])
+    team.record("en", request)
+    team.save_pack("cups", ["little"])
+
+    expect team.author.get("/rounds/little/check").json_at("languages.0.problems")
+      == `[{"problem":"same_image","picture":"red-cup-80"}]`
+    expect team.editor.post("/releases/cups/en", "").status() == 409
+    expect team.author.get("/rounds/little/replacements").json_at("proposals")
+      == `[{"others":["blue-cup-80"],"swaps":[{"remove":"red-cup-80","add":"blue-cup-80"}]}]`
+  })
+}
+
+test "a proposal never brings in the answer's file, though wrong pictures may share one" {
+  with_team(team => {
+    team.draft_blue_cup()
+    team.add_picture("pink-cup-50", image_of: "blue-cup-50")
+    expect team.author.get("/rounds/blue/replacements").json_at("proposals") == "[]"
+
+    team.add_picture("white-cup-50", image_of: "red-cup-50")
+    team.draft_round("blue", "Find the blue cup", ["blue-cup-50", "red-cup-50", "white-cup-50"])
+    expect team.author.get("/rounds/blue/check").json_at("sound") == "true"
+  })
+}

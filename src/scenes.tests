@@ -57,18 +57,22 @@ pub fn approval_json(tags: Str, hash: Str) -> Text {
   "{tags.trim_suffix("}")},\"sha256\":\"{hash}\"}"
 }
 
-pub fn Team.draft_picture(self, id: Str) {
+pub fn Team.draft_picture(self, id: Str) { @upload(id, image(id)) }
+
+fn Team.upload(self, id: Str, file: Str) {
   (color, kind, size) = tags_in(id)
   path = "/pictures/{id}?kind={kind}&color={color}&size={size}"
-  expect @author.call_with_bytes("POST", path, image(id)).status() == 201
+  expect @author.call_with_bytes("POST", path, file).status() == 201
 }
 
 pub fn Team.add_pictures(self, ids: [Str]) {
-  for id in ids {
-    @draft_picture(id)
-    approval = approval_json(tags_json(id), image_hash(id))
-    expect @editor.put("/pictures/{id}/approval", approval).status() == 200
-  }
+  for id in ids { @add_picture(id, image_of: id) }
+}
+
+pub fn Team.add_picture(self, id: Str, image_of: Str) {
+  @upload(id, image(image_of))
+  approval = approval_json(tags_json(id), image_hash(image_of))
+  expect @editor.put("/pictures/{id}/approval", approval).status() == 200
 }
 
 pub fn Team.define(self, language: Str, word: Str, meanings: Str) {
