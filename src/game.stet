@@ -49,6 +49,16 @@ fn playable(state: State, pack: Id, language: Language) -> GamePack {
       and are_balanced(result.rounds.map(round => round.answer), saved.width)
   }
 
+  // No wrong picture has the same file as its answer.
+  claim if succeeds {
+    every round in result.rounds {
+      every at, picture in round.pictures {
+        at == round.answer
+          or state.image_hash(picture.id) != state.image_hash(round.pictures[round.answer].id)
+      }
+    }
+  }
+
   release = error.found(state.releases.get((pack, language)))
   if is_held_back(state, language, release) {
     fail error.conflict("This pack is being corrected.", code: "held_back")

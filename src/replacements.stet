@@ -41,6 +41,7 @@ fn replacements(state: State, round: Round, wanted: [Text]) -> Replacements {
   claim every proposal in result.proposals {
     can_be_saved(round, proposal.others)
       and (every id in proposal.others { state.pictures.row(id)?.status == :approved })
+      and (every id in proposal.others { state.image_hash(id) != state.image_hash(round.answer) })
       and every language in result.languages {
         leaves_one_answer(state, round, language, proposal.others)
       }

@@ -104,6 +104,9 @@ pub type State {
 
 pub State is store.Tables
 
+// Two pictures have the same hash if their files have the same bytes.
+pub fn State.image_hash(self, picture: Str) -> Text? { @pictures.get(picture)?.image.file.sha256 }
+
 pub const database = saved_state.Database<State>.new()
 
 pub State is saved_state.Stored {
