@@ -14,9 +14,6 @@
   listed for "cups". If the word around it is recorded, the round needs one answer by that word too. If
   it isn't, a slip gets through: "Find the colored cup" can list "red", and be released with a red cup
   and an orange one. The alternative is to record and list every form of a word.
-- **May two pictures have the same image?** They may, since tags are left to people. The game isn't
-  sent sizes, so one file that's approved as both 20 and 80 makes a "little cup" round whose pictures
-  look the same. The alternative is to refuse such a round.
 - **Should a recording be listened to?** Only its first bytes are read, so a WAV with no samples counts
   as recorded. The alternative is to have an editor approve each one, as they do pictures.
 - **Should every start of a pack be balanced, or only the whole?** We balance every start, for a child
@@ -45,6 +42,7 @@
    its words mean.
 8. A recorded meaning is never lost unless someone asks to replace or delete its word.
 9. The game is never given a round that the latest list for its request and text shows to be unsound.
+10. No wrong picture that the game is given has the same file as its answer.
 
 ## Other rules that a user would notice
 - There's one team. An editor can't change their own role or remove themselves, and accounts aren't
@@ -58,6 +56,7 @@
   in any order, with defaults filled in, so even widening one needs `replace`.
 - Only a picture that was never approved can be deleted, and its id may then be used for another image.
   Only an editor retags an approved picture, which stays approved. A retired one can be approved again.
+- Two pictures may have the same file, and may both be wrong ones in a round.
 - A round may name pictures, and a pack rounds, that don't exist. Their checks say so.
 - Rounds with the same request share a translation, and translations with the same text share a
   recording. A reworded request needs a new translation, and a reworded text a new recording.

@@ -62,6 +62,7 @@ A check reports these problems:
 | Problem | Meaning |
 |-|-|
 | `also_fits` | A wrong picture fits too. `because` gives a meaning of each word that it has |
+| `same_image` | A wrong picture's file has the same bytes as the answer's, whatever its tags say |
 | `too_close` | Only size tells a wrong picture from the answer, and by less than the minimum |
 | `answer_does_not_fit` | The words don't pick out the author's answer |
 | `no_clear_comparison` | The answer has nothing to be compared with, or doesn't win by the minimum |
@@ -110,11 +111,11 @@ deleting the translation afterward doesn't undo that.
   approved, and leave one answer under the meanings, tags and minimum difference that are recorded at
   that moment. That goes for its listed words, and for those together with the other recorded words
   in its text, up to 8 in all. No wrong picture fits if a child heeds only some of the others.
-  src/fairness.stet defines "one answer".
+  No wrong picture has the answer's file, going by their SHA-256. src/fairness.stet defines "one answer".
 - An editor's pack is released exactly when its rounds are sound, equally wide and recorded. A refusal
   changes nothing, and a release changes nothing else.
 - A proposal's wrong pictures are approved, as many as the draft's, and different from each other and
-  from the answer. They leave one answer in each language that the reply names.
+  from the answer and its file. They leave one answer in each language that the reply names.
 
 **Proved.**
 - In a round with one answer, whichever one meaning a child takes for each word, a picture that has

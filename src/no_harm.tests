@@ -48,8 +48,8 @@ fn Request.cups(self) -> List<Cup> { [@answer] + @others }
 
 fn Request.to_state(self, script: Script) -> State {
   var state = State {}
-  image = Media { file: attachments.fake_file(""), media_type: "" }
   for at, cup in @cups() {
+    image = Media { file: attachments.fake_file("p{at}"), media_type: "" }
     state.pictures.put("p{at}", Picture { tags: cup.tags(), image, status: :approved })
   }
 

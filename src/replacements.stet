@@ -66,10 +66,27 @@ fn replacements(state: State, round: Round, wanted: [Text]) -> Replacements {
     prompts,
     answer: Candidate { id: round.answer, tags: answer.tags },
     others: round.others.map(other => Drafted { id: other, tags: state.pictures.get(other)?.tags }),
-    collection: approved_collection(state),
+    collection: approved_collection(state, except_hash: answer.image.file.sha256),
   }
 
-  Replacements { languages, proposals: puzzle.proposals().map(proposal => view(round, proposal)) }
+  proposals = puzzle.proposals()
+  prove every proposal in proposals {
+    every language in languages {
+      leaves_one_answer(state, round, language, proposal.others.map(other => other.id))
+    }
+  } by {
+    if state.translations.row((round.request, language)) is some(said) {
+      review.tags_stand_for_ids(
+        state,
+        language,
+        said,
+        [round.answer] + proposal.others.map(other => other.id),
+        [puzzle.answer.tags] + proposal.others.map(other => other.tags),
+      )
+    }
+  }
+
+  Replacements { languages, proposals: proposals.map(proposal => view(round, proposal)) }
 }
 
 // Swapping the wrong pictures is no help in a language whose words are missing, or don't describe
@@ -96,17 +113,19 @@ fn prompts_in(state: State, round: Round, language: Str) -> List<Prompt>? {
   review.prompts_for(state, language, said.text, said.words)
 }
 
-fn approved_collection(state: State) -> List<Candidate> {
+// Leaving out the answer's file both swaps a copy of it out, and keeps one from being brought in.
+fn approved_collection(state: State, except_hash: Str) -> List<Candidate> {
   claim every candidate in result {
     state.pictures.row(candidate.id) is some(picture)
       and picture.status == :approved
       and picture.tags == candidate.tags
+      and picture.image.file.sha256 != except_hash
   }
 
   var collection = List<Candidate>()
   for row in state.pictures.all() {
     picture = row.value()
-    if picture.status == :approved {
+    if picture.status == :approved and picture.image.file.sha256 != except_hash {
       collection.push(Candidate { id: row.key(), tags: picture.tags })
     }
   }

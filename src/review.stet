@@ -8,7 +8,7 @@ import ./meanings { Meaning, Prompt, Tags, Word }
 import ./names { Id, Spelling }
 import ./release { ReleasedRound }
 import ./speech
-import ./state { max_words, Round, State }
+import ./state { max_words, Round, State, Translation }
 
 pub type ProblemKind =
   | not_translated
@@ -17,6 +17,7 @@ pub type ProblemKind =
   | too_many_words
   | unknown_picture
   | not_approved
+  | same_image  // as the answer
   | answer_does_not_fit
   | no_clear_comparison
   | also_fits
@@ -83,7 +84,14 @@ pub spec fn is_sound(
   answer: Int,
 ) -> Bool {
   (every id in ids { state.pictures.row(id)?.status == :approved })
+    and shows_answer_once(state, ids, answer)
     and has_one_answer(state, language, text, words, ids, answer)
+}
+
+spec fn shows_answer_once(state: State, ids: [Id], answer: Int) -> Bool {
+  0 <= answer < ids.size and every at, id in ids {
+    at == answer or state.image_hash(id) != state.image_hash(ids[answer])
+  }
 }
 
 pub spec fn has_one_answer(
@@ -99,6 +107,23 @@ pub spec fn has_one_answer(
     and every prompt in prompts { fairness.has_one_answer(prompt, pictures, answer) }
 }
 
+// Judging the pictures' tags comes to the same as judging the pictures by their ids.
+pub proof fn tags_stand_for_ids(
+  state: State,
+  language: Str,
+  said: Translation,
+  ids: [Id],
+  pictures: [Tags],
+) {
+  require pictures.size == ids.size
+  require every at, tags in pictures { state.pictures.row(ids[at])?.tags == some(tags) }
+  require prompts_for(state, language, said.text, said.words) is some(prompts)
+    and every prompt in prompts { fairness.has_one_answer(prompt, pictures, 0) }
+  claim has_one_answer(state, language, said.text, said.words, ids, 0)
+
+  prove tags_for(state, ids) is some(found) and found == pictures
+}
+
 fn problems(
   state: State,
   language: Str,
@@ -110,7 +135,7 @@ fn problems(
   require answer < ids.size
   claim result.is_empty() == is_sound(state, language, text, words, ids, answer)
 
-  found = unapproved_pictures(state, ids)
+  found = unapproved_pictures(state, ids) + copies_of_answer(state, ids, answer)
   prompts = prompts_for(state, language, text, words)
     else return word_problems(state, language, words) + found
   pictures = tags_for(state, ids) else return found
@@ -254,6 +279,23 @@ fn unapproved_pictures(state: State, ids: [Id]) -> List<Problem> {
     some(:draft | :retired) => some(Problem { problem: :not_approved, picture: id })
     none => some(Problem { problem: :unknown_picture, picture: id })
   })
+}
+
+fn copies_of_answer(state: State, ids: [Id], answer: Size) -> List<Problem> {
+  require answer < ids.size
+  claim if state.pictures.row(ids[answer]) is not none {
+    result.is_empty() == shows_answer_once(state, ids, answer)
+  }
+
+  var found = List<Problem>()
+  hash = state.image_hash(ids[answer]) else return found
+  for at, id in ids {
+    if at != answer and state.image_hash(id) == some(hash) {
+      found.push(Problem { problem: :same_image, picture: id })
+    }
+  }
+
+  found
 }
 
 fn explain(flaw: Flaw, prompt: Prompt, ids: [Id], pictures: [Tags]) -> Problem {

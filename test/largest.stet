@@ -64,7 +64,7 @@ fn draft_pack(api: web.Client) {
   ids = List.filled_by(6, i => "p{i}")
   for i, id in ids {
     size = 100 - 19 * i
-    upload(api, "POST", "/pictures/{id}?kind=x&size=1", "GIF89a")
+    upload(api, "POST", "/pictures/{id}?kind=x&size=1", "GIF89a{id}")
     put(api, "/pictures/{id}/tags", json.encode(Tags { kinds: copy tags, colors: copy tags, size }))
     sha256 = api.get_json<Uploaded>("/pictures/{id}").sha256
     approval = Approval { kinds: copy tags, colors: copy tags, size, sha256 }
