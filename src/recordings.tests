@@ -35,6 +35,15 @@ test "a recording counts only for the text that it speaks" {
   })
 }
 
+test "a recording is filed under its text's exact spaces" {
+  with_team(team => {
+    team.draft_blue_cup()
+    team.record("en", "Find the blue cup")
+    team.translate("en", "Find the blue cup", "Find the blue\u{a0}cup", ["blue", "cup"])
+    expect not is_recorded(team)
+  })
+}
+
 test "a recording has to be a sound" {
   with_team(team => {
     team.draft_blue_cup()

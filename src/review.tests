@@ -163,6 +163,43 @@ test "listing a piece of a recorded word doesn't hide that word's meanings" {
   })
 }
 
+test "a pasted space doesn't hide a phrase, whether or not it's listed" {
+  with_team(team => {
+    text = "Find the dark{each("\u{a0}", "  ")}blue cup"
+    team.add_pictures(["blue-cup-50", "navy-cup-50"])
+    team.draft_round("dark", "Dark blue cup", ["blue-cup-50", "navy-cup-50"])
+    team.define("en", "cup", `{"kind":"cup"}`)
+    team.define("en", "blue", `{"color":"blue"}`)
+    team.define("en", "dark blue", `{"color":"blue"},{"color":"navy"}`)
+    team.translate("en", "Dark blue cup", text, ["blue", "cup"])
+    problems = json.decode<List<Problem>>(problems_in(team, "dark", "en"))
+    expect problems.map(it => (it.problem, it.word else it.picture else ""))
+      == [(:unlisted_word, "dark blue"), (:also_fits, "navy-cup-50")]
+
+    team.translate("en", "Dark blue cup", text, ["dark blue", "cup"])
+    expect json.decode<List<Problem>>(problems_in(team, "dark", "en")).map(it => it.problem)
+      == [:also_fits]
+  })
+}
+
+test "phrases that differ only in their spaces are both kept, and heard with all of their meanings" {
+  with_team(team => {
+    team.add_pictures(["blue-cup-50", "navy-cup-50"])
+    team.draft_round("dark", "Dark blue cup", ["blue-cup-50", "navy-cup-50"])
+    team.define("en", "blue", `{"color":"blue"}`)
+    team.define("en", "dark blue", `{"color":"blue"}`)
+    team.define("en", "dark\u{a0}blue", `{"color":"navy"}`)
+    expect team.author.get("/languages/en/words").int_at("items.size") == 3
+
+    listed = each("blue", "dark blue")
+    team.translate("en", "Dark blue cup", "Find the dark blue cup", [listed])
+    expect problems_in(team, "dark", "en").contains("also_fits")
+
+    team.define_only_when_listed("en", "dark\u{a0}blue", `{"color":"navy"}`)
+    expect problems_in(team, "dark", "en").contains("also_fits") == (listed == "dark blue")
+  })
+}
+
 test "a Turkish word is the same at the start of a sentence" {
   with_team(team => {
     team.add_pictures(["red-cup-10", "red-hat-90"])

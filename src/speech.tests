@@ -22,6 +22,11 @@ test "a word is found beside punctuation, and however its accents are typed" {
   expect unlisted(["pequeña"], "¿PEQUEN\u{303}A-taza?", ["taza"]) == ["pequeña"]
 }
 
+test "hyphens and apostrophes are exact, and a space can't be left out" {
+  words: List<Spelling> = ["dark blue", "sea-green", "l'ours"]
+  expect unlisted(words, "dark-blue, darkblue, sea green, sea\u{2011}green, l’ours", []) == []
+}
+
 test "in an alphabet with capitals, only a whole word counts" {
   expect unlisted(["bus", "hat", "an"], "Busca that candle", ["candle"]) == []
   expect unlisted(["кот"], "Который из них?", ["них"]) == []
