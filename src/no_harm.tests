@@ -134,3 +134,40 @@ test "a marked word counts in full where it's listed, and elsewhere as if it wer
 
   expect request.problems_in(marked) == request.problems_in(plain)
 }
+
+// A run of white space. Each number picks one of Unicode's 25 such characters.
+type SpaceNumber = Int where 0 <= it < 25
+type Gap = List<SpaceNumber> where 1 <= it.size <= 3
+
+fn all_spaces() -> List<Char> {
+  List
+    .filled_by(0x3001, code => u32(code))
+    .filter_map(code => Char.of(code))
+    .filter(c => c.is_space())
+}
+
+const spaces = all_spaces()
+
+fn respaced(text: Str, gap: Gap) -> Text {
+  text.replace(" ", gap.map(number => "{spaces[number]}").join(""))
+}
+
+test "a round has the same problems however its text, its words and its list are spaced" (
+  request: Request,
+  in_text: Gap,
+  in_word: Gap,
+  in_list: Gap,
+) {
+  script = Script { size: "of a size", whole: "sea blue", piece: "blue", space: " " }
+  plain = request.to_state(script)
+  said = plain.translations.get(("Find it", "xx")) else panic("it's translated")
+
+  var pasted = request.to_state(Script { ..script, whole: respaced(script.whole, in_word) })
+  pasted.translations.put(("Find it", "xx"), Translation {
+    text: respaced(said.text, in_text),
+    words: said.words.map(word => respaced(word, in_list)),
+  })
+
+  expect request.problems_in(pasted).map(it => (it.problem, it.picture))
+    == request.problems_in(plain).map(it => (it.problem, it.picture))
+}
