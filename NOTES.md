@@ -52,6 +52,8 @@
 - A word's spelling ignores case, and how an accent was typed. A request and a spoken text are exact.
   In Turkish and Azerbaijani, record and list words in small letters: one that's spelled with I or İ is
   a separate word, and is only found where the text has that capital.
+- Spellings that differ only in their spaces are recorded and deleted apart, but are heard as one word
+  with all of their meanings.
 - A PUT replaces the whole thing, and the last one that's accepted wins. A word's meanings are compared
   in any order, with defaults filled in, so even widening one needs `replace`.
 - Only a picture that was never approved can be deleted, and its id may then be used for another image.
@@ -63,8 +65,8 @@
 - A translation needs a round with its request, and each of its words has to appear in its text. A
   recording needs a translation with its text.
 - An unlisted word is found by its recorded spelling. In an alphabet with capitals it has to be a whole
-  word, so "cups" isn't "cup". In other scripts it may be any part of the text. A phrase is only found
-  with the same spaces, hyphens and apostrophes. A piece of a listed word doesn't count, as with "bear"
+  word, so "cups" isn't "cup". In other scripts it may be any part of the text. Any run of white space
+  matches a phrase's space, listed or not, but hyphens and apostrophes are exact. A piece of a listed word doesn't count, as with "bear"
   in "teddy bear". An unlisted word never mends a round, unless it's a longer word around a listed piece.
 - A round with no translations isn't reported as sound.
 - There are at most three proposals, no two with the same pictures. Those most like the picture that

@@ -3,7 +3,7 @@
 //
 // Doubt always counts against the round. A wrong picture is ruled out only if it's wrong however
 // the words are taken, and the answer has to be clearly right.
-import ./meanings { Direction, Meaning, Prompt, Tags, Word }
+import ./meanings { Direction, Meaning, Prompt, Tags, HeardWord }
 
 // The picture would have this meaning if it had this size, leaving aside any comparison.
 pub spec fn matches_at(meaning: Meaning, picture: Tags, size: Int) -> Bool {
@@ -39,7 +39,7 @@ pub spec fn is_always_a_rival(prompt: Prompt, other: Tags, picture: Tags) -> Boo
     and every word in prompt.doubtful { always_covers(word, other, picture) }
 }
 
-spec fn always_covers(word: Word, other: Tags, picture: Tags) -> Bool {
+spec fn always_covers(word: HeardWord, other: Tags, picture: Tags) -> Bool {
   every meaning in word.meanings {
     if matches(meaning, picture) { matches(meaning, other) }
   }

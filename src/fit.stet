@@ -1,6 +1,6 @@
 // Finds what keeps a round from having exactly one answer. fairness.stet defines the terms.
 import ./fairness
-import ./meanings { Direction, Meaning, Prompt, Tags, Word }
+import ./meanings { Direction, Meaning, Prompt, Tags, HeardWord }
 
 // The numbers are positions among the round's pictures.
 pub type Flaw =
@@ -110,7 +110,7 @@ fn is_always_a_rival(prompt: Prompt, other: Tags, picture: Tags) -> Bool {
   always_cover(prompt.words, other, picture) and always_cover(prompt.doubtful, other, picture)
 }
 
-fn always_cover(words: [Word], other: Tags, picture: Tags) -> Bool {
+fn always_cover(words: [HeardWord], other: Tags, picture: Tags) -> Bool {
   words.all(word => word.meanings.all(meaning => {
     not matches(meaning, picture, picture.size) or matches(meaning, other, other.size)
   }))

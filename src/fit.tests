@@ -1,4 +1,4 @@
-import ./meanings { Meanings, PictureSize, Word }
+import ./meanings { Meanings, PictureSize, HeardWord }
 import ./names { Tag }
 
 fn picture(kind: Tag, size: PictureSize, color: Tag = "red") -> Tags {
@@ -6,7 +6,7 @@ fn picture(kind: Tag, size: PictureSize, color: Tag = "red") -> Tags {
 }
 
 fn ask(words: [Meanings]) -> Prompt {
-  Prompt { words: words.map(meanings => Word { spelling: "", meanings }), min_difference: 20 }
+  Prompt { words: words.map(meanings => HeardWord { spelling: "", meanings }), min_difference: 20 }
 }
 
 const cup = Meaning { kind: "cup" }

@@ -32,7 +32,14 @@ pub type Meanings = List<Meaning> where 1 <= it.size <= 100, "must have 1 to 100
 // `only_when_listed` marks an everyday word, such as "can", that's seldom said of a picture.
 pub data Word { spelling: Text, meanings: Meanings, only_when_listed: Bool = false }
 
+// All that's recorded for one sound.
+pub data HeardWord { spelling: Text, meanings: List<Meaning> }
+
 // A request as a child hears it: the words that pick out a picture, and the smallest difference in
 // size that the child can be expected to see. The child may also heed any of the `doubtful` words.
 // Those never rule a picture out, but they can leave it fewer to be compared with.
-pub data Prompt { words: List<Word>, doubtful: List<Word> = [], min_difference: Difference }
+pub data Prompt {
+  words: List<HeardWord>,
+  doubtful: List<HeardWord> = [],
+  min_difference: Difference,
+}

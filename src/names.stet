@@ -27,15 +27,20 @@ fn is_written(text: Str, max_characters: Int) -> Bool {
   not unicode.trim(text).is_empty() and text.char_count() <= max_characters
 }
 
-// A text in the form that its words' keys are looked for in. A key is the `unicode.name_key` of a
-// spelling, which pairs I with i. Turkish and Azerbaijani pair I with ı and İ with i, so there a
-// text is given both ways, and a word is found whether or not it was recorded with the text's
-// capital.
+// The form in which a spelling is looked for. It ignores case and how an accent was typed, and has
+// one plain space for each run of white space.
+pub fn search_key(spelling: Str) -> Text { single_spaced(unicode.name_key(spelling)) }
+
+pub fn single_spaced(text: Str) -> Text { unicode.words(text).join(" ") }
+
+// A text in the form that its words' keys are looked for in. A key pairs I with i. Turkish and
+// Azerbaijani pair I with ı and İ with i, so there a text is given both ways, and a word is found
+// whether or not it was recorded with the text's capital.
 pub fn searchable(language: Str, text: Str) -> Text {
-  usual = unicode.name_key(text)
+  usual = search_key(text)
   if language.cut('-').0 is not "tr" | "az" { return usual }
 
-  turkic = unicode.name_key(unicode.nfc(text).replace("İ", "i").replace("I", "ı"))
+  turkic = search_key(unicode.nfc(text).replace("İ", "i").replace("I", "ı"))
   if turkic == usual { usual } else { "{usual}\n{turkic}" }
 }
 

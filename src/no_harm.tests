@@ -5,7 +5,7 @@ import ./meanings { Word }
 import ./media { Media }
 import ./names { Id }
 import ./review
-import ./state { Picture, Round, State, Translation }
+import ./state { Picture, Round, State, Translation, word_key }
 
 // Few values, so that pictures and words often overlap.
 type Color = blue | green | red
@@ -59,10 +59,10 @@ fn Request.to_state(self, script: Script) -> State {
     :smaller => Meaning { compare: :smaller }
   }
 
-  state.words.put(("xx", script.size), Word { spelling: script.size, meanings: [size] })
+  state.words.put(word_key("xx", script.size), Word { spelling: script.size, meanings: [size] })
   for (spelling, more) in [(script.whole, @whole), (script.piece, @piece)] {
     meanings = ([@answer.color] + more).map(color => Meaning { color: color.name })
-    state.words.put(("xx", spelling), Word { spelling, meanings })
+    state.words.put(word_key("xx", spelling), Word { spelling, meanings })
   }
 
   aside = match @aside {
@@ -71,7 +71,7 @@ fn Request.to_state(self, script: Script) -> State {
     :as_big => Meaning { min_size: max(@answer.step * 20 - 20, 1) }
   }
 
-  state.words.put(("xx", "aside"), Word { spelling: "aside", meanings: [aside] })
+  state.words.put(word_key("xx", "aside"), Word { spelling: "aside", meanings: [aside] })
   var text = [script.size, script.whole].join(script.space)
   if @aside != :unsaid { text.add(", aside") }
   state.translations.put(("Find it", "xx"), Translation {
@@ -128,8 +128,8 @@ test "a marked word counts in full where it's listed, and elsewhere as if it wer
   said = plain.translations.get(("Find it", "xx")) else panic("it's translated")
   for at, spelling in [script.size, script.whole, script.piece, "aside"] {
     if not is_marked[at] { continue }
-    expect marked.words.update(("xx", spelling), word => { word.only_when_listed = true })
-    if not said.words.any(word => word == spelling) { plain.words.remove(("xx", spelling)) }
+    expect marked.words.update(word_key("xx", spelling), word => { word.only_when_listed = true })
+    if not said.words.any(word => word == spelling) { plain.words.remove(word_key("xx", spelling)) }
   }
 
   expect request.problems_in(marked) == request.problems_in(plain)

@@ -1,10 +1,10 @@
 // Judges a round by what's recorded now: its pictures' tags and approvals, its words' meanings, and
 // the minimum difference.
 import json { Json }
-import unicode
 import ./fairness
 import ./fit { Flaw }
-import ./meanings { Meaning, Prompt, Tags, Word }
+import ./lexicon
+import ./meanings { Meaning, Prompt, Tags, HeardWord }
 import ./names { Id, Spelling }
 import ./release { ReleasedRound }
 import ./speech
@@ -185,14 +185,14 @@ pub fn prompts_for(state: State, language: Str, text: Str, words: [Spelling]) ->
   keys = speech.unlisted_words(state, language, text, words)
   if words.size + keys.size > max_words { return none }
 
-  unlisted = found_words(state, language, keys)
+  unlisted = found_words(state, language, keys, unlisted: keys)
   all = Prompt { ..listed, words: listed.words + unlisted }
   prove hears_everything(state, language, text, words, all.words)
   var prompts: List<Prompt> = [listed]
   prompts.push_unique(all)
   if unlisted.size > 1 { prompts.push(Prompt { ..listed, doubtful: unlisted }) }
   if speech.whole_words(language, text, words, keys) is some(whole_keys) {
-    whole = found_words(state, language, whole_keys)
+    whole = found_words(state, language, whole_keys, unlisted: keys)
     doubtful = unlisted.filter(word => not whole.has(word))
     prompts.push(Prompt { ..listed, words: whole, doubtful })
   }
@@ -200,11 +200,16 @@ pub fn prompts_for(state: State, language: Str, text: Str, words: [Spelling]) ->
   prompts
 }
 
-fn found_words(state: State, language: Str, keys: [Text]) -> List<Word> {
+fn found_words(state: State, language: Str, keys: [Text], unlisted: [Text]) -> List<HeardWord> {
   claim result.size == keys.size
-  claim every at, word in result { state.words.row((language, keys[at])) == some(word) }
+  claim every at, word in result {
+    lexicon.look_up(state, language, keys[at], not unlisted.has(keys[at])) == some(word)
+  }
 
-  keys.map(key => state.words.get((language, key)) else panic("it was just found"))
+  keys.map(key => {
+    lexicon.look_up(state, language, key, is_listed: not unlisted.has(key))
+      else panic("it was just found")
+  })
 }
 
 // `heard` has the listed words, then each other unmarked word in the text, and no more.
@@ -213,21 +218,19 @@ spec fn hears_everything(
   language: Str,
   text: Str,
   words: [Spelling],
-  heard: [Word],
+  heard: [HeardWord],
 ) -> Bool {
   heard.size >= words.size
     and (every at, spelling in words { recorded(state, language, spelling) == some(heard[at]) })
     and (every key: Text {
-      if state.words.row((language, key)) is some(word)
-          and not word.only_when_listed
+      if lexicon.look_up(state, language, key, is_listed: false) is some(word)
           and speech.is_unlisted(language, text, words, key) {
         heard.has(word)
       }
     })
     and every word in heard[words.size..] {
       any key: Text {
-        state.words.row((language, key)) == some(word)
-          and not word.only_when_listed
+        lexicon.look_up(state, language, key, is_listed: false) == some(word)
           and speech.is_unlisted(language, text, words, key)
       }
     }
@@ -244,13 +247,13 @@ fn prompt_for(state: State, language: Str, spellings: [Spelling]) -> Prompt? {
       and every at, word in prompt.words { recorded(state, language, spellings[at]) == some(word) }
   }
 
-  var words = List<Word>()
+  var words = List<HeardWord>()
   for spelling in spellings { words.push(try recorded(state, language, spelling)) }
   Prompt { words, min_difference: state.min_difference }
 }
 
-fn recorded(state: State, language: Str, spelling: Str) -> Word? {
-  state.words.get((language, unicode.name_key(spelling)))
+fn recorded(state: State, language: Str, spelling: Str) -> HeardWord? {
+  lexicon.look_up(state, language, names.search_key(spelling), is_listed: true)
 }
 
 // Returns none if one of the pictures doesn't exist.

@@ -1,15 +1,11 @@
 // Finds what a child hears in a text, beyond what its translation lists: the other recorded words,
 // and the whole words that listed ones are pieces of.
 import unicode
+import ./lexicon
 import ./names { Spelling }
 import ./state { State }
 
-// A word that's marked `only_when_listed` is otherwise as if it weren't recorded.
-pub spec fn counts_unlisted(state: State, language: Str, key: Str) -> Bool {
-  state.words.row((language, key)) is some(word) and not word.only_when_listed
-}
-
-// The word that's filed under `key` is spoken somewhere in the text, other than in a listed word.
+// The word whose search key is `key` is spoken somewhere in the text, other than in a listed word.
 pub spec fn is_unlisted(language: Str, text: Str, listed: [Spelling], key: Str) -> Bool {
   stands_apart(names.searchable(language, text), keys_of(listed), key)
 }
@@ -32,11 +28,12 @@ spec fn lies_within(spoken: [u8], listed: [Text], start: Int, end: Int) -> Bool 
   }
 }
 
-// Returns their keys in `state.words`, in the order that they're spoken.
+// Returns their search keys, in the order that they're spoken.
 pub fn unlisted_words(state: State, language: Str, text: Str, listed: [Spelling]) -> List<Text> {
   claim every key: Text {
     result.has(key)
-      == (counts_unlisted(state, language, key) and is_unlisted(language, text, listed, key))
+      == (lexicon.has_word(state, language, key, is_listed: false)
+        and is_unlisted(language, text, listed, key))
   }
 
   claim result.all_distinct(key => key)
@@ -73,12 +70,14 @@ fn is_piece(language: Str, text: Str, heard: [Text], key: Str) -> Bool {
   true
 }
 
-fn keys_of(words: [Spelling]) -> List<Text> { words.map(word => unicode.name_key(word)) }
+fn keys_of(words: [Spelling]) -> List<Text> { words.map(word => names.search_key(word)) }
 
 // A language may have 200,000 words, so this looks up the parts of the text.
 fn find_unlisted(state: State, language: Str, spoken: Str, listed: [Text]) -> List<Text> {
   claim every key: Text {
-    result.has(key) == (counts_unlisted(state, language, key) and stands_apart(spoken, listed, key))
+    result.has(key)
+      == (lexicon.has_word(state, language, key, is_listed: false)
+        and stands_apart(spoken, listed, key))
   }
 
   claim result.all_distinct(key => key)
@@ -101,7 +100,8 @@ fn starting_at(
   require start < spoken.size
   claim every key: Text {
     result.has(key)
-      == (counts_unlisted(state, language, key) and stands_apart_at(spoken, listed, key, start))
+      == (lexicon.has_word(state, language, key, is_listed: false)
+        and stands_apart_at(spoken, listed, key, start))
   }
 
   var found = List<Text>()
@@ -109,27 +109,19 @@ fn starting_at(
   for end in start + 1..spoken.size + 1 {
     invariant every key: Text {
       found.has(key)
-        == (counts_unlisted(state, language, key)
+        == (lexicon.has_word(state, language, key, is_listed: false)
           and stands_apart_at(spoken, listed, key, start)
           and start + key.size < end)
     }
 
     if not is_edge(spoken, end) { continue }
     part = spoken[start..end]
-    if not begins_a_word(state, language, part) { break }
-    word = state.words.get((language, part)) else continue
-    if not word.only_when_listed and not is_covered(spoken, listed, start, end) { found.push(part) }
+    if not lexicon.begins_a_word(state, language, part) { break }
+    if lexicon.look_up(state, language, part, is_listed: false) is none { continue }
+    if not is_covered(spoken, listed, start, end) { found.push(part) }
   }
 
   found
-}
-
-fn begins_a_word(state: State, language: Str, part: Str) -> Bool {
-  claim every key: Text {
-    if state.words.row((language, key)) is not none and key.starts_with(part) { result }
-  }
-
-  state.words.count_prefix((language, part)) > 0
 }
 
 // Whether a word can start or end at this byte. The alphabets that have capitals put spaces between

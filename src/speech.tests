@@ -1,10 +1,11 @@
 import ./meanings { Meaning, Word }
+import ./state { word_key }
 
 // `recorded` has the words of the language "xx".
 fn unlisted(recorded: [Spelling], text: Str, listed: [Spelling]) -> List<Text> {
   var state = State {}
   for spelling in recorded {
-    state.words.put(("xx", unicode.name_key(spelling)), Word { spelling, meanings: [Meaning {}] })
+    state.words.put(word_key("xx", spelling), Word { spelling, meanings: [Meaning {}] })
   }
 
   unlisted_words(state, "xx", text, listed)
@@ -96,7 +97,7 @@ test "a recorded word is heard in capitals, by each language's own rules" {
   for at, letter in small.char_list() {
     var state = State {}
     key = unicode.name_key("{letter}{letter}")
-    state.words.put((language, key), Word { spelling: key, meanings: [Meaning {}] })
+    state.words.put(word_key(language, key), Word { spelling: key, meanings: [Meaning {}] })
 
     capital = capitals.char_list()[at]
     for text in ["{capital}{letter}?", "{capital}{capital}!", unicode.nfd("{capital}{letter}")] {
@@ -108,7 +109,7 @@ test "a recorded word is heard in capitals, by each language's own rules" {
 test "another language's words aren't heard" {
   var state = State {}
   for language in ["e", "en-gb", "es"] {
-    state.words.put((language, "red"), Word { spelling: "red", meanings: [Meaning {}] })
+    state.words.put(word_key(language, "red"), Word { spelling: "red", meanings: [Meaning {}] })
   }
 
   expect unlisted_words(state, "en", "Find the red cup", ["cup"]) == []

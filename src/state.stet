@@ -22,6 +22,17 @@ pub PictureIndexes is store.Indexes<Text, Picture> {
   }
 }
 
+// A word is filed under its language and its `unicode.name_key`, since a capital can't be heard.
+pub fn word_key(language: Str, spelling: Str) -> (Text, Text) {
+  (language, with_search_key(unicode.name_key(spelling)))
+}
+
+// The search key goes first, so that a text's words can be found by it. It has no tabs. A tuple
+// would be plainer, but proofs only know about a prefix of a key's last part.
+fn with_search_key(name_key: Str) -> Text { "{names.single_spaced(name_key)}\t{name_key}" }
+
+fn upgrade_word_key(key: (Text, Text)) -> (Text, Text)? { (key.0, with_search_key(key.1)) }
+
 // A draft, which may be ambiguous, or name pictures that aren't there yet.
 pub data Round { request: Line, answer: Id, others: OtherPictures }
 
@@ -83,10 +94,7 @@ pub type State {
   pub team: store.Table<Text, Teammate> = store.Table(),  // by account id
   pub pictures: store.Table<Text, Picture, store.InMemory, PictureIndexes> =
     store.Table(max_rows: 20_000),
-
-  // By language and `unicode.name_key` of the spelling, since a capital can't be heard.
-  pub words: store.Table<(Text, Text), Word> = store.Table(max_rows: 200_000),
-
+  pub words: store.Table<(Text, Text), Word> = store.Table(max_rows: 200_000),  // by `word_key`
   pub rounds: store.Table<Text, Round, store.InMemory, RoundIndexes> =
     store.Table(max_rows: 100_000),
 
@@ -102,7 +110,7 @@ pub type State {
   pub releases: store.Table<(Text, Text), Release, store.InMemory, ReleaseIndexes> = store.Table(),
 }
 
-pub State is store.Tables
+pub State is store.Tables { words as store.key_version(2, by: upgrade_word_key) }
 
 // Two pictures have the same hash if their files have the same bytes.
 pub fn State.image_hash(self, picture: Str) -> Text? { @pictures.get(picture)?.image.file.sha256 }
@@ -212,7 +220,7 @@ pub State is saved_state.Stored {
       translations.all_changes(before.translations, ((_, language), _, now) => {
         said = now else return true
         spoken = names.searchable(language, said.text)
-        said.words.all(word => spoken.contains(unicode.name_key(word)))
+        said.words.all(word => spoken.contains(names.search_key(word)))
       }),
     )
     proved require kept_spoken

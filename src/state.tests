@@ -84,7 +84,7 @@ test "only an author or an editor drafts rounds" {
 test "a language is changed only by its translators and the editors" {
   (language, allowed) = each(("es", "editor translator"), ("ja", "editor"))
   word = Word { spelling: "a", meanings: [Meaning {}] }
-  expect who_may(state => state.words.put((language, "a"), word)) == allowed
+  expect who_may(state => state.words.put(word_key(language, "a"), word)) == allowed
   translation = Translation { text: "a", words: ["a"] }
   expect who_may(state => state.translations.put(("a", language), translation)) == allowed
   expect who_may(state => state.recordings.put((language, "a"), media("a"))) == allowed
@@ -134,4 +134,9 @@ test "a released round takes the list that's saved for its request and text, and
   expect who_may_correct("una taza roja", corrected) == ""
   expect who_may_correct("una taza roja", red_cup()) == "editor translator"
   expect who_may(state => state.releases.remove(("out", "es"))) == "editor"
+}
+
+test "a word that an older build filed is found under its spelling" {
+  spelling = each("Tasse", "Dark Blue", "dark  blue", " dark\u{a0}blue", "pequen\u{303}a")
+  expect upgrade_word_key(("en", unicode.name_key(spelling))) == word_key("en", spelling)
 }

@@ -1,4 +1,4 @@
-import ./meanings { Meaning, Meanings, PictureSize, Word }
+import ./meanings { Meaning, Meanings, PictureSize, HeardWord }
 
 // An id such as "red-cup-30" gives a picture's color, kind and size.
 fn candidate(id: Str) -> Candidate {
@@ -8,7 +8,7 @@ fn candidate(id: Str) -> Candidate {
 }
 
 fn ask(words: [Meanings]) -> Prompt {
-  Prompt { words: words.map(meanings => Word { spelling: "", meanings }), min_difference: 20 }
+  Prompt { words: words.map(meanings => HeardWord { spelling: "", meanings }), min_difference: 20 }
 }
 
 // The round's first picture is its answer.

@@ -1,7 +1,6 @@
 // The routes for how each request is said in each language.
 import error
 import json { Json }
-import unicode
 import server/http { Request, Response, SignedIn }
 import server/verbs { Verbs }
 import ./access
@@ -52,7 +51,7 @@ fn save(
     // A word that the child never hears mustn't be what rules a picture out. Some languages have no
     // spaces, so any part of the text counts.
     spoken = names.searchable(language, new.text)
-    if not new.words.all(word => spoken.contains(unicode.name_key(word))) {
+    if not new.words.all(word => spoken.contains(names.search_key(word))) {
       fail error.bad_request("Each of the words has to be in the text.", code: "word_not_spoken")
     }
 

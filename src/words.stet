@@ -1,14 +1,13 @@
 // The routes for what each language's words can mean.
 import error
 import json { Json }
-import unicode
 import server/http { Request, Response, SignedIn }
 import server/verbs { Verbs }
 import ./access
 import ./meanings { Meaning, Meanings, Word }
 import ./names { Language, Spelling }
 import ./paging { Page, Wanted }
-import ./state { database, State }
+import ./state { database, State, word_key }
 
 pub fn add_routes(edit router: http.Router<Text>) {
   router.read("GET /languages/:language/words", list)
@@ -90,7 +89,7 @@ fn put_word(edit state: State, language: Str, word: Word, may_replace: Bool) {
   // No word loses a meaning, unless it's this one and the translator asked to replace it.
   claim every key: (Text, Text) {
     if (old state).words.row(key) is some(was)
-        and not (may_replace and key == (language, unicode.name_key(word.spelling))) {
+        and not (may_replace and key == word_key(language, word.spelling)) {
       state.words.row(key) is some(now)
         and every meaning in was.meanings { now.meanings.has(meaning) }
     }
@@ -98,15 +97,15 @@ fn put_word(edit state: State, language: Str, word: Word, may_replace: Bool) {
 
   // It's saved as it was sent, and is only refused if it lacks a meaning.
   claim if succeeds {
-    state.words.row((language, unicode.name_key(word.spelling))) == some(word)
+    state.words.row(word_key(language, word.spelling)) == some(word)
   } else {
     identical(state, old state)
       and not may_replace
-      and state.words.row((language, unicode.name_key(word.spelling))) is some(was)
+      and state.words.row(word_key(language, word.spelling)) is some(was)
       and any meaning in was.meanings { not word.meanings.has(meaning) }
   }
 
-  filed_under: (Text, Text) = (language, unicode.name_key(word.spelling))
+  filed_under = word_key(language, word.spelling)
   if not may_replace and state.words.get(filed_under) is some(recorded) {
     dropped = recorded.meanings.filter(meaning => not word.meanings.has(meaning))
     if not dropped.is_empty() { fail Loss { spelling: recorded.spelling, meanings: dropped } }
@@ -123,7 +122,7 @@ fn delete(
 ) -> Response {
   database.write(request, caller, (state, tx) => {
     access.permit(state, tx, :translate(language))
-    key: (Text, Text) = (language, unicode.name_key(spelling))
+    key = word_key(language, spelling)
     if not state.words.has(key) { fail error.not_found() }
     state.words.remove(key)
     http.empty(204)
