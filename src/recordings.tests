@@ -1,5 +1,5 @@
 import server/scenarios
-import ./scenes { Team, voice, with_team }
+import ./scenes { Team, chunk, format_chunk, voice, wav, with_team }
 
 with scenarios
 
@@ -59,5 +59,23 @@ test "a phone's photo doesn't count as a recording" {
     photo = concat([[0, 0, 0, 24], "ftypheic", [0, 0, 0, 0], "mif1heic"])
     expect team.translator.call_with_bytes("PUT", path, photo).status() == 415
     expect not is_recorded(team)
+  })
+}
+
+test "an empty recording is refused, and leaves the last one in place" {
+  with_team(team => {
+    team.draft_blue_cup()
+    team.record("en", "Find the blue cup")
+    silent = wav([format_chunk(2), chunk("data", "")])
+    notes = chunk("LIST", "INFO".pad_end(200))
+    expect silent.size == 44
+    for body in [silent, wav([format_chunk(2), chunk("data", ""), notes]), concat(["ID3"])] {
+      refused = team.translator.call_with_bytes("PUT", path, body)
+      expect refused.status() == 415 and refused.text_at("error") == "bad_type"
+    }
+
+    expect team.author.get(path).body == voice("Find the blue cup")
+    one_sample = wav([format_chunk(2), chunk("data", [0, 0])])
+    expect team.translator.call_with_bytes("PUT", path, one_sample).status() == 204
   })
 }

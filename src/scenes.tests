@@ -130,7 +130,28 @@ pub fn Team.draft_bigger_red_cup(self, pictures: [Text]) {
 }
 
 // The start of an Ogg file, made different for each text.
-pub fn voice(text: Str) -> Text { "OggS, a voice saying {text}" }
+pub fn voice(text: Str) -> Text { "OggS, a voice saying {text}".pad_end(100) }
+
+pub fn wav(chunks: [List<u8>]) -> List<u8> {
+  chunk("RIFF", concat(["WAVE", chunks.flat_map(it => it)]))
+}
+
+pub fn chunk(name: Str, contents: [u8]) -> List<u8> {
+  padding = List.filled(contents.size % 2, u8(0))
+  concat([name, u32(contents.size).le_bytes(), contents, padding])
+}
+
+// Describes one channel of plain samples, at 8,000 a second.
+pub fn format_chunk(bytes_per_sample: u16) -> List<u8> {
+  var fields = List<u8>()
+  fields.put_le16(1)
+  fields.put_le16(1)
+  fields.put_le32(8_000)
+  fields.put_le32(8_000 * u32(bytes_per_sample))
+  fields.put_le16(bytes_per_sample)
+  fields.put_le16(8 * bytes_per_sample)
+  chunk("fmt ", fields)
+}
 
 pub fn Team.record(self, language: Str, text: Str) {
   path = "/languages/{language}/recording?text={text.percent_encode()}"
