@@ -47,7 +47,7 @@ test "a recording is filed under its text's exact spaces" {
 test "a recording has to be a sound" {
   with_team(team => {
     team.draft_blue_cup()
-    for body in ["", "<html>Not found</html>"] {
+    for body in ["", "<html>Not found</html>".pad_end(100)] {
       expect team.translator.call_with_bytes("PUT", path, body).status() == 415
     }
   })
@@ -56,7 +56,7 @@ test "a recording has to be a sound" {
 test "a phone's photo doesn't count as a recording" {
   with_team(team => {
     team.draft_blue_cup()
-    photo = concat([[0, 0, 0, 24], "ftypheic", [0, 0, 0, 0], "mif1heic"])
+    photo = concat([[0, 0, 0, 24], "ftypheic", [0, 0, 0, 0], "mif1heic".pad_end(100)])
     expect team.translator.call_with_bytes("PUT", path, photo).status() == 415
     expect not is_recorded(team)
   })
