@@ -14,8 +14,6 @@
   listed for "cups". If the word around it is recorded, the round needs one answer by that word too. If
   it isn't, a slip gets through: "Find the colored cup" can list "red", and be released with a red cup
   and an orange one. The alternative is to record and list every form of a word.
-- **Should a recording be listened to?** Only its first bytes are read, so a WAV with no samples counts
-  as recorded. The alternative is to have an editor approve each one, as they do pictures.
 - **Should every start of a pack be balanced, or only the whole?** We balance every start, for a child
   who stops early. So with two pictures, each second round's answer is opposite the one before, which
   an older child could learn. The alternative is to shuffle the whole pack's positions.
@@ -64,6 +62,8 @@
   recording. A reworded request needs a new translation, and a reworded text a new recording.
 - A translation needs a round with its request, and each of its words has to appear in its text. A
   recording needs a translation with its text.
+- A WAV's samples are those in its first `data` chunk, so one whose header gives that chunk a size of 0 is
+  refused. A recording is only checked as it's uploaded, so an empty one that's already stored counts.
 - An unlisted word is found by its recorded spelling. In an alphabet with capitals it has to be a whole
   word, so "cups" isn't "cup". In other scripts it may be any part of the text. Any run of white space
   matches a phrase's space, listed or not, but hyphens and apostrophes are exact. A piece of a listed word doesn't count, as with "bear"

@@ -91,7 +91,7 @@ and `from`, which is the last page's `next`.
 | `GET /rounds/:id/check`, `/rounds/:id/replacements` | | For all of the round's languages, or for `?language=…` |
 | `GET /languages/:language/words`; `PUT`, `DELETE …/words/:spelling` | translator | `meanings`, and `only_when_listed`, which is false if it's left out. If any recorded meaning is missing, it's 409 `drops_meanings` with the `word` and the `dropped` ones, unless `replace` is true. The reply's `unused_tags` are on no picture, so may be misspelled |
 | `GET`, `PUT`, `DELETE /languages/:language/translations` | translator | `request`, the spoken `text`, and its `words` that pick out the picture. DELETE takes `?request=…` |
-| `GET`, `PUT`, `DELETE /languages/:language/recording?text=…` | translator | A WAV, MP3, Ogg, FLAC or M4A |
+| `GET`, `PUT`, `DELETE /languages/:language/recording?text=…` | translator | A WAV with at least one sample, or an MP3, Ogg, FLAC or M4A of at least 100 bytes. Anything else gets 415 `bad_type` |
 | `GET /packs`; `GET`, `PUT`, `DELETE /packs/:id` | editor | `title`, `rounds` |
 | `GET /packs/:id/check/:language` | | The rounds' problems, and the recordings that are missing |
 | `POST`, `DELETE /releases/:pack/:language` | editor | Releases or withdraws. A 409 has the check's `report` |
@@ -152,6 +152,7 @@ and its ranking. Who may read, and who may change the team, which is also checke
 Races, crashes and the largest pack.
 
 **Left to people.** That the tags and meanings are true and complete, and that a recording says its
-text. A file is only recognized by its first bytes. The service knows no grammar, so it doesn't hear a
+text. **Nothing is listened to**, so silence counts as a recording. A file is only recognized by its
+first bytes, its size and a WAV's headers. The service knows no grammar, so it doesn't hear a
 word that isn't recorded as it's spelled in the text, such as "not", or "cups" for "cup". A listed word
 is taken on trust if it's any part of a word that isn't recorded, even "red" in "colored".

@@ -61,3 +61,8 @@ test "no picture or page is taken for a recording" {
   brand = each("heic", "heix", "hevc", "mif1", "msf1", "avif", "avis", "crx ", "jp2 ", "")
   expect sound_type(padded("....ftyp{brand}")) is none
 }
+
+test "a compressed WAV, whose samples have no size of their own, needs a byte of sound" {
+  expect sound_type(wav([format_chunk(0), chunk("data", "")])) is none
+  expect sound_type(wav([format_chunk(0), chunk("data", [0])])) == "audio/wav"
+}

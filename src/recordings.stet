@@ -38,8 +38,11 @@ fn play(
 fn upload(caller: SignedIn<Text>, language: Language, spoken: Spoken, body: http.Body) {
   // The file is written before the change begins, so keep strangers from getting that far.
   access.admit(database.state(), caller.id)
-  media_type = media.sound_type(body.bytes)
-    else fail error.new(415, "Send a WAV, MP3, Ogg, FLAC or M4A file.", code: "bad_type")
+  media_type = media.sound_type(body.bytes) else fail error.new(
+    415,
+    "Send a WAV, MP3, Ogg, FLAC or M4A file that isn't empty.",
+    code: "bad_type",
+  )
 
   folder = database.upload_folder()
   attachments.create_many(
