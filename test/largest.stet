@@ -89,14 +89,24 @@ fn draft_pack(api: web.Client) {
   put(api, "/packs/big", json.object().put("title", "Big").put("rounds", rounds).finish())
 }
 
-// The text is as long as can be, in a script where a word may start anywhere. It lists the words
-// from w0 on, `listed_count` in all.
-fn release_longest_text(api: web.Client, start_of_text: Str, listed_count: Size) {
-  longest = start_of_text + "あ".repeat(300 - start_of_text.size)
-  listed = List.filled_by(listed_count, i => "w{i}")
-  body = json.object().put("request", text).put("text", longest).put("words", listed).finish()
+// The text is as long as can be, in a script where a word may start anywhere.
+fn longest_text(start_of_text: Str) -> Text {
+  start_of_text + "あ".repeat(300 - start_of_text.size)
+}
+
+fn translate(api: web.Client, spoken: Str, listed: [Text]) {
+  body = json.object().put("request", text).put("text", spoken).put("words", listed).finish()
   put(api, "/languages/en/translations", body)
-  upload(api, "PUT", "/languages/en/recording?text={longest}", "OggS")
+}
+
+// A WAV whose samples come after nearly as many empty chunks as fit in a file.
+fn longest_wav_header() -> Text { "RIFF....WAVE" + "JUNK\0\0\0\0".repeat(655_000) + "data" }
+
+// It lists the words from w0 on, `listed_count` in all.
+fn release_longest_text(api: web.Client, start_of_text: Str, listed_count: Size) {
+  longest = longest_text(start_of_text)
+  translate(api, longest, List.filled_by(listed_count, i => "w{i}"))
+  upload(api, "PUT", "/languages/en/recording?text={longest}", longest_wav_header())
   _ = api.request("/releases/big/en", web.Request { method: "POST" })
 }
 
@@ -140,10 +150,19 @@ fn main() {
 
   // With two unlisted words, one of which has a listed piece, each round is judged in all four
   // ways.
-  release_longest_text(editor, "w0x w1 w2 w3 w4 w5 w6", listed_count: 6)
+  with_piece = "w0x w1 w2 w3 w4 w5 w6"
+  release_longest_text(editor, with_piece, listed_count: 6)
   put(editor, "/languages/en/words/w0x", largest_word())
   if game.get_json<Pack>("/releases/big/en").rounds.size != 200 {
     panic("the text with the most hearings isn't served")
+  }
+
+  // A list with a word that isn't recorded reaches every round, and is really on the disk.
+  translate(editor, longest_text(with_piece), ["あ"])
+  _ = exec.stop(server, :kill, 0s)
+  server = start()
+  if editor.get_json<Report>("/releases/big/en/check").rounds.size != 200 {
+    panic("a saved list didn't reach the release")
   }
 
   if exec.stop(server, :term, 10s) is not :exited(0) { panic("the server didn't stop cleanly") }
