@@ -1,30 +1,9 @@
 # Notes
 
 ## Open questions about the spec
-- **What happens to a released pack when a translator records a new meaning?** The spec says that
-  every released round has one answer under the recorded meanings, and not as of when. We take the
-  safer reading: the meaning is always accepted, and a release that it spoils is held back from the
-  game until it's sound again. The same goes for new tags and a larger minimum difference.
-- **Which of a text's words count?** The child hears them all, so a round needs one answer by the
-  words that its translation lists, and again with any of the other recorded words in its text. A
-  word that isn't recorded counts for nothing, since we can't tell "the" from a forgotten "red". So
-  recording "can" holds back "Can you find the cup?", until the translator marks it
-  `only_when_listed`.
-- **Should a listed word have to be a whole word?** It may be any part of the text, so that "cup" can be
-  listed for "cups". If the word around it is recorded, the round needs one answer by that word too. If
-  it isn't, a slip gets through: "Find the colored cup" can list "red", and be released with a red cup
-  and an orange one. The alternative is to record and list every form of a word.
-- **Should every start of a pack be balanced, or only the whole?** We balance every start, for a child
-  who stops early. So with two pictures, each second round's answer is opposite the one before, which
-  an older child could learn. The alternative is to shuffle the whole pack's positions.
-- **What is a size?** We take it as a number from 1 to 100, the percentage of its card that a picture
-  fills. The minimum difference is in those points, and there's one for the whole service.
-- **Does the minimum difference apply to "little" as well as to "smaller"?** We apply it to both. If
-  little means up to 40, a toddler still can't tell a cup of 40 from one of 41.
-- **May a pack mix rounds of two and three pictures?** No, since its positions often couldn't be
-  balanced.
-- **Which recordings are required?** One of each request that's spoken in the pack. Praise and other
-  lines that belong to the game are left to the game.
+- **Does a correction have to reach any number of releases?** It rewrites each one in a single change,
+  which the store limits. One that reached 1,000 packs of 200 rounds took 0.8 s, and one for 2,000 got
+  413, which saves nothing. The alternative is to keep every list that was ever saved in a table of its own.
 
 ## Rules that must always hold
 1. A toddler who taps a reasonable picture is never told that it's wrong: in every round that the
@@ -45,6 +24,17 @@
 ## Other rules that a user would notice
 - There's one team. An editor can't change their own role or remove themselves, and accounts aren't
   deleted. The editor in the settings is added once for each name.
+- A size is a number from 1 to 100. The minimum difference is in those points, there's one for the whole
+  service, and it applies to "little" as well as to "smaller".
+- A new meaning, tag or minimum difference is never refused for spoiling a release. That release is held
+  back from the game until it's sound again.
+- A round needs one answer by the words that its translation lists, and again with any of the other
+  unmarked words in its text. A word that isn't recorded counts for nothing.
+- A listed word may be any part of the text, so "cup" can be listed for "cups". If the word around it is
+  recorded and unmarked, the round needs one answer by that word too.
+- Every start of a pack is balanced, for a child who stops early. So with two pictures, each second
+  round's answer is opposite the one before. A pack's rounds all have the same number of pictures.
+- A pack needs one recording of each text that's spoken in it. Praise and other lines are left to the game.
 - Ids, tags and languages are in lower-case letters, digits and hyphens. A language has no fallback,
   so pt-br shares nothing with pt.
 - A word's spelling ignores case, and how an accent was typed. A request and a spoken text are exact.
@@ -66,8 +56,9 @@
   refused. A recording is only checked as it's uploaded, so an empty one that's already stored counts.
 - An unlisted word is found by its recorded spelling. In an alphabet with capitals it has to be a whole
   word, so "cups" isn't "cup". In other scripts it may be any part of the text. Any run of white space
-  matches a phrase's space, listed or not, but hyphens and apostrophes are exact. A piece of a listed word doesn't count, as with "bear"
-  in "teddy bear". An unlisted word never mends a round, unless it's a longer word around a listed piece.
+  matches a phrase's space, listed or not, but hyphens and apostrophes are exact. A piece of a listed
+  word doesn't count, as with "bear" in "teddy bear". An unlisted word never mends a round, unless it's
+  a longer word around a listed piece.
 - A round with no translations isn't reported as sound.
 - There are at most three proposals, no two with the same pictures. Those most like the picture that
   they replace come first: by kind, then color, then size. The answer is never replaced. A language is

@@ -109,9 +109,9 @@ deleting the translation afterward doesn't undo that.
 **Checked on every call, by a check that's proved.**
 - The game is given a pack exactly when it's released and every round is *sound*: its pictures are
   approved, and leave one answer under the meanings, tags and minimum difference that are recorded at
-  that moment. That goes for its listed words, and for those together with the other recorded words
-  in its text, up to 8 in all. No wrong picture fits if a child heeds only some of the others.
-  No wrong picture has the answer's file, going by their SHA-256. src/fairness.stet defines "one answer".
+  that moment. That goes for its listed words, and for those together with the other unmarked words
+  in its text, up to 8 in all. No wrong picture fits if a child heeds only some of the others, and none
+  has the answer's file, going by their SHA-256. src/fairness.stet defines "one answer".
 - An editor's pack is released exactly when its rounds are sound, equally wide and recorded. A refusal
   changes nothing, and a release changes nothing else.
 - A proposal's wrong pictures are approved, as many as the draft's, and different from each other and
@@ -123,36 +123,42 @@ deleting the translation afterward doesn't undo that.
 - There, a picture with the answer's kinds and colors differs from it by the minimum. If a word can
   only mean bigger, or only smaller, the answer beats some picture by the minimum, and every other
   picture that the words describe.
-- Recording a word never takes a meaning from any word, unless it asks to replace that one. It's only
-  refused for that reason if it lacks a meaning, and then nothing changes.
-- The search of a text finds just the recorded words that are in it, from one word boundary to
-  another, and not inside a listed word. A space and the ends of the text are boundaries.
+- Recording a word never takes a meaning from any word, unless it asks to replace that one. It gets
+  `drops_meanings` only if it lacks one of the word's meanings, and then nothing changes.
+- The search of a text finds just the unmarked words that are in it, from one word boundary to
+  another, and not inside a listed word. A space and the ends of the text are boundaries. A word is heard
+  with just the meanings that are filed under its search key, leaving out a marked word's unless it's listed.
 - In every release, and in the pack that the game is given, the counts of answers in each position
   differ by at most one.
 - A round is released with its draft's pictures and answer and its translation, and is still sound
   wherever its answer is dealt. A pack's report lists just the texts that have no recording.
-- The game is given each round as it was released. A picture's link names that picture, and a
+- The game is given each round as its release has it. A picture's link names that picture, and a
   recording's link the hash of that round's recording. Looking up the first gives that picture's image,
   just while it's released and approved, and the second gives the release's file with that hash.
 - No route releases a round without the recording that's filed under its exact text and language, or
   saves a translation that lists a word which isn't in its text.
+- No route saves a translation or a release without giving each of the released rounds with that
+  language, request and text the translation's list.
 - No route lets anyone change pictures, rounds, words, translations, recordings, packs, releases or
   the minimum difference without the role for it, except that a released round takes its translation's
   list of words. An approved picture's image never changes.
 
 The proofs take the store's word for its rows, and are about calls that return. Apart from the last
-two, each is about a function that a route calls, and stops short of HTTP.
+three, each is about a function that a route calls, and stops short of HTTP.
 
 **Only tested.** That each route calls its function and sends the result, so following a link to a
-file's bytes, the statuses and the JSON. How case and accents are ignored in a spelling, and the word
-boundaries other than spaces. That a longer recorded word is heard in place of a listed piece of it.
-That an approval is of the image and tags that the editor saw. The reports' other details. That a
-replacement is found when there is one, which is compared with trying every swap in small collections,
-and its ranking. Who may read, and who may change the team, which is also checked at each change.
-Races, crashes and the largest pack.
+file's bytes, the statuses and the JSON. How a search key ignores case, accents and runs of white space,
+and the word boundaries other than spaces. That a longer recorded word is heard in place of a listed
+piece of it. Which translation a released round follows, since the rule and the code share that lookup.
+Which files count as recordings. That an approval is of the image and tags that the editor saw. The
+reports' other details. That a replacement is found when there is one, which is compared with trying
+every swap in small collections, and its ranking. Who may read, and who may change the team, which is
+also checked at each change. Races, crashes and the largest pack. Of opening an older build's data, the
+new keys of its words and the correction of its releases are tested, but not that they run at the start.
 
-**Left to people.** That the tags and meanings are true and complete, and that a recording says its
-text. **Nothing is listened to**, so silence counts as a recording. A file is only recognized by its
-first bytes, its size and a WAV's headers. The service knows no grammar, so it doesn't hear a
-word that isn't recorded as it's spelled in the text, such as "not", or "cups" for "cup". A listed word
-is taken on trust if it's any part of a word that isn't recorded, even "red" in "colored".
+**Left to people.** That the tags and meanings are true and complete, that a marked word is listed where
+it matters, and that a recording says its text. **Nothing is listened to**, so silence counts as a
+recording. A file is only recognized by its first bytes, its size and a WAV's headers. The service knows
+no grammar, so it doesn't hear a word that isn't recorded as it's spelled in the text, such as "not", or
+"cups" for "cup". A listed word is taken on trust if it's any part of a word that isn't recorded or is
+marked, even "red" in "colored".
