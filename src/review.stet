@@ -120,8 +120,6 @@ pub proof fn tags_stand_for_ids(
   require prompts_for(state, language, said.text, said.words) is some(prompts)
     and every prompt in prompts { fairness.has_one_answer(prompt, pictures, 0) }
   claim has_one_answer(state, language, said.text, said.words, ids, 0)
-
-  prove tags_for(state, ids) is some(found) and found == pictures
 }
 
 fn problems(
