@@ -1,9 +1,7 @@
 # Notes
 
 ## Open questions about the spec
-- **Does a correction have to reach any number of releases?** It rewrites each one in a single change,
-  which the store limits. One that reached 1,000 packs of 200 rounds took 0.8 s, and one for 2,000 got
-  413, which saves nothing. The alternative is to keep every list that was ever saved in a table of its own.
+None.
 
 ## Rules that must always hold
 1. A toddler who taps a reasonable picture is never told that it's wrong: in every round that the
@@ -20,6 +18,11 @@
 8. A recorded meaning is never lost unless someone asks to replace or delete its word.
 9. The game is never given a round that the latest list for its request and text shows to be unsound.
 10. No wrong picture that the game is given has the same file as its answer.
+11. Saving, deleting or mending variants in one language never changes a round in another language, or
+    a release that's already out.
+12. A new release has just the pack's rounds that aren't skipped in its language, each with that
+    language's pictures, and none from a stale variant.
+13. A mend changes only rounds that weren't sound, and each one that it changes is then sound.
 
 ## Other rules that a user would notice
 - There's one team. An editor can't change their own role or remove themselves, and accounts aren't
@@ -33,7 +36,8 @@
 - A listed word may be any part of the text, so "cup" can be listed for "cups". If the word around it is
   recorded and unmarked, the round needs one answer by that word too.
 - Every start of a pack is balanced, for a child who stops early. So with two pictures, each second
-  round's answer is opposite the one before. A pack's rounds all have the same number of pictures.
+  round's answer is opposite the one before. In each language, the rounds of a pack that aren't skipped
+  all have the same number of pictures.
 - A pack needs one recording of each text that's spoken in it. Praise and other lines are left to the game.
 - Ids, tags and languages are in lower-case letters, digits and hyphens. A language has no fallback,
   so pt-br shares nothing with pt.
@@ -59,7 +63,14 @@
   matches a phrase's space, listed or not, but hyphens and apostrophes are exact. A piece of a listed
   word doesn't count, as with "bear" in "teddy bear". An unlisted word never mends a round, unless it's
   a longer word around a listed piece.
-- A round with no translations isn't reported as sound.
+- A round is only reported as sound if it's checked in some language that doesn't skip it.
+- A variant may be saved for a language that has no translation, and may have more or fewer pictures than
+  the draft. It keeps all of its own pictures when the draft's wrong ones change.
+- A round whose variant is stale has no pictures in that language, so like a missing round it doesn't set
+  a pack's width. Its text still counts among the recordings that the pack needs.
+- A mend goes by each round's own check, so it doesn't mend `different_picture_count`, and it leaves a
+  skip or a stale variant alone. It searches before it saves, and leaves a round alone if its proposal has
+  become out of date in between.
 - There are at most three proposals, no two with the same pictures. Those most like the picture that
   they replace come first: by kind, then color, then size. The answer is never replaced. A language is
   left out if its words are missing or don't describe the answer. The search can miss a mend that
@@ -69,6 +80,8 @@
   while it has one. Its title isn't translated.
 - Older releases didn't keep their requests. Each of their rounds goes by the request that its draft has
   when a list is saved, or when the server starts. If the draft is gone, the round keeps its list.
+- A correction rewrites every release that it reaches in one change. One that's too large to save is
+  refused whole, with 413, as for 2,000 packs of 200 rounds.
 - While a release is held back, its recordings and its approved pictures can still be fetched.
 - Sizes: 2 to 6 pictures in a round, 200 rounds in a pack, 10 kinds and 10 colors on a picture, 8 recorded
   words in a text, 100 meanings of a word, 300 characters in a request or a title, and 5 MiB in a
