@@ -24,6 +24,7 @@ import ./rounds
 import ./state { database }
 import ./team
 import ./translations
+import ./variants
 import ./words
 
 fn add_routes(edit router: http.Router<Text>) {
@@ -32,6 +33,7 @@ fn add_routes(edit router: http.Router<Text>) {
   pictures.add_routes(edit router)
   words.add_routes(edit router)
   rounds.add_routes(edit router)
+  variants.add_routes(edit router)
   translations.add_routes(edit router)
   difference.add_routes(edit router)
   replacements.add_routes(edit router)

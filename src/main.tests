@@ -71,6 +71,9 @@ test "each write is refused to every role that it isn't meant for" {
       `{"request":"A","answer":"a","others":["b"]}`,
     )
 
+    expect_only(translator, [french, stranger], "PUT", "/rounds/a/variants/es", `{"skip":true}`)
+    expect_only(translator, [french, stranger], "DELETE", "/rounds/a/variants/es")
+
     not_translators = [author, french, stranger]
     expect_only(translator, not_translators, "PUT", "/languages/es/words/a", `{"meanings":[{}]}`)
     expect_only(

@@ -8,6 +8,7 @@ import ./names { Id, Language, Line }
 import ./paging { Page, Wanted }
 import ./review { Problem }
 import ./state { database, OtherPictures, Round, State }
+import ./variants { VariantView }
 
 pub fn add_routes(edit router: http.Router<Text>) {
   router.read("GET /rounds", list)
@@ -17,23 +18,37 @@ pub fn add_routes(edit router: http.Router<Text>) {
   router.read("GET /rounds/:id/check", check_round)
 }
 
-data RoundView is Json { id: Text, request: Text, answer: Id, others: List<Id> }
+data RoundView is Json {
+  id: Text,
+  request: Text,
+  answer: Id,
+  others: List<Id>,
+  variants: List<VariantView>,
+}
 
-fn view(id: Str, round: Round) -> RoundView {
-  RoundView { id, request: round.request, answer: round.answer, others: round.others }
+fn view(state: State, id: Str, round: Round) -> RoundView {
+  RoundView {
+    id,
+    request: round.request,
+    answer: round.answer,
+    others: round.others,
+    variants: variants.views(state, id, round),
+  }
 }
 
 fn list(caller: SignedIn<Text>, request: Request, wanted: Wanted) -> Page<RoundView> {
   database.read(request, state => {
     access.admit(state, caller.id)
-    Page.of(state.rounds.all().page(wanted.from, wanted.limit, (id, round) => view(id, round)))
+    Page.of(
+      state.rounds.all().page(wanted.from, wanted.limit, (id, round) => view(state, id, round))
+    )
   })
 }
 
 fn show(caller: SignedIn<Text>, request: Request, id: Id) -> RoundView {
   database.read(request, state => {
     access.admit(state, caller.id)
-    view(id, error.found(state.rounds.get(id)))
+    view(state, id, error.found(state.rounds.get(id)))
   })
 }
 
@@ -45,7 +60,7 @@ fn save(caller: SignedIn<Text>, request: Request, id: Id, new: NewRound) -> Resp
     access.permit(state, tx, :draft)
     round = Round { request: new.request, answer: new.answer, others: new.others }
     state.rounds.put(id, round)
-    http.json_of(200, view(id, round))
+    http.json_of(200, view(state, id, round))
   })
 }
 
@@ -54,6 +69,7 @@ fn delete(caller: SignedIn<Text>, request: Request, id: Id) -> Response {
     access.permit(state, tx, :draft)
     if not state.rounds.has(id) { fail error.not_found() }
     state.rounds.remove(id)
+    _ = state.variants.remove_range(:under(id))
     http.empty(204)
   })
 }

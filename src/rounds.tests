@@ -8,7 +8,7 @@ test "an author drafts a round, changes it and deletes it" {
     team.draft_round("cup", "Find the cup", ["a", "b"])
     team.draft_round("cup", "Find the little cup", ["a", "b", "c"])
     expect team.translator.get("/rounds/cup").body
-      == `{"id":"cup","request":"Find the little cup","answer":"a","others":["b","c"]}`
+      == `{"id":"cup","request":"Find the little cup","answer":"a","others":["b","c"],"variants":[]}`
     expect team.author.get("/rounds").int_at("items.size") == 1
     expect team.author.delete("/rounds/cup").status() == 204
     expect team.author.get("/rounds/cup").status() == 404

@@ -179,3 +179,32 @@ pub fn Team.release_cups(self, count: Size) {
   @prepare_cups(count)
   expect @editor.post("/releases/cups/en", "").status() == 201
 }
+
+pub const aoi_koppu = "Aoi koppu wa?"
+
+// Runs a scene with "colors", a recorded pack of the round "blue". That shows a blue cup and a
+// green one, so it's sound in English but not in Japanese.
+pub fn with_colors(scene: fn(Team)) {
+  with_team(team => {
+    request = "Find the blue cup"
+    team.add_pictures(["blue-cup-50", "green-cup-50", "red-cup-50", "red-ball-50"])
+    team.draft_round("blue", request, ["blue-cup-50", "green-cup-50"])
+    team.save_pack("colors", ["blue"])
+    team.define("en", "blue", `{"color":"blue"}`)
+    team.translate("en", request, request, ["blue"])
+    team.record("en", request)
+    team.define("ja", "aoi", `{"color":"blue"},{"color":"green"}`)
+    team.define("ja", "koppu", `{"kind":"cup"}`)
+    team.translate("ja", request, aoi_koppu, ["aoi", "koppu"])
+    team.record("ja", aoi_koppu)
+    scene(team)
+  })
+}
+
+// Variants of "blue".
+pub const blue_and_red = `{"answer":"blue-cup-50","others":["red-cup-50"]}`
+pub const skip = `{"skip":true}`
+
+pub fn Team.vary(self, round: Str, language: Str, variant: Str) {
+  expect @translator.put("/rounds/{round}/variants/{language}", variant).status() == 200
+}

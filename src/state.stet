@@ -54,6 +54,20 @@ pub RoundIndexes is store.Indexes<Text, Round> {
   fn add_keys(edit self, _id: Text, round: Round) { @request.add(round.request) }
 }
 
+// What one language does with a round, in place of showing the draft's pictures.
+pub type Choice = skip | pictures(answer: Id, others: OtherPictures)
+
+// It keeps the request and the answer that the draft had when it was saved.
+pub data Variant { choice: Choice, drafted_request: Line, drafted_answer: Id }
+
+pub fn Variant.of(draft: Round, take choice: Choice) -> Variant {
+  Variant { choice, drafted_request: draft.request, drafted_answer: draft.answer }
+}
+
+pub fn Variant.is_stale(self, draft: Round) -> Bool {
+  @drafted_request != draft.request or @drafted_answer != draft.answer
+}
+
 // `text` is what the child hears, and `words` are those in it that pick out the picture, according
 // to its translator.
 pub data Translation { text: Line, words: Spellings }
@@ -97,6 +111,7 @@ pub type State {
   pub words: store.Table<(Text, Text), Word> = store.Table(max_rows: 200_000),  // by `word_key`
   pub rounds: store.Table<Text, Round, store.InMemory, RoundIndexes> =
     store.Table(max_rows: 100_000),
+  pub variants: store.Table<(Text, Text), Variant> = store.Table(),  // by round and language
 
   // By the author's request and the language. So rounds that ask the same thing share a
   // translation, and a round whose request is reworded has none.
@@ -130,6 +145,7 @@ pub State is saved_state.Stored {
       pictures,
       words,
       rounds,
+      variants,
       translations,
       recordings,
       packs,
@@ -179,6 +195,25 @@ pub State is saved_state.Stored {
       rounds.all_changes(before.rounds, (_, _, _) => may_draft),
     )
     proved require kept_rounds
+
+    kept_variants = tx.keeps_rule(
+      "only authors, editors and a language's translators change its variants",
+      variants.all_changes(
+        before.variants,
+        ((_, language), _, _) => may_draft or may_translate(teammate, language),
+      ),
+    )
+    proved require kept_variants
+
+    kept_with_rounds = tx.keeps_rule(
+      "a variant doesn't outlast its round",
+      variants.all_changes(before.variants, ((id, _), _, now) => now is none or rounds.has(id))
+        and rounds.all_changes(
+          before.rounds,
+          (id, _, now) => now is not none or variants.count_under(id) == 0,
+        ),
+    )
+    proved require kept_with_rounds
 
     kept_languages = tx.keeps_rule(
       "only a language's translators and the editors change its words, translations and recordings",

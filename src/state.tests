@@ -12,6 +12,10 @@ fn picture(status: PictureStatus) -> Picture {
   Picture { tags: Tags { kinds: ["cup"], size: 50 }, image: media("cup"), status }
 }
 
+fn cup() -> Round {
+  Round { request: "Find the cup", answer: "a", others: ["b"] }
+}
+
 // This is already out, and its recording has been deleted since.
 fn red_cup() -> ReleasedRound {
   ReleasedRound {
@@ -36,6 +40,8 @@ fn who_may(make_edit: fn(edit State)) -> Text {
   before.team.put("translator", Teammate { role: :translator, languages: ["es"] })
   for status in PictureStatus.all { before.pictures.put(status.name, picture(status)) }
 
+  before.rounds.put("cup", cup())
+  before.variants.put(("cup", "de"), Variant.of(cup(), :skip))
   before.recordings.put(("es", "la taza"), media("a voice saying la taza"))
   before.releases.put(("out", "es"), release_of(red_cup()))
 
@@ -79,6 +85,18 @@ test "once a picture has been approved, its id always stands for the same image"
 test "only an author or an editor drafts rounds" {
   round = Round { request: "Find it", answer: "a", others: ["b"] }
   expect who_may(state => state.rounds.put("a", round)) == "editor author"
+}
+
+test "a variant is changed only by authors, editors and its language's translators" {
+  skip = Variant.of(cup(), :skip)
+  expect who_may(state => state.variants.put(("cup", "es"), skip)) == "editor author translator"
+  expect who_may(state => state.variants.put(("cup", "ja"), skip)) == "editor author"
+  expect who_may(state => state.variants.remove(("cup", "de"))) == "editor author"
+}
+
+test "a variant doesn't outlast its round" {
+  expect who_may(state => state.variants.put(("gone", "es"), Variant.of(cup(), :skip))) == ""
+  expect who_may(state => state.rounds.remove("cup")) == ""
 }
 
 test "a language is changed only by its translators and the editors" {
