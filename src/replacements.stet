@@ -29,7 +29,7 @@ fn propose(caller: SignedIn<Text>, request: Request, id: Id, scope: Scope) -> Re
   database.read(request, state => {
     access.admit(state, caller.id)
     round = error.found(state.rounds.get(id))
-    replacements(state, round, scope.languages(state, round))
+    replacements(state, round, scope.languages(state, id, round))
   })
 }
 

@@ -9,8 +9,10 @@ import ./names { Id, Spelling }
 import ./release { ReleasedRound }
 import ./speech
 import ./state { max_words, Round, State, Translation }
+import ./versions { Version }
 
 pub type ProblemKind =
+  | stale_variant
   | not_translated
   | unknown_word
   | unlisted_word  // The problems after it arise once such words are heard too.
@@ -53,6 +55,19 @@ pub proof fn dealt_draft_is_sound(state: State, language: Str, draft: Round, dea
     prove every prompt in prompts { fairness.has_one_answer(prompt, after, dealt.answer) } by {
       fairness.position_does_not_matter(prompt, before, after, dealt.answer)
     }
+  }
+}
+
+pub fn version_problems(state: State, language: Str, version: Version) -> List<Problem> {
+  claim result.is_empty()
+    == (version is :skipped
+      or (version is :shown(round) and is_sound_draft(state, language, round)))
+
+  match version {
+    :missing => [Problem { problem: :unknown_round }]
+    :skipped => []
+    :stale => [Problem { problem: :stale_variant }]
+    :shown(round) => draft_problems(state, language, round)
   }
 }
 

@@ -9,6 +9,7 @@ import ./paging { Page, Wanted }
 import ./review { Problem }
 import ./state { database, OtherPictures, Round, State }
 import ./variants { VariantView }
+import ./versions
 
 pub fn add_routes(edit router: http.Router<Text>) {
   router.read("GET /rounds", list)
@@ -74,26 +75,33 @@ fn delete(caller: SignedIn<Text>, request: Request, id: Id) -> Response {
   })
 }
 
-// One language, or else all that the round has been translated into.
+// One language, or else all in which the round has a translation or a variant.
 pub data Scope is http.Query { language: Language? }
 
-pub fn Scope.languages(self, state: State, round: Round) -> List<Text> {
+pub fn Scope.languages(self, state: State, id: Str, draft: Round) -> List<Text> {
   if @language is some(language) { return [language] }
-  state.translations.all().under(round.request).keys().map(key => key.1)
+  keys = state.translations.all().under(draft.request).keys() + state.variants.keys_in(:under(id))
+  Set.of(keys.map(key => key.1)).keys().sorted()
 }
 
-data LanguageReport is Json { language: Text, problems: List<Problem> }
+data LanguageReport is Json { language: Text, skipped: Bool?, problems: List<Problem> }
 data RoundReport is Json { sound: Bool, languages: List<LanguageReport> }
 
 fn check_round(caller: SignedIn<Text>, request: Request, id: Id, scope: Scope) -> RoundReport {
   database.read(request, state => {
     access.admit(state, caller.id)
-    round = error.found(state.rounds.get(id))
-    reports = scope.languages(state, round).map(language => {
-      LanguageReport { language, problems: review.draft_problems(state, language, round) }
+    draft = error.found(state.rounds.get(id))
+    reports = scope.languages(state, id, draft).map(language => {
+      version = versions.in_language(state, id, language)
+      LanguageReport {
+        language,
+        skipped: if version is :skipped { some(true) } else { none },
+        problems: review.version_problems(state, language, version),
+      }
     })
 
-    sound = not reports.is_empty() and reports.all(report => report.problems.is_empty())
+    is_played = reports.any(report => report.skipped is none)
+    sound = is_played and reports.all(report => report.problems.is_empty())
     RoundReport { sound, languages: reports }
   })
 }
