@@ -1,5 +1,5 @@
 import server/scenarios
-import ./scenes { with_team }
+import ./scenes { skip, with_colors, with_team }
 
 with scenarios
 
@@ -24,7 +24,7 @@ test "a pack is ready in a language once its rounds are sound and recorded" {
     team.draft_round("again", "Find the blue cup", ["blue-cup-50", "green-cup-50", "red-cup-50"])
     team.save_pack("cups", ["blue", "again"])
     expect team.author.get("/packs/cups/check/en").body
-      == `{"ready":false,"rounds":[],"recordings":{"required":1,"missing":["Find the blue cup"]}}`
+      == `{"ready":false,"rounds":[],"skipped":[],"recordings":{"required":1,"missing":["Find the blue cup"]}}`
 
     team.record("en", "Find the blue cup")
     team.record("ja", "あおいコップはどれ?")
@@ -42,5 +42,28 @@ test "a pack's rounds have to exist, and show the same number of pictures" {
     expect team.author.get("/packs/cups/check/en").json_at("rounds")
       == `[{"round":"gone","problems":[{"problem":"unknown_round"}]},`
         + `{"round":"pair","problems":[{"problem":"different_picture_count"}]}]`
+  })
+}
+
+test "a variant has to be as wide as the pack's first round, in its own language alone" {
+  with_colors(team => {
+    team.draft_round("first", "Find the blue cup", ["blue-cup-50", "red-cup-50"])
+    team.save_pack("colors", ["first", "blue"])
+    team.vary("blue", "ja", `{"answer":"blue-cup-50","others":["red-cup-50","red-ball-50"]}`)
+    expect team.author.get("/packs/colors/check/ja").json_at("rounds")
+      == `[{"round":"blue","problems":[{"problem":"different_picture_count"}]}]`
+    expect team.author.get("/packs/colors/check/en").json_at("ready") == "true"
+  })
+}
+
+test "a stale round isn't skipped, has no other problem, and doesn't set the pack's width" {
+  with_colors(team => {
+    team.draft_round("pair", "Find the blue cup", ["blue-cup-50", "red-cup-50"])
+    team.save_pack("colors", each(["pair", "blue"], ["blue", "pair"]))
+    team.vary("blue", "ja", each(skip, `{"answer":"a","others":["b","c"]}`))
+    team.draft_round("blue", "Find the blue cup", ["green-cup-50", "red-cup-50", "gone"])
+    expect team.author.get("/packs/colors/check/ja").body
+      == `{"ready":false,"rounds":[{"round":"blue","problems":[{"problem":"stale_variant"}]}],`
+        + `"skipped":[],"recordings":{"required":1,"missing":[]}}`
   })
 }

@@ -12,6 +12,7 @@ import ./positions
 import ./release { Release, ReleasedRound }
 import ./review
 import ./state { database, Pack, State }
+import ./versions
 
 pub fn add_routes(edit router: http.Router<Text>) {
   router.write("POST /releases/:pack/:language", publish)
@@ -43,8 +44,8 @@ fn publish(caller: SignedIn<Text>, request: Request, pack: Id, language: Languag
   })
 }
 
-// A pack is released exactly when its rounds are sound, equally wide and recorded. What's released
-// then passes the game's check, wherever its answers were dealt.
+// A pack is released exactly when it's ready. What's released then passes the game's check,
+// wherever its answers were dealt.
 fn release_if_ready(
   edit state: State,
   pack: Id,
@@ -92,19 +93,21 @@ fn lay_out(
   claim game.is_sound(state, language, result)
   claim never panics
 
-  first = state.rounds.get(pack.rounds[0]) else panic("a ready pack's rounds exist")
+  ids = pack_review.played_rounds(state, pack, language)
+  :shown(first) =
+    versions.in_language(state, ids[0], language) else panic("a ready pack's rounds have pictures")
   width = first.others.size + 1
-  answers = positions.deal(pack.rounds.size, width, edit rng)
+  answers = positions.deal(ids.size, width, edit rng)
   var rounds = List<ReleasedRound>()
-  for at, round_id in pack.rounds {
+  for at, round_id in ids {
     rounds.push(lay_out_round(state, language, round_id, width, answers[at]))
   }
 
   prove every at, round in rounds {
     review.is_sound(state, language, round.text, round.words, round.pictures, round.answer)
   } by {
-    if state.rounds.row(pack.rounds[at]) is some(draft) {
-      review.dealt_draft_is_sound(state, language, draft, round)
+    if versions.shown(state, ids[at], language) is some(shown) {
+      review.dealt_draft_is_sound(state, language, shown, round)
     }
   }
 
@@ -112,20 +115,21 @@ fn lay_out(
 }
 
 spec fn is_release_of(state: State, pack: Pack, language: Str, made: Release) -> Bool {
+  ids = pack_review.played(state, pack, language)
   made.title == pack.title
-    and made.rounds.size == pack.rounds.size
-    and every at, round in made.rounds { is_faithful(state, language, pack.rounds[at], round) }
+    and made.rounds.size == ids.size
+    and every at, round in made.rounds { is_faithful(state, language, ids[at], round) }
 }
 
-// The released round has the draft's pictures and answer, its translation, and the recording of
-// that very text.
+// The released round has the language's pictures and answer, its translation, and the recording
+// of that very text.
 spec fn is_faithful(state: State, language: Str, id: Id, released: ReleasedRound) -> Bool {
   released.id == id
-    and state.rounds.row(id) is some(draft)
-    and released.pictures[released.answer] == draft.answer
-    and released.pictures.without(released.answer) == draft.others
-    and state.translations.row((draft.request, language)) is some(translation)
-    and released.request == some(draft.request)
+    and versions.shown(state, id, language) is some(shown)
+    and released.pictures[released.answer] == shown.answer
+    and released.pictures.without(released.answer) == shown.others
+    and state.translations.row((shown.request, language)) is some(translation)
+    and released.request == some(shown.request)
     and released.text == translation.text
     and released.words == translation.words
     and state.recordings.row((language, released.text)) == some(released.recording)
@@ -135,16 +139,17 @@ fn lay_out_round(state: State, language: Str, id: Id, width: Size, answer: Size)
   claim result.answer == answer and result.pictures.size == width
   claim is_faithful(state, language, id, result)
 
-  draft = state.rounds.get(id) else panic("a ready pack's rounds exist")
-  if draft.others.size + 1 != width { panic("a ready pack's rounds are all as wide") }
+  :shown(shown) =
+    versions.in_language(state, id, language) else panic("a ready pack's rounds have pictures")
+  if shown.others.size + 1 != width { panic("a ready pack's rounds are all as wide") }
   translation =
-    state.translations.get((draft.request, language)) else panic("a ready pack is translated")
+    state.translations.get((shown.request, language)) else panic("a ready pack is translated")
   recording =
     state.recordings.get((language, translation.text)) else panic("a ready pack is recorded")
-  pictures = draft.pictures_with_answer_at(answer)
+  pictures = shown.pictures_with_answer_at(answer)
   ReleasedRound {
     id,
-    request: draft.request,
+    request: shown.request,
     text: translation.text,
     words: translation.words,
     recording,

@@ -1,5 +1,5 @@
-import server/scenarios
-import ./scenes { with_team }
+import server/scenarios { anonymous }
+import ./scenes { Team, blue_and_red, hire, image, played_in, skip, with_colors, with_team }
 
 with scenarios
 
@@ -74,5 +74,102 @@ test "a released pack can't be deleted until it's withdrawn" {
     expect team.editor.delete("/packs/cups").text_at("error") == "released"
     expect team.editor.delete("/releases/cups/en").status() == 204
     expect team.editor.delete("/packs/cups").status() == 204
+  })
+}
+
+test "each language is released with its own pictures, and keeps them when its variant is deleted" {
+  with_colors(team => {
+    team.vary("blue", "ja", blue_and_red)
+    for language in ["en", "ja"] { team.release_colors(language) }
+    expect played_in("en") == ["blue-cup-50 green-cup-50"]
+    expect played_in("ja") == ["blue-cup-50 red-cup-50"]
+
+    released = anonymous().get("/releases/colors/ja").body
+    expect team.translator.delete("/rounds/blue/variants/ja").status() == 204
+    expect anonymous().get("/releases/colors/ja").body == released
+  })
+}
+
+test "a variant may have its own answer, whose picture is served and judged in that language" {
+  with_colors(team => {
+    (text, ru) = ("Где синяя чашка?", "/releases/colors/ru")
+    rita = Team {
+      ..team,
+      translator: hire(team.editor, "rita", `{"role":"translator","languages":["ru"]}`),
+    }
+
+    team.add_pictures(["navy-cup-50"])
+    rita.define("ru", "синяя", `{"color":"navy"}`)
+    rita.define("ru", "чашка", `{"kind":"cup"}`)
+    rita.translate("ru", "Find the blue cup", text, ["синяя", "чашка"])
+    rita.record("ru", text)
+    expect team.author.get("/rounds/blue/check?language=ru").json_at("languages.0.problems")
+      == `[{"problem":"answer_does_not_fit"}]`
+
+    rita.vary("blue", "ru", `{"answer":"navy-cup-50","others":["green-cup-50"]}`)
+    for language in ["en", "ru"] { team.release_colors(language) }
+    expect played_in("ru") == ["navy-cup-50 green-cup-50"]
+    expect anonymous().get("{ru}/pictures/navy-cup-50").body == image("navy-cup-50")
+    expect anonymous().get("{ru}/pictures/blue-cup-50").status() == 404
+
+    expect team.editor.delete("/pictures/navy-cup-50/approval").status() == 200
+    expect anonymous().get(ru).text_at("error") == "held_back"
+    expect played_in("en") == ["blue-cup-50 green-cup-50"]
+  })
+}
+
+test "a skipped round is left out, and the rest are as wide and balanced among themselves" {
+  with_colors(team => {
+    ids: List<Text> = ["wide", "d", "b", "c", "a"]
+    for id in ids {
+      request = "Find the blue cup, {id}"
+      pictures: List<Text> = ["blue-cup-50", "red-cup-50", "red-ball-50"]
+      team.draft_round(id, request, if id == "wide" { pictures[..3] } else { pictures[..2] })
+      team.translate("en", request, "Find the blue cup", ["blue"])
+      if id == "wide" { continue }
+      team.translate("ja", request, "Aoi koppu, {id}", ["aoi", "koppu"])
+      team.record("ja", "Aoi koppu, {id}")
+    }
+
+    team.save_pack("colors", ids)
+    team.vary("wide", "ja", skip)
+    expect team.author.get("/packs/colors/check/ja").body
+      == `{"ready":true,"rounds":[],"skipped":["wide"],"recordings":{"required":4,"missing":[]}}`
+    expect team.editor.post("/releases/colors/ja", "").json_at("answers_by_position") == "[2,2]"
+    released = anonymous().get("/releases/colors/ja")
+    expect released.int_at("rounds.size") == 4
+    expect List.filled_by(4, at => released.text_at("rounds.{at}.id")) == ids[1..]
+
+    english = team.author.get("/packs/colors/check/en")
+    for at, id in ids[1..] {
+      expect english.json_at("rounds.{at}")
+        == "\{\"round\":\"{id}\",\"problems\":[\{\"problem\":\"different_picture_count\"}]}"
+    }
+
+    for id in ids { team.vary(id, "ja", skip) }
+    refused = team.editor.post("/releases/colors/ja", "")
+    expect refused.status() == 409
+      and refused.json_at("report")
+        == `{"ready":false,"rounds":[],"skipped":["wide","d","b","c","a"],`
+          + `"recordings":{"required":0,"missing":[]}}`
+    expect anonymous().get("/releases/colors/ja").body == released.body
+  })
+}
+
+test "a stale variant stops the next release, and leaves the last one" {
+  with_colors(team => {
+    team.vary("blue", "ja", blue_and_red)
+    team.release_colors("ja")
+    released = anonymous().get("/releases/colors/ja").body
+
+    team.draft_round("blue", "Find the blue cup", ["green-cup-50", "red-ball-50"])
+    refused = team.editor.post("/releases/colors/ja", "")
+    expect refused.status() == 409
+    expect refused.json_at("report.rounds.0.problems") == `[{"problem":"stale_variant"}]`
+    expect anonymous().get("/releases/colors/ja").body == released
+
+    team.draft_round("blue", "Find the blue cup", ["blue-cup-50", "red-ball-50"])
+    team.release_colors("ja")
+    expect played_in("ja") == ["blue-cup-50 red-cup-50"]
   })
 }

@@ -205,6 +205,23 @@ pub fn with_colors(scene: fn(Team)) {
 pub const blue_and_red = `{"answer":"blue-cup-50","others":["red-cup-50"]}`
 pub const skip = `{"skip":true}`
 
+// What the game gets of "colors": for each round, its answer and then its wrong pictures.
+pub fn played_in(language: Str) -> List<Text> {
+  pack = json.parse(anonymous().get("/releases/colors/{language}").body)
+  var rounds = List<Text>()
+  for round in pack.at("rounds").items() {
+    var ids: List<Text> = round.at("pictures").items().map(picture => picture.at("id").text())
+    answer = ids.remove(round.at("answer").int())
+    rounds.push("{answer} {ids.join(" ")}")
+  }
+
+  rounds
+}
+
+pub fn Team.release_colors(self, language: Str) {
+  expect @editor.post("/releases/colors/{language}", "").status() == 201
+}
+
 pub fn Team.vary(self, round: Str, language: Str, variant: Str) {
   expect @translator.put("/rounds/{round}/variants/{language}", variant).status() == 200
 }
