@@ -12,6 +12,7 @@ import ./review
 import ./rounds { Scope }
 import ./state { database, Round, State }
 import ./swaps { Candidate, Drafted, Proposal, Puzzle }
+import ./versions
 
 pub fn add_routes(edit router: http.Router<Text>) {
   router.read("GET /rounds/:id/replacements", propose)
@@ -28,9 +29,19 @@ data Replacements is Json { languages: List<Text> = [], proposals: List<Proposal
 fn propose(caller: SignedIn<Text>, request: Request, id: Id, scope: Scope) -> Replacements {
   database.read(request, state => {
     access.admit(state, caller.id)
-    round = error.found(state.rounds.get(id))
-    replacements(state, round, scope.languages(state, id, round))
+    draft = error.found(state.rounds.get(id))
+    if scope.language is some(language) { return for_language(state, id, language) }
+
+    // A language that has a variant doesn't use the draft's pictures.
+    wanted =
+      scope.languages(state, id, draft).filter(language => not state.variants.has((id, language)))
+    replacements(state, draft, wanted)
   })
+}
+
+fn for_language(state: State, id: Id, language: Str) -> Replacements {
+  :shown(round) = versions.in_language(state, id, language) else return Replacements {}
+  replacements(state, round, [language])
 }
 
 fn replacements(state: State, round: Round, wanted: [Text]) -> Replacements {

@@ -1,5 +1,5 @@
 import server/scenarios
-import ./scenes { with_team }
+import ./scenes { blue_and_red, skip, with_colors, with_team }
 
 with scenarios
 
@@ -86,5 +86,37 @@ test "a proposal never brings in the answer's file, though wrong pictures may sh
     team.add_picture("white-cup-50", image_of: "red-cup-50")
     team.draft_round("blue", "Find the blue cup", ["blue-cup-50", "red-cup-50", "white-cup-50"])
     expect team.author.get("/rounds/blue/check").json_at("sound") == "true"
+  })
+}
+
+const nothing = `{"languages":[],"proposals":[]}`
+
+test "a language's proposals start from its variant, and the draft's leave that language out" {
+  with_colors(team => {
+    team.draft_round("blue", "Find the blue cup", ["blue-cup-50", "red-ball-50"])
+    team.vary("blue", "ja", `{"answer":"blue-cup-50","others":["green-cup-50"]}`)
+    expect team.author.get("/rounds/blue/replacements?language=ja").json_at("proposals.0")
+      == `{"others":["red-cup-50"],"swaps":[{"remove":"green-cup-50","add":"red-cup-50"}]}`
+    expect team.author.get("/rounds/blue/replacements").body
+      == `{"languages":["en"],"proposals":[]}`
+  })
+}
+
+test "a proposal keeps its variant's answer" {
+  with_colors(team => {
+    team.vary("blue", "ja", `{"answer":"green-cup-50","others":["red-ball-50","blue-cup-50"]}`)
+    expect team.author.get("/rounds/blue/replacements?language=ja").json_at("proposals")
+      == `[{"others":["red-ball-50","red-cup-50"],`
+        + `"swaps":[{"remove":"blue-cup-50","add":"red-cup-50"}]}]`
+  })
+}
+
+test "a language whose variant is a skip or stale gets no proposals" {
+  with_colors(team => {
+    (variant, answer) = each((skip, "blue-cup-50"), (blue_and_red, "green-cup-50"))
+    team.vary("blue", "ja", variant)
+    team.draft_round("blue", "Find the blue cup", [answer, "gone"])
+    expect team.author.get("/rounds/blue/replacements?language=ja").body == nothing
+    expect not team.author.get("/rounds/blue/replacements").json_at("languages").contains("ja")
   })
 }
