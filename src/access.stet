@@ -6,12 +6,14 @@ import ./state { State }
 
 pub fn admit(state: State, account_id: Str) { _ = teammate(state, account_id) }
 
-// Call this inside the change, so that someone who has just lost their role can't slip one in.
-pub fn permit(state: State, tx: Tx, job: Job) {
-  if not teammate(state, tx.user_id).may(job) {
+pub fn admit_for(state: State, account_id: Str, job: Job) {
+  if not teammate(state, account_id).may(job) {
     fail error.forbidden("Your role doesn't allow that.", code: "not_allowed")
   }
 }
+
+// Call this inside the change, so that someone who has just lost their role can't slip one in.
+pub fn permit(state: State, tx: Tx, job: Job) { admit_for(state, tx.user_id, job) }
 
 fn teammate(state: State, account_id: Str) -> Teammate {
   state.team.get(account_id)

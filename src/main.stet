@@ -14,6 +14,7 @@ import ./corrections
 import ./difference
 import ./game
 import ./media
+import ./mending
 import ./packs
 import ./pictures
 import ./recordings
@@ -39,6 +40,7 @@ fn add_routes(edit router: http.Router<Text>) {
   replacements.add_routes(edit router)
   recordings.add_routes(edit router)
   packs.add_routes(edit router)
+  mending.add_routes(edit router)
   releasing.add_routes(edit router)
   game.add_routes(edit router)
   release_status.add_routes(edit router)

@@ -73,6 +73,7 @@ test "each write is refused to every role that it isn't meant for" {
 
     expect_only(translator, [french, stranger], "PUT", "/rounds/a/variants/es", `{"skip":true}`)
     expect_only(translator, [french, stranger], "DELETE", "/rounds/a/variants/es")
+    expect_only(translator, [french, stranger], "POST", "/packs/cups/mend/es")
 
     not_translators = [author, french, stranger]
     expect_only(translator, not_translators, "PUT", "/languages/es/words/a", `{"meanings":[{}]}`)

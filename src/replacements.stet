@@ -18,13 +18,13 @@ pub fn add_routes(edit router: http.Router<Text>) {
   router.read("GET /rounds/:id/replacements", propose)
 }
 
-data Swap is Json { remove: Id, add: Id }
+pub data Swap is Json { remove: Id, add: Id }
 
 // `others` is the round's whole new list, ready to be saved.
-data ProposalView is Json { others: List<Id>, swaps: List<Swap> }
+pub data ProposalView is Json { others: List<Id>, swaps: List<Swap> }
 
 // Each proposal leaves one answer in all of `languages`.
-data Replacements is Json { languages: List<Text> = [], proposals: List<ProposalView> = [] }
+pub data Replacements is Json { languages: List<Text> = [], proposals: List<ProposalView> = [] }
 
 fn propose(caller: SignedIn<Text>, request: Request, id: Id, scope: Scope) -> Replacements {
   database.read(request, state => {
@@ -39,7 +39,7 @@ fn propose(caller: SignedIn<Text>, request: Request, id: Id, scope: Scope) -> Re
   })
 }
 
-fn for_language(state: State, id: Id, language: Str) -> Replacements {
+pub fn for_language(state: State, id: Id, language: Str) -> Replacements {
   :shown(round) = versions.in_language(state, id, language) else return Replacements {}
   replacements(state, round, [language])
 }

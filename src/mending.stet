@@ -1,0 +1,80 @@
+// The route that takes the first proposal for each of a pack's rounds, as its variant in one
+// language. The search may be long, so it runs before the change, and only suggests. The change
+// judges each round again.
+import error
+import json { Json }
+import server/http { Request, Response, SignedIn }
+import server/verbs { Verbs }
+import ./access
+import ./names { Id, Language }
+import ./pack_review { PackReport }
+import ./replacements { Swap }
+import ./review
+import ./state { database, OtherPictures, Pack, Round, State, Variant }
+import ./versions
+
+pub fn add_routes(edit router: http.Router<Text>) {
+  router.write("POST /packs/:id/mend/:language", mend_pack)
+}
+
+// New wrong pictures for a round, which was `was` in the language when they were proposed.
+data Mend { id: Id, was: Round, others: OtherPictures, swaps: List<Swap> }
+
+data MendView is Json { round: Id, swaps: List<Swap> }
+data Mended is Json { mended: List<MendView>, report: PackReport }
+
+fn mend_pack(caller: SignedIn<Text>, request: Request, id: Id, language: Language) -> Response {
+  proposed = database.read(request, state => {
+    access.admit_for(state, caller.id, :vary(language))
+    propose(state, error.found(state.packs.get(id)), language)
+  })
+
+  database.write(request, caller, (state, tx) => {
+    access.permit(state, tx, :vary(language))
+    pack = error.found(state.packs.get(id))
+    saved = save(edit state, pack, language, proposed)
+    http.json_of(200, Mended {
+      mended: saved.map(mend => MendView { round: mend.id, swaps: mend.swaps }),
+      report: pack_review.report(state, pack, language),
+    })
+  })
+}
+
+fn propose(state: State, pack: Pack, language: Str) -> List<Mend> {
+  var proposed = List<Mend>()
+  for id in pack.rounds {
+    :shown(was) = versions.in_language(state, id, language) else continue
+    if is_sound(state, language, was) { continue }
+    [first, ..] = replacements.for_language(state, id, language).proposals else continue
+    proposed.push(Mend { id, was, others: first.others, swaps: first.swaps })
+  }
+
+  proposed
+}
+
+// Saves the mends that work, and returns them in the pack's order.
+fn save(edit state: State, pack: Pack, language: Language, proposed: [Mend]) -> List<Mend> {
+  mends = pack.rounds
+    .flat_map(id => proposed.filter(mend => mend.id == id))
+    .filter(mend => works(state, language, mend))
+  for mend in mends {
+    draft = state.rounds.get(mend.id) else panic("a round that can be mended exists")
+    state.variants.put(
+      (mend.id, language),
+      Variant.of(draft, :pictures(mend.was.answer, mend.others)),
+    )
+  }
+
+  mends
+}
+
+// The round is still as it was and unsound, and the new pictures make it sound.
+fn works(state: State, language: Str, mend: Mend) -> Bool {
+  versions.in_language(state, mend.id, language) == :shown(mend.was)
+    and not is_sound(state, language, mend.was)
+    and is_sound(state, language, Round { ..mend.was, others: mend.others })
+}
+
+fn is_sound(state: State, language: Str, round: Round) -> Bool {
+  review.draft_problems(state, language, round).is_empty()
+}
