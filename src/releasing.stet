@@ -15,8 +15,12 @@ import ./state { database, Pack, State }
 import ./versions
 
 pub fn add_routes(edit router: http.Router<Text>) {
-  router.write("POST /releases/:pack/:language", publish)
   router.write("DELETE /releases/:pack/:language", withdraw)
+
+  // With a time limit of its own, a change may compute for over 1 s, as the largest pack's does.
+  router.with(http.Options { time_limit: 30s }, group => {
+    group.write("POST /releases/:pack/:language", publish)
+  })
 }
 
 data Released is Json { release: Text, answers_by_position: List<Int>, recordings: Size }

@@ -153,6 +153,7 @@ fn main() {
   with_piece = "w0x w1 w2 w3 w4 w5 w6"
   release_longest_text(editor, with_piece, listed_count: 6)
   put(editor, "/languages/en/words/w0x", largest_word())
+  _ = editor.request("/releases/big/en", web.Request { method: "POST" })
   if game.get_json<Pack>("/releases/big/en").rounds.size != 200 {
     panic("the text with the most hearings isn't served")
   }
