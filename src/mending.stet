@@ -14,7 +14,11 @@ import ./state { database, OtherPictures, Pack, Round, State, Variant }
 import ./versions
 
 pub fn add_routes(edit router: http.Router<Text>) {
-  router.write("POST /packs/:id/mend/:language", mend_pack)
+  // This searches the collection up to 200 times, and its change judges each round three times. For
+  // the largest pack, that's more than a request or a change is usually given.
+  router.with(http.Options { time_limit: 5m }, group => {
+    group.write("POST /packs/:id/mend/:language", mend_pack)
+  })
 }
 
 // New wrong pictures for a round, which was `was` in the language when they were proposed.

@@ -113,3 +113,16 @@ test "a mend never overwrites a variant that's saved meanwhile" {
     expect team.author.get("/rounds/blue").json_at("variants.0") == replies[1].body
   })
 }
+
+// Each run has a different fault inside `simulate`.
+test "whatever fails, a mend saves all of its variants or none" {
+  set_time_limit(5m)
+  with_colors(team => {
+    team.draft_round("again", "Find the blue cup", ["blue-cup-50", "green-cup-50"])
+    team.save_pack("colors", ["blue", "again"])
+    reply = simulate(() => team.translator.post(mend_ja, ""))
+
+    counts = ["blue", "again"].map(id => team.author.get("/rounds/{id}").int_at("variants.size"))
+    expect counts == [1, 1] or (counts == [0, 0] and reply.end is not :status(200))
+  })
+}

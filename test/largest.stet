@@ -19,6 +19,7 @@ data Round is Json { recording: Text, pictures: List<Picture>, answer: Size }
 data Pack is Json { rounds: List<Round> }
 data Faulty is Json { round: Text }
 data Report is Json { held_back: Bool, rounds: List<Faulty> }
+data Mended is Json { mended: List<Faulty> }
 
 const password = "a long password"
 const largest_file = 5 << 20
@@ -59,17 +60,18 @@ fn largest_word() -> Text {
   json.encode(Word { meanings })
 }
 
-fn draft_pack(api: web.Client) {
+fn add_picture(api: web.Client, id: Str, size: Int) {
   tags = List.filled_by(10, i => tag(i))
+  upload(api, "POST", "/pictures/{id}?kind=x&size=1", "GIF89a{id}")
+  put(api, "/pictures/{id}/tags", json.encode(Tags { kinds: copy tags, colors: copy tags, size }))
+  sha256 = api.get_json<Uploaded>("/pictures/{id}").sha256
+  approval = Approval { kinds: copy tags, colors: copy tags, size, sha256 }
+  put(api, "/pictures/{id}/approval", json.encode(approval))
+}
+
+fn draft_pack(api: web.Client) {
   ids = List.filled_by(6, i => "p{i}")
-  for i, id in ids {
-    size = 100 - 19 * i
-    upload(api, "POST", "/pictures/{id}?kind=x&size=1", "GIF89a{id}")
-    put(api, "/pictures/{id}/tags", json.encode(Tags { kinds: copy tags, colors: copy tags, size }))
-    sha256 = api.get_json<Uploaded>("/pictures/{id}").sha256
-    approval = Approval { kinds: copy tags, colors: copy tags, size, sha256 }
-    put(api, "/pictures/{id}/approval", json.encode(approval))
-  }
+  for i, id in ids { add_picture(api, id, size: 100 - 19 * i) }
 
   words = List.filled_by(8, i => "w{i}")
   word_body = largest_word()
@@ -164,6 +166,23 @@ fn main() {
   server = start()
   if editor.get_json<Report>("/releases/big/en/check").rounds.size != 200 {
     panic("a saved list didn't reach the release")
+  }
+
+  // Retiring a picture spoils every round. One mend gives each a variant, which is really on the
+  // disk.
+  translate(editor, text, List.filled_by(8, i => "w{i}"))
+  add_picture(editor, "spare", size: 5)
+  _ = editor.request("/pictures/p5/approval", web.Request { method: "DELETE" })
+  if editor.post_json<Mended>("/packs/big/mend/en", "\{}").mended.size != 200 {
+    panic("the pack isn't mended")
+  }
+
+  _ = exec.stop(server, :kill, 0s)
+  server = start()
+  _ = editor.request("/releases/big/en", web.Request { method: "POST" })
+  mended = game.get_json<Pack>("/releases/big/en").rounds
+  if mended.count(round => round.pictures.any(picture => picture.id == "spare")) != 200 {
+    panic("the variants aren't released")
   }
 
   if exec.stop(server, :term, 10s) is not :exited(0) { panic("the server didn't stop cleanly") }
