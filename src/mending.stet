@@ -56,12 +56,38 @@ fn propose(state: State, pack: Pack, language: Str) -> List<Mend> {
   proposed
 }
 
+// The round had pictures in the language but wasn't sound, and now it's sound with the same answer.
+spec fn is_mended(before: State, after: State, id: Str, language: Str) -> Bool {
+  versions.shown(before, id, language) is some(was)
+    and not review.is_sound_draft(before, language, was)
+    and versions.shown(after, id, language) is some(now)
+    and review.is_sound_draft(after, language, now)
+    and now.answer == was.answer
+}
+
 // Saves the mends that work, and returns them in the pack's order.
 fn save(edit state: State, pack: Pack, language: Language, proposed: [Mend]) -> List<Mend> {
+  claim versions.differs_only_in(old state, state, language)
+  claim every mend in result {
+    pack.rounds.has(mend.id) and is_mended(old state, state, mend.id, language)
+  }
+
+  claim every id: Text {
+    state.variants.row((id, language)) == (old state).variants.row((id, language))
+      or any mend in result { mend.id == id }
+  }
+
   mends = pack.rounds
     .flat_map(id => proposed.filter(mend => mend.id == id))
     .filter(mend => works(state, language, mend))
-  for mend in mends {
+  for done, mend in mends {
+    invariant identical(state, State { ..old state, variants: state.variants })
+    invariant every each in mends[..done] {
+      versions.shown(state, each.id, language) is some(now)
+        and now.answer == each.was.answer
+        and review.is_sound_draft(old state, language, now)
+    }
+
     draft = state.rounds.get(mend.id) else panic("a round that can be mended exists")
     state.variants.put(
       (mend.id, language),
@@ -74,6 +100,11 @@ fn save(edit state: State, pack: Pack, language: Language, proposed: [Mend]) -> 
 
 // The round is still as it was and unsound, and the new pictures make it sound.
 fn works(state: State, language: Str, mend: Mend) -> Bool {
+  claim result
+    == (versions.shown(state, mend.id, language) == some(mend.was)
+      and not review.is_sound_draft(state, language, mend.was)
+      and review.is_sound_draft(state, language, Round { ..mend.was, others: mend.others }))
+
   versions.in_language(state, mend.id, language) == :shown(mend.was)
     and not is_sound(state, language, mend.was)
     and is_sound(state, language, Round { ..mend.was, others: mend.others })

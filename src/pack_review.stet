@@ -53,6 +53,7 @@ spec fn text_of(state: State, language: Str, id: Str) -> Text? {
 
 pub fn report(state: State, pack: Pack, language: Str) -> PackReport {
   claim result.ready == is_ready(state, pack, language)
+  claim result.skipped == pack.rounds.filter(id => versions.is_skipped(state, id, language))
   claim every text: Text {
     result.recordings.missing.has(text)
       == (state.recordings.row((language, text)) is none

@@ -6,6 +6,7 @@ import server/verbs { Verbs }
 import ./access
 import ./names { Id, Language }
 import ./state { Choice, database, OtherPictures, Round, State, Variant }
+import ./versions
 
 pub fn add_routes(edit router: http.Router<Text>) {
   router.write("PUT /rounds/:id/variants/:language", save)
@@ -78,10 +79,8 @@ fn delete(caller: SignedIn<Text>, request: Request, id: Id, language: Language) 
 
 fn set_variant(edit state: State, id: Id, language: Language, variant: Variant?) {
   claim state.variants.row((id, language)) == variant
-
-  // No other variant changes, and nor does a draft, a release or anything else.
   claim state.variants.differs_only_at((old state).variants, (id, language))
-  claim identical(state, State { ..old state, variants: state.variants })
+  claim versions.differs_only_in(old state, state, language)
 
   match variant {
     some(saved) => state.variants.put((id, language), saved)

@@ -25,6 +25,18 @@ spec fn is_current(state: State, id: Str, language: Str) -> Bool {
     and variant.drafted_answer == draft.answer
 }
 
+// Only this language's variants differ. So every draft and release is the same, and so is every
+// round in every other language.
+pub spec fn differs_only_in(before: State, after: State, language: Str) -> Bool {
+  identical(after, State { ..before, variants: after.variants }) and every key: (Text, Text) {
+    if key.1 != language {
+      after.variants.row(key) == before.variants.row(key)
+        and shown(after, key.0, key.1) == shown(before, key.0, key.1)
+        and is_skipped(after, key.0, key.1) == is_skipped(before, key.0, key.1)
+    }
+  }
+}
+
 pub type Version = missing | skipped | stale | shown(Round)
 
 pub fn in_language(state: State, id: Str, language: Str) -> Version {
