@@ -70,7 +70,7 @@ None.
   a pack's width. Its text still counts among the recordings that the pack needs.
 - A mend goes by each round's own check, so it doesn't mend `different_picture_count`, and it leaves a
   skip or a stale variant alone. It searches before it saves, and leaves a round alone if its proposal has
-  become out of date in between.
+  become out of date in between. A search that takes over 5 minutes is stopped, and saves nothing.
 - There are at most three proposals, no two with the same pictures. Those most like the picture that
   they replace come first: by kind, then color, then size. The answer is never replaced. A language is
   left out if its words are missing or don't describe the answer. The search can miss a mend that

@@ -1,9 +1,10 @@
 # Picture Rounds With One Answer
 
-An HTTP service that releases picture-choice rounds for a toddler game. Authors tag pictures and
-draft rounds, translators record everything their words can mean, and the service finds the rounds
-that are ambiguous in some language and proposes other pictures. An editor releases a pack for each
-language, with its answers' positions balanced and every request recorded.
+An HTTP service that releases picture-choice rounds for a toddler game. Authors tag pictures and draft
+rounds, translators record everything their words can mean, and the service finds the rounds that are
+ambiguous in some language and proposes other pictures. A language may have its own variant of a round,
+or skip it. An editor releases a pack for each language, with its answers' positions balanced and every
+request recorded.
 
 ## Run it
 
@@ -30,10 +31,11 @@ api PUT /languages/ja/words/aoi --json '{"meanings":[{"color":"blue"},{"color":"
 api PUT /languages/ja/words/koppu --json '{"meanings":[{"kind":"cup"}]}'
 api PUT /languages/ja/translations --json '{"request":"Find the blue cup","text":"Aoi koppu wa?","words":["aoi","koppu"]}'
 
-api GET /rounds/blue/check         # green-cup also fits, because aoi can mean green
-api GET /rounds/blue/replacements  # swap it for red-cup
+api GET /rounds/blue/check                       # green-cup also fits, because aoi can mean green
+api GET '/rounds/blue/replacements?language=ja'  # swap it for red-cup
 
-api PUT /rounds/blue --json '{"request":"Find the blue cup","answer":"blue-cup","others":["red-cup"]}'
+# Other languages still get the green cup.
+api PUT /rounds/blue/variants/ja --json '{"answer":"blue-cup","others":["red-cup"]}'
 api PUT '/languages/ja/recording?text=Aoi+koppu+wa%3F' --data-binary @voice.wav
 api PUT /packs/colors --json '{"title":"Colors","rounds":["blue"]}'
 api POST /releases/colors/ja
@@ -70,7 +72,24 @@ A check reports these problems:
 | `unlisted_word` | The text has a recorded word that the translation doesn't list. The problems after it arise once some or all of those words are heard |
 | `too_many_words` | The text has more than 8 recorded words, listed or not |
 | `unknown_picture`, `not_approved` | A picture isn't in the approved collection |
-| `unknown_round`, `different_picture_count` | A pack's round is gone, or isn't as wide as its first |
+| `stale_variant` | The draft's request or answer isn't what it was when the language's variant was saved |
+| `unknown_round`, `different_picture_count` | A pack's round is gone, or isn't as wide as the first that isn't skipped |
+
+## Variants
+
+A variant gives a round other pictures in one language, or skips it there. It keeps the round's request,
+translation and recording. That language's checks, proposals and new releases use its pictures in place
+of the draft's. A release that's already out keeps its rounds until the next one.
+
+A skipped round is left out of the language's releases, and needs no translation or recording there. The
+rest are balanced among themselves. A pack with every round skipped isn't ready.
+
+A variant, even a skip, is *stale* while the draft's request or answer differs from what it was when the
+variant was saved. The round then isn't skipped, gets no proposals, and stops the language's next release
+until the variant is saved again or deleted. Saving a draft keeps its variants, and deleting it deletes them.
+
+A mend goes through a pack's rounds that aren't sound in a language, and saves each one's first proposal
+as its variant, if that makes it sound. It saves all of those or none, and releases nothing.
 
 ## Routes
 
@@ -87,13 +106,16 @@ and `from`, which is the last page's `next`.
 | `GET /pictures/:id/image` | | |
 | `PUT /pictures/:id/tags` | author | `kinds`, `colors`, `size` |
 | `PUT`, `DELETE /pictures/:id/approval` | editor | The tags that the editor checked, and the `sha256` of the image that they saw, which is in a picture's JSON. DELETE retires the picture |
-| `GET /rounds`; `GET`, `PUT`, `DELETE /rounds/:id` | author | `request`, `answer`, `others` |
-| `GET /rounds/:id/check`, `/rounds/:id/replacements` | | For all of the round's languages, or for `?language=…` |
+| `GET /rounds`; `GET`, `PUT`, `DELETE /rounds/:id` | author | `request`, `answer`, `others`. A reply also has `variants`, each with its `language`, what was sent, and `stale` |
+| `PUT`, `DELETE /rounds/:id/variants/:language` | author, translator | `answer` and `others`, or `{"skip":true}` |
+| `GET /rounds/:id/check` | | For each language that has a translation or a variant, or for `?language=…`. One that skips the round has `"skipped":true`, and `sound` needs one that doesn't |
+| `GET /rounds/:id/replacements` | | For the draft, in the languages that have no variant. With `?language=…`, for that language's pictures |
 | `GET /languages/:language/words`; `PUT`, `DELETE …/words/:spelling` | translator | `meanings`, and `only_when_listed`, which is false if it's left out. If any recorded meaning is missing, it's 409 `drops_meanings` with the `word` and the `dropped` ones, unless `replace` is true. The reply's `unused_tags` are on no picture, so may be misspelled |
 | `GET`, `PUT`, `DELETE /languages/:language/translations` | translator | `request`, the spoken `text`, and its `words` that pick out the picture. DELETE takes `?request=…` |
 | `GET`, `PUT`, `DELETE /languages/:language/recording?text=…` | translator | A WAV with at least one sample, or an MP3, Ogg, FLAC or M4A of at least 100 bytes. Anything else gets 415 `bad_type` |
 | `GET /packs`; `GET`, `PUT`, `DELETE /packs/:id` | editor | `title`, `rounds` |
-| `GET /packs/:id/check/:language` | | The rounds' problems, and the recordings that are missing |
+| `GET /packs/:id/check/:language` | | The rounds' problems, those that are `skipped`, and the recordings that are missing |
+| `POST /packs/:id/mend/:language` | author, translator | Gives `mended`, with each `round` and its `swaps`, and the pack's check afterward as `report` |
 | `POST`, `DELETE /releases/:pack/:language` | editor | Releases or withdraws. A 409 has the check's `report` |
 | `GET /releases`, `/releases/:pack/:language/check` | | Which releases are held back, and why |
 | `GET /releases/:pack/:language` | | **Public.** The rounds, each with `answer` (a position from 0) and links to its files |
@@ -112,10 +134,13 @@ deleting the translation afterward doesn't undo that.
   that moment. That goes for its listed words, and for those together with the other unmarked words
   in its text, up to 8 in all. No wrong picture fits if a child heeds only some of the others, and none
   has the answer's file, going by their SHA-256. src/fairness.stet defines "one answer".
-- An editor's pack is released exactly when its rounds are sound, equally wide and recorded. A refusal
-  changes nothing, and a release changes nothing else.
-- A proposal's wrong pictures are approved, as many as the draft's, and different from each other and
-  from the answer and its file. They leave one answer in each language that the reply names.
+- An editor's pack is released exactly when the language doesn't skip all of its rounds, and the rest are
+  sound with that language's pictures, equally wide, recorded and not stale. A refusal changes nothing,
+  and a release changes nothing else.
+- A proposal's wrong pictures are approved, as many as it started from, and different from each other
+  and from the answer and its file. They leave one answer in each language that the reply names.
+- A mend changes only the rounds that it lists. Each is in the pack, had pictures in the language but
+  wasn't sound, and is then sound with the same answer.
 
 **Proved.**
 - In a round with one answer, whichever one meaning a child takes for each word, a picture that has
@@ -130,8 +155,12 @@ deleting the translation afterward doesn't undo that.
   with just the meanings that are filed under its search key, leaving out a marked word's unless it's listed.
 - In every release, and in the pack that the game is given, the counts of answers in each position
   differ by at most one.
-- A round is released with its draft's pictures and answer and its translation, and is still sound
-  wherever its answer is dealt. A pack's report lists just the texts that have no recording.
+- A new release has just the pack's rounds that its language doesn't skip, in order, and none whose
+  variant is stale. Each has its variant's pictures and answer, or else the draft's, and its translation,
+  and is still sound wherever its answer is dealt. A pack's report lists just the skipped rounds, and
+  just the other rounds' texts that have no recording.
+- Saving, deleting or mending variants in one language changes nothing but that language's variants, so
+  no draft, no release and no round in another language.
 - The game is given each round as its release has it. A picture's link names that picture, and a
   recording's link the hash of that round's recording. Looking up the first gives that picture's image,
   just while it's released and approved, and the second gives the release's file with that hash.
@@ -139,9 +168,9 @@ deleting the translation afterward doesn't undo that.
   saves a translation that lists a word which isn't in its text.
 - No route saves a translation or a release without giving each of the released rounds with that
   language, request and text the translation's list.
-- No route lets anyone change pictures, rounds, words, translations, recordings, packs, releases or
-  the minimum difference without the role for it, except that a released round takes its translation's
-  list of words. An approved picture's image never changes.
+- No route lets anyone change pictures, rounds, variants, words, translations, recordings, packs,
+  releases or the minimum difference without the role for it, except that a released round takes its
+  translation's list of words. An approved picture's image never changes, and no variant outlasts its round.
 
 The proofs take the store's word for its rows, and are about calls that return. Apart from the last
 three, each is about a function that a route calls, and stops short of HTTP.
@@ -152,9 +181,12 @@ and the word boundaries other than spaces. That a longer recorded word is heard 
 piece of it. Which translation a released round follows, since the rule and the code share that lookup.
 Which files count as recordings. That an approval is of the image and tags that the editor saw. The
 reports' other details. That a replacement is found when there is one, which is compared with trying
-every swap in small collections, and its ranking. Who may read, and who may change the team, which is
-also checked at each change. Races, crashes and the largest pack. Of opening an older build's data, the
-new keys of its words and the correction of its releases are tested, but not that they run at the start.
+every swap in small collections, and its ranking. Which pictures and languages proposals start from, and
+that a mend takes the first proposal and misses no round. That a saved variant has what was sent and
+isn't stale. Which languages a round's check covers, and its `sound`. Checks, mends and releases with
+variants are also compared with a plain model. Who may read, and who may change the team, which is also
+checked at each change. Races, crashes and the largest pack. Of opening an older build's data, the new
+keys of its words and the correction of its releases are tested, but not that they run at the start.
 
 **Left to people.** That the tags and meanings are true and complete, that a marked word is listed where
 it matters, and that a recording says its text. **Nothing is listened to**, so silence counts as a
