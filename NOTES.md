@@ -23,6 +23,10 @@ None.
 12. A new release has just the pack's rounds that aren't skipped in its language, each with that
     language's pictures, and none from a stale variant.
 13. A mend changes only rounds that weren't sound, and each one that it changes is then sound.
+14. Asking for fewer pictures changes nothing that's stored, and the reply without `pictures` is the
+    release as it was made. Rules 1 to 5, 9 and 10 hold of the pictures that are shown.
+15. A round with fewer pictures has the same answer, and no picture that its released round doesn't have.
+16. Asking again, with nothing changed in between, gives the same reply, even after a restart.
 
 ## Other rules that a user would notice
 - There's one team. An editor can't change their own role or remove themselves, and accounts aren't
@@ -78,6 +82,13 @@ None.
 - Only a pack's latest release in a language is kept. It keeps its rounds, requests, texts and
   recordings until the next one, and each release deals the positions anew. A pack can't be deleted
   while it has one. Its title isn't translated.
+- With fewer pictures, a round keeps the earliest wrong picture that's in any sound choice, then the
+  earliest that can go with it, and so on. They're shown in their released order. The choice goes by
+  what's recorded now, so a new meaning, tag or minimum difference can change it, or leave none.
+- With fewer pictures, the answers' positions are dealt again, and stay the same for that release and
+  number of pictures. Every start of the pack is still balanced.
+- A `pictures` that's empty or repeated gets 400. A bad one gets 400 even if the release is missing or
+  held back.
 - Older releases didn't keep their requests. Each of their rounds goes by the request that its draft has
   when a list is saved, or when the server starts. If the draft is gone, the round keeps its list.
 - A correction rewrites every release that it reaches in one change. One that's too large to save is
