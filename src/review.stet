@@ -270,7 +270,7 @@ fn recorded(state: State, language: Str, spelling: Str) -> HeardWord? {
 }
 
 // Returns none if one of the pictures doesn't exist.
-fn tags_for(state: State, ids: [Id]) -> List<Tags>? {
+pub fn tags_for(state: State, ids: [Id]) -> List<Tags>? {
   claim (result is none) == any id in ids { state.pictures.row(id) is none }
   claim if result is some(pictures) {
     pictures.size == ids.size
