@@ -6,6 +6,7 @@ import server/http { Anyone, Request }
 import server/verbs { Verbs }
 import ./media { Media }
 import ./names { Id, Language }
+import ./narrowing { PictureCount }
 import ./positions { are_balanced }
 import ./release { Release, ReleasedRound }
 import ./review
@@ -30,18 +31,25 @@ data GameRound is Json {
 
 data GamePack is Json { release: Text, released_at: Moment, title: Text, rounds: List<GameRound> }
 
-fn show(_: Anyone, request: Request, pack: Id, language: Language) -> GamePack {
-  database.read(request, state => playable(state, pack, language))
+data Wanted { pictures: PictureCount? }
+Wanted is http.Query { null_is_none = false }
+
+fn show(_: Anyone, request: Request, pack: Id, language: Language, wanted: Wanted) -> GamePack {
+  database.read(request, state => playable(state, pack, language, wanted.pictures))
 }
 
 // A release is judged again on each request, since meanings, tags, approvals and the minimum
 // difference can all change after it. It's held back whole, because dropping a round would
 // unbalance it.
-fn playable(state: State, pack: Id, language: Language) -> GamePack {
-  claim succeeds
-    == (state.releases.row((pack, language)) is some(saved) and is_sound(state, language, saved))
+fn playable(state: State, pack: Id, language: Language, pictures: PictureCount?) -> GamePack {
   claim if succeeds {
-    state.releases.row((pack, language)) is some(saved)
+    state.releases.row((pack, language)) is some(saved) and is_sound(state, language, saved)
+  }
+
+  claim if state.releases.row((pack, language)) is some(saved)
+      and is_sound(state, language, saved)
+      and (pictures else saved.width) >= saved.width {
+    succeeds
       and result.release == saved.id
       and result.title == saved.title
       and result.rounds.size == saved.rounds.size
@@ -64,6 +72,16 @@ fn playable(state: State, pack: Id, language: Language) -> GamePack {
     fail error.conflict("This pack is being corrected.", code: "held_back")
   }
 
+  if pictures is some(width) and width < release.width {
+    fewer = narrowing.narrowed(state, language, release, width)
+      else fail error.conflict("A round needs more pictures.", code: "needs_more_pictures")
+    return pack_for_game(fewer, pack, language)
+  }
+
+  pack_for_game(release, pack, language)
+}
+
+fn pack_for_game(release: Release, pack: Id, language: Language) -> GamePack {
   rounds = release.rounds.map(round => for_game(round, pack, language))
   GamePack { release: release.id, released_at: release.released_at, title: release.title, rounds }
 }

@@ -1,5 +1,8 @@
-import server/scenarios { anonymous }
-import ./scenes { Team, bigger_red_cup, image, tags_json, voice, with_team }
+import server/scenarios { anonymous, kill, start, stored_rows }
+import ./scenes {
+  Team, aoi_koppu, approval_json, bigger_red_cup, image, image_hash, played_in, tags_json, voice,
+  with_team,
+}
 
 with scenarios
 
@@ -205,5 +208,113 @@ test "later drafts, translations and recordings, and a refused release, leave a 
     expect anonymous().get(cups).body == released.body
     expect anonymous().get(released.text_at("rounds.0.recording")).body
       == voice("Find the blue cup")
+  })
+}
+
+const colors = "/releases/colors/en"
+const blue_cup = "Find the blue cup"
+
+// Runs a scene with "colors" released in English. Its one round has four pictures.
+fn with_four_pictures(scene: fn(Team)) {
+  with_team(team => {
+    team.add_pictures(["blue-cup-50", "green-cup-50", "red-cup-50", "green-ball-50", "red-ball-50"])
+    team.draft_round("blue", blue_cup, ["blue-cup-50", "green-cup-50", "red-cup-50", "red-ball-50"])
+    team.save_pack("colors", ["blue"])
+    team.define("en", "blue", `{"color":"blue"}`)
+    team.define("en", "cup", `{"kind":"cup"}`)
+    team.translate("en", blue_cup, blue_cup, ["blue", "cup"])
+    team.record("en", blue_cup)
+    team.release_colors("en")
+    scene(team)
+  })
+}
+
+test "a round with fewer pictures has its answer and its first wrong ones, and is otherwise the same" {
+  with_four_pictures(_ => {
+    expect played_in("en", "?pictures=2") == ["blue-cup-50 green-cup-50"]
+    expect played_in("en", "?pictures=3") == ["blue-cup-50 green-cup-50 red-cup-50"]
+    whole = anonymous().get(colors)
+    for count in [2, 3] {
+      fewer = anonymous().get("{colors}?pictures={count}")
+      for field in ["release", "released_at", "title"] {
+        expect fewer.text_at(field) == whole.text_at(field)
+      }
+
+      for field in ["id", "text", "recording"] {
+        expect fewer.text_at("rounds.0.{field}") == whole.text_at("rounds.0.{field}")
+      }
+
+      for picture in json.decode<GamePack>(fewer.body).rounds[0].pictures {
+        expect anonymous().get(picture.url).body == image(picture.id)
+      }
+    }
+  })
+}
+
+test "asking for fewer pictures changes nothing, and asking for enough gives the whole release" {
+  with_four_pictures(_ => {
+    (whole, stored) = (anonymous().get(colors).body, stored_rows())
+    expect anonymous().get("{colors}?pictures=2").status() == 200
+    for query in ["", "?pictures=4", "?pictures=5", "?pictures=6", "?other=2"] {
+      expect anonymous().get("{colors}{query}").body == whole
+    }
+
+    expect stored_rows() == stored
+  })
+}
+
+test "the number of pictures is a whole number from 2 to 6" {
+  with_four_pictures(_ => {
+    for count in ["1", "7", "2.5", "two", "", "0", "-2", "2&pictures=3", "18446744073709551618"] {
+      expect anonymous().get("{colors}?pictures={count}").status() == 400
+    }
+
+    expect anonymous().get("/releases/colors/ja?pictures=2").status() == 404
+    expect anonymous().get("/releases/colors/ja?pictures=1").status() == 400
+  })
+}
+
+test "each language's fewer pictures come from its own release" {
+  with_four_pictures(team => {
+    team.define("ja", "aoi", `{"color":"blue"},{"color":"green"}`)
+    team.define("ja", "koppu", `{"kind":"cup"}`)
+    team.translate("ja", blue_cup, aoi_koppu, ["aoi", "koppu"])
+    team.record("ja", aoi_koppu)
+    team.vary(
+      "blue",
+      "ja",
+      `{"answer":"blue-cup-50","others":["red-ball-50","red-cup-50","green-ball-50"]}`,
+    )
+    team.release_colors("ja")
+    expect played_in("ja", "?pictures=2") == ["blue-cup-50 red-ball-50"]
+    expect played_in("en", "?pictures=2") == ["blue-cup-50 green-cup-50"]
+  })
+}
+
+test "fewer pictures go by the order that was released, and not by the draft's" {
+  with_four_pictures(team => {
+    team.draft_round("blue", blue_cup, ["blue-cup-50", "red-ball-50", "red-cup-50", "green-cup-50"])
+    expect played_in("en", "?pictures=2") == ["blue-cup-50 green-cup-50"]
+    team.release_colors("en")
+    expect played_in("en", "?pictures=2") == ["blue-cup-50 red-ball-50"]
+  })
+}
+
+test "a release is held back by a picture that wouldn't be shown, and then comes back the same" {
+  with_four_pictures(team => {
+    (two, approval) = ("{colors}?pictures=2", "/pictures/red-ball-50/approval")
+    before = anonymous().get(two).body
+    expect team.editor.delete(approval).status() == 200
+    for path in [colors, two, "{colors}?pictures=6"] {
+      refusal = anonymous().get(path)
+      expect refusal.status() == 409 and refusal.text_at("error") == "held_back"
+    }
+
+    seen = approval_json(tags_json("red-ball-50"), image_hash("red-ball-50"))
+    expect team.editor.put(approval, seen).status() == 200
+    expect anonymous().get(two).body == before
+    kill()
+    start([])
+    expect anonymous().get(two).body == before
   })
 }

@@ -1,9 +1,30 @@
 // Shows a release with fewer pictures in each round.
+import random
+import sha256
 import ./fit
 import ./names { Id }
-import ./release { ReleasedRound }
+import ./positions
+import ./release { Release, ReleasedRound }
 import ./review
 import ./state { State }
+
+pub type PictureCount = Int where 2 <= it <= 6
+
+// Returns a sound release with `width` pictures in each round, or none if a round needs more.
+pub fn narrowed(state: State, language: Str, release: Release, width: PictureCount) -> Release? {
+  // The released positions wouldn't be balanced among fewer pictures, so they're dealt again. The
+  // seed makes every request get the same deal, with nothing stored.
+  var rng = random.new(sha256.sha256(release.id).load_le64(0))
+  answers = positions.deal(release.rounds.size, width, edit rng)
+  var rounds = List<ReleasedRound>()
+  for at, round in release.rounds {
+    var pictures = try kept_pictures(state, language, round, width - 1)
+    pictures.insert(answers[at], round.pictures[round.answer])
+    rounds.push(ReleasedRound { ..round, pictures, answer: answers[at] })
+  }
+
+  Release(release.id, release.released_at, release.title, width, rounds)
+}
 
 // Returns the first `count` of a sound round's wrong pictures that still leave it one answer.
 // Taking a picture away can spoil a round, since "the bigger cup" needs another cup to be bigger

@@ -206,8 +206,8 @@ pub const blue_and_red = `{"answer":"blue-cup-50","others":["red-cup-50"]}`
 pub const skip = `{"skip":true}`
 
 // What the game gets of "colors": for each round, its answer and then its wrong pictures.
-pub fn played_in(language: Str) -> List<Text> {
-  pack = json.parse(anonymous().get("/releases/colors/{language}").body)
+pub fn played_in(language: Str, query: Str = "") -> List<Text> {
+  pack = json.parse(anonymous().get("/releases/colors/{language}{query}").body)
   var rounds = List<Text>()
   for round in pack.at("rounds").items() {
     var ids: List<Text> = round.at("pictures").items().map(picture => picture.at("id").text())
