@@ -318,3 +318,68 @@ test "a release is held back by a picture that wouldn't be shown, and then comes
     expect anonymous().get(two).body == before
   })
 }
+
+fn answers_at(path: Str) -> List<Size> {
+  json.decode<GamePack>(anonymous().get(path).body).rounds.map(round => round.answer)
+}
+
+test "with fewer pictures, every start of a pack is balanced, and only a new release deals again" {
+  with_four_pictures(team => {
+    ids = List.filled_by(36, i => "blue-{i}")
+    for id in ids {
+      team.draft_round(id, blue_cup, ["blue-cup-50", "green-cup-50", "red-cup-50", "red-ball-50"])
+    }
+
+    team.save_pack("colors", ids)
+    team.release_colors("en")
+    width = each(2, 3)
+    path = "{colors}?pictures={width}"
+    (before, answers) = (anonymous().get(path).body, answers_at(path))
+    expect json.decode<GamePack>(before).rounds.map(round => "{round.id}") == ids
+    for turn in answers.chunks(width) {
+      expect turn.sorted() == List.filled_by(width, at => Size(at))
+    }
+
+    expect answers.chunks(width).any(turn => turn != answers[..width])
+    kill()
+    start([])
+    expect anonymous().get(path).body == before
+    team.release_colors("en")
+    expect answers_at(path) != answers
+  })
+}
+
+test "the pictures that are kept follow the meanings that are recorded now" {
+  with_team(team => {
+    team.draft_bigger_red_cup(["red-cup-80", "red-hat-50", "blue-cup-30", "red-cup-30"])
+    team.save_pack("colors", ["bigger"])
+    team.release_colors("en")
+    expect played_in("en", "?pictures=2") == ["red-cup-80 blue-cup-30"]
+    team.define("en", "red", `{"color":"red"}`)
+    expect played_in("en", "?pictures=2") == ["red-cup-80 red-cup-30"]
+    expect played_in("en", "?pictures=3") == ["red-cup-80 red-hat-50 red-cup-30"]
+  })
+}
+
+// Each wrong cup is only ruled out by another, so it would fit if it were the only cup.
+test "a pack is refused whole if one of its rounds needs more pictures" {
+  with_four_pictures(team => {
+    request = "Find the big little one"
+    team.add_pictures(["red-cup-80", "red-cup-20", "red-cup-95", "red-hat-50"])
+    team.define("en", "big", `{"kind":"ball"},{"kind":"cup","compare":"bigger"}`)
+    team.define("en", "little", `{"kind":"ball"},{"kind":"cup","compare":"smaller"}`)
+    team.draft_round("odd", request, ["red-ball-50", "red-cup-80", "red-cup-20", "red-hat-50"])
+    team.translate("en", request, request, ["big", "little"])
+    team.record("en", request)
+    team.save_pack("colors", ["blue", "odd"])
+    team.release_colors("en")
+    expect played_in("en", "?pictures=2")[1] == "red-ball-50 red-hat-50"
+    expect played_in("en", "?pictures=3")[1] == "red-ball-50 red-cup-80 red-cup-20"
+
+    team.draft_round("odd", request, ["red-ball-50", "red-cup-80", "red-cup-20", "red-cup-95"])
+    team.release_colors("en")
+    refusal = anonymous().get("{colors}?pictures=2")
+    expect refusal.status() == 409 and refusal.text_at("error") == "needs_more_pictures"
+    for query in ["", "?pictures=3"] { expect anonymous().get("{colors}{query}").status() == 200 }
+  })
+}
