@@ -112,6 +112,25 @@ fn release_longest_text(api: web.Client, start_of_text: Str, listed_count: Size)
   _ = api.request("/releases/big/en", web.Request { method: "POST" })
 }
 
+// Each round has the answer and the first wrong pictures, and the answers are balanced.
+fn ask_for_fewer_pictures(game: web.Client) {
+  for width in 2..=5 {
+    rounds = game.get_json<Pack>("/releases/big/en?pictures={width}").rounds
+    ids = List.filled_by(width, i => "p{i}")
+    right = rounds.count(round => {
+      round.pictures[round.answer].id == "p0" and round.pictures.map(it => it.id).sorted() == ids
+    })
+
+    if rounds.size != 200 or right != 200 { panic("the fewer pictures are wrong") }
+    for at in 0..width {
+      count = rounds.count(round => round.answer == at)
+      if count < 200 / width or count > Int(200).ceil_div(width) {
+        panic("the answers aren't balanced among fewer pictures")
+      }
+    }
+  }
+}
+
 fn main() {
   url = settings.url("URL") else panic("URL isn't set")
   game = web.Client { site: web.site(url) }
@@ -159,6 +178,8 @@ fn main() {
   if game.get_json<Pack>("/releases/big/en").rounds.size != 200 {
     panic("the text with the most hearings isn't served")
   }
+
+  ask_for_fewer_pictures(game)
 
   // A list with a word that isn't recorded reaches every round, and is really on the disk.
   translate(editor, longest_text(with_piece), ["あ"])
