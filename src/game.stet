@@ -42,19 +42,31 @@ fn show(_: Anyone, request: Request, pack: Id, language: Language, wanted: Wante
 // difference can all change after it. It's held back whole, because dropping a round would
 // unbalance it.
 fn playable(state: State, pack: Id, language: Language, pictures: PictureCount?) -> GamePack {
-  claim if succeeds {
-    state.releases.row((pack, language)) is some(saved) and is_sound(state, language, saved)
+  claim succeeds
+    == (state.releases.row((pack, language)) is some(saved)
+      and is_sound(state, language, saved)
+      and if pictures is some(width) and width < saved.width {
+        narrowing.can_narrow(state, language, saved, width)
+      })
+
+  claim if succeeds and state.releases.row((pack, language)) is some(saved) {
+    if pictures is some(width) and width < saved.width {
+      any fewer: Release {
+        narrowing.is_narrowed(fewer, saved, width)
+          and is_sound(state, language, fewer)
+          and is_pack_of(result, fewer, pack, language)
+      }
+    } else {
+      is_pack_of(result, saved, pack, language)
+    }
   }
 
-  claim if state.releases.row((pack, language)) is some(saved)
-      and is_sound(state, language, saved)
-      and (pictures else saved.width) >= saved.width {
-    succeeds
-      and result.release == saved.id
-      and result.title == saved.title
-      and result.rounds.size == saved.rounds.size
-      and (every at, round in result.rounds { is_copy(round, saved.rounds[at], pack, language) })
-      and are_balanced(result.rounds.map(round => round.answer), saved.width)
+  // However many pictures are asked for, a round has its released answer and no new picture.
+  claim if succeeds and state.releases.row((pack, language)) is some(saved) {
+    every at, round in result.rounds {
+      round.pictures[round.answer].id == saved.rounds[at].pictures[saved.rounds[at].answer]
+        and every picture in round.pictures { saved.rounds[at].pictures.has(picture.id) }
+    }
   }
 
   // No wrong picture has the same file as its answer.
@@ -81,7 +93,18 @@ fn playable(state: State, pack: Id, language: Language, pictures: PictureCount?)
   pack_for_game(release, pack, language)
 }
 
+spec fn is_pack_of(shown: GamePack, release: Release, pack: Id, language: Language) -> Bool {
+  shown.release == release.id
+    and shown.released_at == release.released_at
+    and shown.title == release.title
+    and shown.rounds.size == release.rounds.size
+    and (every at, round in shown.rounds { is_copy(round, release.rounds[at], pack, language) })
+    and are_balanced(shown.rounds.map(round => round.answer), release.width)
+}
+
 fn pack_for_game(release: Release, pack: Id, language: Language) -> GamePack {
+  claim is_pack_of(result, release, pack, language)
+
   rounds = release.rounds.map(round => for_game(round, pack, language))
   GamePack { release: release.id, released_at: release.released_at, title: release.title, rounds }
 }

@@ -111,7 +111,7 @@ fn lay_out(
     review.is_sound(state, language, round.text, round.words, round.pictures, round.answer)
   } by {
     if versions.shown(state, ids[at], language) is some(shown) {
-      review.dealt_draft_is_sound(state, language, shown, round)
+      review.dealt_round_is_sound(state, language, shown.answer, shown.others, round)
     }
   }
 

@@ -42,15 +42,21 @@ pub spec fn is_sound_draft(state: State, language: Str, round: Round) -> Bool {
     and is_sound(state, language, said.text, said.words, [round.answer] + round.others, 0)
 }
 
-// A sound draft is still sound once its answer is dealt to some position.
-pub proof fn dealt_draft_is_sound(state: State, language: Str, draft: Round, dealt: ReleasedRound) {
-  require is_sound(state, language, dealt.text, dealt.words, [draft.answer] + draft.others, 0)
-  require dealt.pictures[dealt.answer] == draft.answer
-  require dealt.pictures.without(dealt.answer) == draft.others
+// A sound round is still sound once its answer is dealt to some position.
+pub proof fn dealt_round_is_sound(
+  state: State,
+  language: Str,
+  answer: Id,
+  others: [Id],
+  dealt: ReleasedRound,
+) {
+  require is_sound(state, language, dealt.text, dealt.words, [answer] + others, 0)
+  require dealt.pictures[dealt.answer] == answer
+  require dealt.pictures.without(dealt.answer) == others
   claim is_sound(state, language, dealt.text, dealt.words, dealt.pictures, dealt.answer)
 
   if prompts_for(state, language, dealt.text, dealt.words) is some(prompts)
-      and tags_for(state, [draft.answer] + draft.others) is some(before)
+      and tags_for(state, [answer] + others) is some(before)
       and tags_for(state, dealt.pictures) is some(after) {
     prove every prompt in prompts { fairness.has_one_answer(prompt, after, dealt.answer) } by {
       fairness.position_does_not_matter(prompt, before, after, dealt.answer)
