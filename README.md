@@ -4,7 +4,7 @@ An HTTP service that releases picture-choice rounds for a toddler game. Authors 
 rounds, translators record everything their words can mean, and the service finds the rounds that are
 ambiguous in some language and proposes other pictures. A language may have its own variant of a round,
 or skip it. An editor releases a pack for each language, with its answers' positions balanced and every
-request recorded.
+request recorded. The game may ask for fewer pictures, so one release serves younger children too.
 
 ## Run it
 
@@ -91,6 +91,16 @@ until the variant is saved again or deleted. Saving a draft keeps its variants, 
 A mend goes through a pack's rounds that aren't sound in a language, and saves each one's first proposal
 as its variant, if that makes it sound. It saves all of those or none, and releases nothing.
 
+## Fewer pictures
+
+With `?pictures=N`, the game gets all of a release's rounds, each with its answer and N - 1 of its wrong
+pictures. Those that came earlier in `others` when it was released are preferred, so long as the round is
+still sound: "the bigger cup" keeps a cup to be bigger than, even if that was listed last. The answers'
+positions are balanced again among the N places. Nothing is stored, and asking again gives the same reply.
+
+If some round has no sound choice of N pictures, the whole pack gets 409 `needs_more_pictures`. A release
+that's held back is refused for every N, even if the picture at fault wouldn't be shown.
+
 ## Routes
 
 Anyone may `POST /join` and `POST /login` with a `name` and a `password`, and `POST /logout`. An
@@ -118,7 +128,7 @@ and `from`, which is the last page's `next`.
 | `POST /packs/:id/mend/:language` | author, translator | Gives `mended`, with each `round` and its `swaps`, and the pack's check afterward as `report` |
 | `POST`, `DELETE /releases/:pack/:language` | editor | Releases or withdraws. A 409 has the check's `report` |
 | `GET /releases`, `/releases/:pack/:language/check` | | Which releases are held back, and why |
-| `GET /releases/:pack/:language` | | **Public.** The rounds, each with `answer` (a position from 0) and links to its files |
+| `GET /releases/:pack/:language` | | **Public.** The rounds, each with `answer` (a position from 0) and links to its files. `?pictures=N`, from 2 to 6, shows at most that many in each round, or gets 409 `needs_more_pictures` |
 
 A release is judged again whenever the game asks for it. If a later meaning, tag, retirement or
 minimum difference has spoiled a round, the game gets 409 `held_back` until that's undone or the pack
@@ -129,11 +139,13 @@ deleting the translation afterward doesn't undo that.
 ## What's proved, and what's tested
 
 **Checked on every call, by a check that's proved.**
-- The game is given a pack exactly when it's released and every round is *sound*: its pictures are
-  approved, and leave one answer under the meanings, tags and minimum difference that are recorded at
-  that moment. That goes for its listed words, and for those together with the other unmarked words
-  in its text, up to 8 in all. No wrong picture fits if a child heeds only some of the others, and none
-  has the answer's file, going by their SHA-256. src/fairness.stet defines "one answer".
+- The game is given a pack with all of its pictures exactly when it's released and every round is
+  *sound*: its pictures are approved, and leave one answer under the meanings, tags and minimum difference
+  that are recorded at that moment. That goes for its listed words, and for those together with the other
+  unmarked words in its text, up to 8 in all. No wrong picture fits if a child heeds only some of the
+  others, and none has the answer's file, going by their SHA-256. src/fairness.stet defines "one answer".
+- It's given fewer pictures exactly when it would be given them all, and each round has some choice of
+  that many that's sound. Each round that it's given is sound with just the pictures that are shown.
 - An editor's pack is released exactly when the language doesn't skip all of its rounds, and the rest are
   sound with that language's pictures, equally wide, recorded and not stale. A refusal changes nothing,
   and a release changes nothing else.
@@ -153,17 +165,20 @@ deleting the translation afterward doesn't undo that.
 - The search of a text finds just the unmarked words that are in it, from one word boundary to
   another, and not inside a listed word. A space and the ends of the text are boundaries. A word is heard
   with just the meanings that are filed under its search key, leaving out a marked word's unless it's listed.
-- In every release, and in the pack that the game is given, the counts of answers in each position
-  differ by at most one.
+- In every release, and in the pack that the game is given with any number of pictures, the counts of
+  answers in each position differ by at most one.
 - A new release has just the pack's rounds that its language doesn't skip, in order, and none whose
   variant is stale. Each has its variant's pictures and answer, or else the draft's, and its translation,
   and is still sound wherever its answer is dealt. A pack's report lists just the skipped rounds, and
   just the other rounds' texts that have no recording.
 - Saving, deleting or mending variants in one language changes nothing but that language's variants, so
   no draft, no release and no round in another language.
-- The game is given each round as its release has it. A picture's link names that picture, and a
-  recording's link the hash of that round's recording. Looking up the first gives that picture's image,
-  just while it's released and approved, and the second gives the release's file with that hash.
+- Unless it asks for fewer pictures than a release has, the game is given each round as it was released.
+  If it does, it gets the same rounds in order, with the same texts, recordings and answers. Each has just
+  that many pictures, all from its released round.
+- A picture's link names that picture, and a recording's link the hash of that round's recording. Looking
+  up the first gives that picture's image, just while it's released and approved, and the second gives the
+  release's file with that hash.
 - No route releases a round without the recording that's filed under its exact text and language, or
   saves a translation that lists a word which isn't in its text.
 - No route saves a translation or a release without giving each of the released rounds with that
@@ -184,9 +199,11 @@ reports' other details. That a replacement is found when there is one, which is 
 every swap in small collections, and its ranking. Which pictures and languages proposals start from, and
 that a mend takes the first proposal and misses no round. That a saved variant has what was sent and
 isn't stale. Which languages a round's check covers, and its `sound`. Checks, mends and releases with
-variants are also compared with a plain model. Who may read, and who may change the team, which is also
-checked at each change. Races, crashes and the largest pack. Of opening an older build's data, the new
-keys of its words and the correction of its releases are tested, but not that they run at the start.
+variants are also compared with a plain model. That fewer pictures are the earliest sound choice, which is
+compared with trying every set, and that asking for them again gives the same reply, even after a restart.
+Who may read, and who may change the team, which is also checked at each change. Races, crashes and the
+largest pack. Of opening an older build's data, the new keys of its words and the correction of its
+releases are tested, but not that they run at the start.
 
 **Left to people.** That the tags and meanings are true and complete, that a marked word is listed where
 it matters, and that a recording says its text. **Nothing is listened to**, so silence counts as a

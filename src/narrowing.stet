@@ -62,7 +62,7 @@ spec fn is_part_of(round: ReleasedRound, whole: ReleasedRound) -> Bool {
     and is_choice(round.pictures.without(round.answer), whole.pictures.without(whole.answer))
 }
 
-// Returns a sound release with `width` pictures in each round, or none if a round needs more.
+// Cuts each round of a sound release down to `width` pictures. Returns none if a round needs more.
 pub fn narrowed(state: State, language: Str, release: Release, width: PictureCount) -> Release? {
   proved require game.is_sound(state, language, release)
   claim (result is not none) == can_narrow(state, language, release, width)
