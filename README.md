@@ -138,72 +138,78 @@ deleting the translation afterward doesn't undo that.
 
 ## What's proved, and what's tested
 
+A round is *sound* if its pictures are approved, no wrong one has the answer's file, and it has one answer
+under the meanings, tags and minimum difference that are recorded at that moment. src/fairness.stet
+defines "one answer".
+
+The proofs trust the store, and are about calls that return. Except where they say "no route", they cover
+the function that a route calls, and not the HTTP around it.
+
 **Checked on every call, by a check that's proved.**
-- The game is given a pack with all of its pictures exactly when it's released and every round is
-  *sound*: its pictures are approved, and leave one answer under the meanings, tags and minimum difference
-  that are recorded at that moment. That goes for its listed words, and for those together with the other
-  unmarked words in its text, up to 8 in all. No wrong picture fits if a child heeds only some of the
-  others, and none has the answer's file, going by their SHA-256. src/fairness.stet defines "one answer".
-- It's given fewer pictures exactly when it would be given them all, and each round has some choice of
-  that many that's sound. Each round that it's given is sound with just the pictures that are shown.
-- An editor's pack is released exactly when the language doesn't skip all of its rounds, and the rest are
-  sound with that language's pictures, equally wide, recorded and not stale. A refusal changes nothing,
-  and a release changes nothing else.
-- A proposal's wrong pictures are approved, as many as it started from, and different from each other
-  and from the answer and its file. They leave one answer in each language that the reply names.
+- The game is given a whole pack exactly when it's released and every round is sound.
+- It's given fewer pictures exactly when it would be given them all, and each round has a sound choice of
+  that many. Each round is then sound with just the pictures that are shown.
+- An editor can release a pack exactly when the language doesn't skip all of its rounds, and the rest are
+  sound, recorded, not stale, and have the same number of pictures. A refusal changes nothing, and a
+  release changes nothing else.
+- A proposal has as many wrong pictures as the round had. They're approved, all different, and don't have
+  the answer's file. They leave one answer in each language that the reply names.
 - A mend changes only the rounds that it lists. Each is in the pack, had pictures in the language but
   wasn't sound, and is then sound with the same answer.
 
 **Proved.**
-- In a round with one answer, whichever one meaning a child takes for each word, a picture that has
-  those meanings and doesn't visibly lose a comparison is the answer.
-- There, a picture with the answer's kinds and colors differs from it by the minimum. If a word can
-  only mean bigger, or only smaller, the answer beats some picture by the minimum, and every other
-  picture that the words describe.
-- Recording a word never takes a meaning from any word, unless it asks to replace that one. It gets
-  `drops_meanings` only if it lacks one of the word's meanings, and then nothing changes.
-- The search of a text finds just the unmarked words that are in it, from one word boundary to
-  another, and not inside a listed word. A space and the ends of the text are boundaries. A word is heard
-  with just the meanings that are filed under its search key, leaving out a marked word's unless it's listed.
+- A sound round has one answer by its listed words, and again with all the other unmarked words that are
+  found in its text. No wrong picture fits if a child heeds only some of those others. The further check
+  of a longer word around a listed piece is only tested, and so is that nothing else makes a round unsound.
+- A reasonable tap in a sound round is the answer. A tap is reasonable if the picture has one meaning of
+  each listed word, and doesn't lose a comparison by the minimum difference.
+- In a sound round, a wrong picture with the answer's kinds and colors differs from it in size by at least
+  the minimum. If a word can only mean bigger, or only smaller, the answer has something to be compared
+  with, and beats every other picture that the words describe by the minimum.
 - In every release, and in the pack that the game is given with any number of pictures, the counts of
   answers in each position differ by at most one.
-- A new release has just the pack's rounds that its language doesn't skip, in order, and none whose
-  variant is stale. Each has its variant's pictures and answer, or else the draft's, and its translation,
-  and is still sound wherever its answer is dealt. A pack's report lists just the skipped rounds, and
-  just the other rounds' texts that have no recording.
-- Saving, deleting or mending variants in one language changes nothing but that language's variants, so
-  no draft, no release and no round in another language.
-- Unless it asks for fewer pictures than a release has, the game is given each round as it was released.
-  If it does, it gets the same rounds in order, with the same texts, recordings and answers. Each has just
-  that many pictures, all from its released round.
-- A picture's link names that picture, and a recording's link the hash of that round's recording. Looking
-  up the first gives that picture's image, just while it's released and approved, and the second gives the
-  release's file with that hash.
-- No route releases a round without the recording that's filed under its exact text and language, or
-  saves a translation that lists a word which isn't in its text.
-- No route saves a translation or a release without giving each of the released rounds with that
-  language, request and text the translation's list.
+- A new release has just the pack's rounds that its language doesn't skip, in order. Each has its
+  translation, and its variant's pictures and answer, or else the draft's. It's still sound wherever its
+  answer is placed.
+- A pack's report lists exactly the rounds that are skipped, and the other rounds' texts that have no
+  recording.
+- The game is given each round as it was released, unless it asks for fewer pictures. Then it gets the same
+  rounds in order, with the same texts, recordings and answers. Each has just that many pictures, all from
+  its released round.
+- A picture's link leads to that picture's image, and only while it's released and approved. A recording's
+  link leads to that round's recording.
+- Saving, deleting or mending a language's variants changes nothing else: no draft, no release and no
+  other language.
+- Recording a word never erases a meaning, unless it asks to replace that word. It gets `drops_meanings`
+  only if it lacks one of the word's meanings, and then nothing changes.
+- The search of a text finds exactly the unmarked words that stand between two word boundaries, and aren't
+  inside a listed word. Spaces and the ends of the text are boundaries. A word is heard with all the
+  meanings that are filed for it, and no others, but a marked word only where it's listed.
+- No route releases a round without the recording that's filed under its exact text and language.
+- No route saves a translation that lists a word which appears nowhere in its text.
+- No route saves a translation or a release and leaves a released round with an outdated list of words.
+  Which list is a round's latest is only tested, since the rule and the code look it up in the same way.
 - No route lets anyone change pictures, rounds, variants, words, translations, recordings, packs,
-  releases or the minimum difference without the role for it, except that a released round takes its
-  translation's list of words. An approved picture's image never changes, and no variant outlasts its round.
+  releases or the minimum difference without the role for it. The exception is that a released round takes
+  its translation's list of words.
+- No route changes the image of a picture that has been approved, or lets a variant outlast its round.
 
-The proofs take the store's word for its rows, and are about calls that return. Apart from the last
-three, each is about a function that a route calls, and stops short of HTTP.
-
-**Only tested.** That each route calls its function and sends the result, so following a link to a
-file's bytes, the statuses and the JSON. How a search key ignores case, accents and runs of white space,
-and the word boundaries other than spaces. That a longer recorded word is heard in place of a listed
-piece of it. Which translation a released round follows, since the rule and the code share that lookup.
-Which files count as recordings. That an approval is of the image and tags that the editor saw. The
-reports' other details. That a replacement is found when there is one, which is compared with trying
-every swap in small collections, and its ranking. Which pictures and languages proposals start from, and
-that a mend takes the first proposal and misses no round. That a saved variant has what was sent and
-isn't stale. Which languages a round's check covers, and its `sound`. Checks, mends and releases with
-variants are also compared with a plain model. That fewer pictures are the earliest sound choice, which is
-compared with trying every set, and that asking for them again gives the same reply, even after a restart.
-Who may read, and who may change the team, which is also checked at each change. Races, crashes and the
-largest pack. Of opening an older build's data, the new keys of its words and the correction of its
-releases are tested, but not that they run at the start.
+**Only tested.**
+- *HTTP:* that each route calls its function and sends the result, with the right status, JSON or file.
+- *Words:* that a recorded word is filed where the search looks for it, whatever its case, its spacing and
+  how its accents were typed. The word boundaries other than spaces.
+- *Files:* which count as recordings, that two pictures are compared by their files' SHA-256, and that an
+  approval is of the image and tags that the editor saw.
+- *Checks:* which languages a round's check covers, its `sound`, and the reports' other details.
+- *Proposals:* that one is found when there is one, which is compared with trying every swap in small
+  collections. Their order, and which pictures and languages they start from.
+- *Variants:* that a saved one has what was sent and isn't stale, and that a mend takes the first proposal
+  and misses no round. Checks, mends and releases with variants are also compared with a plain model.
+- *Fewer pictures:* that they're the earliest sound choice, which is compared with trying every set, and
+  that asking again gives the same reply, even after a restart.
+- *Access:* who may read, and who may change the team. The second is also checked at each change.
+- *Running:* races, crashes and the largest pack. The steps that upgrade an older build's words and
+  releases are tested, but not that they run at the start.
 
 **Left to people.** That the tags and meanings are true and complete, that a marked word is listed where
 it matters, and that a recording says its text. **Nothing is listened to**, so silence counts as a
