@@ -68,3 +68,66 @@ All of it was over HTTP, against the built server. Apart from the above, it beha
 - Opening the data of two older builds.
 - 20,000 pictures. Mending 200 rounds took 1 s, or 17 s if none could be mended, and the game was served
   meanwhile.
+
+## 2027-01-09, of 8191b1c
+I looked where the review above didn't, and found two more bugs. The code is the same, so its two are
+still open.
+
+### Bugs
+Pictures are approved and tagged as they're named, with a size of 50 unless the name gives one. Each round
+is the only one in its pack, and each text is recorded.
+
+**1. In Turkish and Azerbaijani, a capital İ or I in a phrase changes the verdict, in both directions.**
+- Input: in tr, "beyazı" means white, "inci beyazı" (pearl white) white or cream, and "bardağı" a cup. All
+  are recorded and listed in small letters, as NOTES.md asks. The text is `İnci beyazı bardağı bul`.
+  - (a) The answer is white-cup, and the wrong picture cream-cup. It lists "beyazı" and "bardağı".
+  - (b) The answer is cream-cup, and the wrong picture red-cup. It lists "inci beyazı" and "bardağı".
+- Right answer: releasing (a) gets 409, with `also_fits` for cream-cup, since the round "needs one answer
+  by that word too". Releasing (b) gets 201, since "a piece of a listed word doesn't count". Both do, if
+  the text is `inci beyazı bardağı bul` or `Haydi, inci beyazı bardağı bul`.
+- What it did: (a) got 201, and the game was given both cups, so a reasonable tap is called wrong. (b) got
+  409, with `unlisted_word` for "beyazı" and `answer_does_not_fit`. If (b) is released before "beyazı" is
+  recorded, recording it holds the release back. In az, as in tr, `AÇIK MOR TOP` is released where
+  `Açık mor top` is refused, with "açık mor" recorded and "mor" listed.
+
+**2. Nothing is proposed for a round that any two unrelated pictures would mend.**
+- Input: the collection is duck-10, duck-30, duck-35, duck-40, duck-80, duck-90, ball and cup. In en,
+  "little" is README.md's `[{"max_size":40},{"compare":"smaller"}]`, "bigger" is `[{"compare":"bigger"}]`,
+  and "duck" a duck. The text is `Which little duck is bigger?`, and lists all three. The answer is duck-35,
+  and `others` are duck-10, duck-30 and duck-40, which is rightly refused as ambiguous. Then
+  `GET /rounds/x/replacements` and `POST /packs/x/mend/en`.
+- Right answer: a proposal of duck-10, ball and cup, which gets 201 when it's saved by hand and released.
+  It's even proposed once duck-80 and duck-90 are retired, though they aren't in the round. NOTES.md only
+  lets the search miss a mend that needs "two particular pictures", and swaps.tests says that it mustn't
+  miss one where a single picture, here duck-10, gives the answer something to be compared with.
+- What it did: `{"languages":["en"],"proposals":[]}`, and the mend saved nothing. It's the same if `others`
+  are duck-10, duck-80 and duck-90.
+
+### For the owner to decide
+I saw each of these happen.
+- **Phrases that overlap can let an ambiguous round through.** "sea green" means blue or green, and the text
+  is `Find the sea green cup`, with a green cup and a blue one. Listing "green" and "cup" is refused until
+  "green cup" is recorded too, which is bug 2 of the review above, with no second sentence. But listing
+  "green cup" also passes, and no rule covers that.
+- **A recording says `accept-ranges: bytes`, but `Range: bytes=0-1` gets 200 and the whole file,** unless
+  `If-Range` is sent too. Apple's players are known to need plain ranges, so try the game on an iPad before
+  it ships. I had none to try.
+- **A retried upload of a recording replaces a newer take,** even with its first `Idempotency-Key`. A retried
+  word or release with its key gets the first reply, and changes nothing.
+- **A recording that's lost or damaged on disk still counts.** Its link gets 503 and it's logged, but the
+  checks report nothing, the game is given the pack, and a new release gets 201.
+- **Any shared kind counts as the same kind.** To replace a brown dog that's also tagged "animal", a brown
+  cat that's an "animal" is proposed before a brown dog that's 5 points larger. A mend takes the first.
+- **A mend can take over a minute to find nothing:** 84 s for 200 rounds that can't be mended, with 20,000
+  pictures and a word of 100 meanings.
+
+### What I tried
+All of it was over HTTP, against the built server. Apart from the above, it behaved as it should.
+- About 8,000 texts in nine languages, retyped with capitals, separate accents, odd spaces or quotes. Only
+  Turkish changed its verdict. Invisible characters as words, and requests that differ by a control byte.
+- Twelve kills during uploads and releases, which lost none of 5,772 accepted pictures. A released
+  recording outlasts its take, translation and round, and a picture outlasts its deleted twin. Refused
+  uploads leave no file. The store's files cut short, and a second server on the same data.
+- Losing a role in the middle of an upload, and two editors removing each other at once.
+- 199,000 words, with 200 Japanese texts of nearly 300 characters: the game's request took 0.4 s, and
+  paging missed no word. Proposals in 60 languages from 20,000 pictures took 8 s at worst.
