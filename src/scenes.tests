@@ -4,6 +4,7 @@ import json
 import sha256
 import server/scenarios { TestClient, anonymous, as_user }
 import ./main
+import ./review { Problem }
 
 // Runs a scene on a new server, whose first editor is Edna.
 pub fn with_server(scene: fn()) {
@@ -224,4 +225,23 @@ pub fn Team.release_colors(self, language: Str) {
 
 pub fn Team.vary(self, round: Str, language: Str, variant: Str) {
   expect @translator.put("/rounds/{round}/variants/{language}", variant).status() == 200
+}
+
+// Makes "one", a recorded pack of just the round "one". The first picture is its answer.
+pub fn Team.prepare_one(self, language: Str, text: Str, words: [Text], pictures: [Text]) {
+  @draft_round("one", text, pictures)
+  @translate(language, text, text, words)
+  @record(language, text)
+  @save_pack("one", ["one"])
+}
+
+pub fn Team.release_one(self, language: Str) -> Int {
+  @editor.post("/releases/one/{language}", "").status()
+}
+
+// Each problem of the round "one", with any word or picture that it names.
+pub fn Team.problems_of_one(self, language: Str) -> List<Text> {
+  found = @author.get("/rounds/one/check?language={language}").json_at("languages.0.problems")
+  json.decode<List<Problem>>(found)
+    .map(it => "{it.problem.name} {it.word else it.picture else ""}".trim())
 }

@@ -1,0 +1,100 @@
+// Rounds whose translations list a piece of a longer word.
+import server/scenarios { anonymous }
+import ./scenes { Team, with_team }
+
+with scenarios
+
+const blue = `{"color":"blue"}`
+const blue_or_green = `{"color":"blue"},{"color":"green"}`
+const cup = `{"kind":"cup"}`
+
+fn with_cups(scene: fn(Team)) {
+  with_team(team => {
+    team.add_pictures(["blue-cup-50", "green-cup-50", "red-cup-50"])
+    team.define("en", "blue", blue)
+    team.define("en", "cup", cup)
+    scene(team)
+  })
+}
+
+test "the whole word is heard, though its piece is also in a word that isn't recorded" {
+  with_cups(team => {
+    text = "あおぞらの したで、あおい コップを さがそう"
+    team.define("ja", "あお", blue)
+    team.define("ja", "あおい", blue_or_green)
+    team.define("ja", "コップ", cup)
+    team.prepare_one("ja", text, ["あお", "コップ"], ["blue-cup-50", "green-cup-50"])
+    expect team.release_one("ja") == 409
+    expect team.problems_of_one("ja") == ["unlisted_word あおい", "also_fits green-cup-50"]
+
+    team.draft_round("one", text, ["blue-cup-50", "red-cup-50"])
+    expect team.release_one("ja") == 201
+  })
+}
+
+test "the whole word is heard, though its piece is also in another recorded word" {
+  with_cups(team => {
+    text = "Look at the bluebell. Now find the blueish cup"
+    team.prepare_one("en", text, ["blue", "cup"], ["blue-cup-50", "green-cup-50"])
+    expect team.release_one("en") == 201
+    team.define("en", "blueish", blue_or_green)
+    expect anonymous().get("/releases/one/en").status() == 409
+    team.define("en", "bluebell", `{"kind":"flower"},{"color":"blue"}`)
+    expect anonymous().get("/releases/one/en").status() == 409
+
+    expect team.author.get("/rounds/one/replacements").json_at("proposals")
+      == `[{"others":["red-cup-50"],"swaps":[{"remove":"green-cup-50","add":"red-cup-50"}]}]`
+    expect team.author.post("/packs/one/mend/en", "").int_at("mended.size") == 1
+    expect team.release_one("en") == 201
+  })
+}
+
+test "whole words are heard together, though their pieces are also spoken alone" {
+  with_cups(team => {
+    (text, wrong) = each(
+      ("Blue! Find the blueish cup", "green-cup-50"),
+      ("A blue cup! Find the blueish cups", "green-mug-50"),
+    )
+    team.add_pictures(["green-mug-50"])
+    team.define("en", "blueish", blue_or_green)
+    team.define("en", "cups", `{"kind":"cup"},{"kind":"mug"}`)
+    team.prepare_one("en", text, ["blue", "cup"], ["blue-cup-50", wrong])
+    expect team.problems_of_one("en").has("also_fits {wrong}")
+
+    team.draft_round("one", text, ["blue-cup-50", "red-cup-50"])
+    expect team.problems_of_one("en") == []
+  })
+}
+
+test "a whole word that's marked is heard in its piece's place only if it's listed" {
+  with_cups(team => {
+    text = "Blue! Find the blueish cup"
+    team.define_only_when_listed("en", "blueish", blue_or_green)
+    team.prepare_one("en", text, ["blue", "cup"], ["blue-cup-50", "green-cup-50"])
+    expect team.problems_of_one("en") == []
+    team.translate("en", text, text, ["blue", "blueish", "cup"])
+    expect team.problems_of_one("en") == ["also_fits green-cup-50"]
+  })
+}
+
+test "a word inside a listed one is heard around a listed piece, and isn't an unlisted word" {
+  with_cups(team => {
+    text = "Find the light blueish cup"
+    team.define("en", "blueish", `{"color":"green"}`)
+    team.define("en", "light blueish", blue)
+    team.prepare_one("en", text, ["light blueish", "cup"], ["blue-cup-50", "red-cup-50"])
+    expect team.problems_of_one("en") == []
+    team.translate("en", text, text, ["light blueish", "blue", "cup"])
+    expect team.problems_of_one("en") == ["answer_does_not_fit"]
+  })
+}
+
+// README.md gives this limit.
+test "a phrase that only overlaps a listed one doesn't take its place" {
+  with_cups(team => {
+    team.define("en", "sea green", blue_or_green)
+    team.define("en", "green cup", `{"kind":"cup","color":"green"}`)
+    team.prepare_one("en", "Find the sea green cup", ["green cup"], ["green-cup-50", "blue-cup-50"])
+    expect team.problems_of_one("en") == []
+  })
+}
