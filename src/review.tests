@@ -120,6 +120,23 @@ test "an unlisted word doesn't mend a round that another one spoils" {
   })
 }
 
+test "an unlisted word doesn't mend a round by leaving another one less to compare" {
+  with_team(team => {
+    pictures: List<Text> = ["red-ball-50", "red-cup-10", "red-cup-30", "blue-cup-80"]
+    team.add_pictures(pictures.map(id => id[..]))
+    team.define("en", "big", `{"kind":"ball"},{"kind":"cup","compare":"bigger"}`)
+    team.define("en", "little", `{"kind":"ball"},{"kind":"cup","compare":"smaller"}`)
+    team.prepare_one("en", "The larger red big little one", ["big", "little"], pictures)
+    expect team.problems_of_one("en") == []
+
+    // The ball is only the larger one for a child who heeds "red".
+    team.define("en", "larger", `{"compare":"bigger"}`)
+    expect team.problems_of_one("en") == ["unlisted_word larger", "no_clear_comparison"]
+    team.define("en", "red", `{"color":"red"}`)
+    expect team.problems_of_one("en") == ["unlisted_word larger", "no_clear_comparison"]
+  })
+}
+
 test "a word that only looks like a recorded one is set aside by listing a phrase around it" {
   with_team(team => {
     team.draft_blue_cup()
