@@ -27,6 +27,7 @@ None.
     release as it was made. Rules 1 to 5, 9 and 10 hold of the pictures that are shown.
 15. A round with fewer pictures has the same answer, and no picture that its released round doesn't have.
 16. Asking again, with nothing changed in between, gives the same reply, even after a restart.
+17. Recording a new word that a translation doesn't list never makes its round sound.
 
 ## Other rules that a user would notice
 - There's one team. An editor can't change their own role or remove themselves, and accounts aren't
@@ -37,8 +38,10 @@ None.
   back from the game until it's sound again.
 - A round needs one answer by the words that its translation lists, and again with any of the other
   unmarked words in its text. A word that isn't recorded counts for nothing.
-- A listed word may be any part of the text, so "cup" can be listed for "cups". If the word around it is
-  recorded and unmarked, the round needs one answer by that word too.
+- A listed word may be any part of the text, so "cup" can be listed for "cups". It's a piece of any longer
+  word that has its letters, as "hat" is of "that", even if it's also spoken alone. Marking "that" stops it.
+- A recorded word that's inside one listed word and around another is heard too, but isn't reported as
+  unlisted, and doesn't count toward the 8 words.
 - Every start of a pack is balanced, for a child who stops early. So with two pictures, each second
   round's answer is opposite the one before. In each language, the rounds of a pack that aren't skipped
   all have the same number of pictures.
@@ -65,8 +68,7 @@ None.
 - An unlisted word is found by its recorded spelling. In an alphabet with capitals it has to be a whole
   word, so "cups" isn't "cup". In other scripts it may be any part of the text. Any run of white space
   matches a phrase's space, listed or not, but hyphens and apostrophes are exact. A piece of a listed
-  word doesn't count, as with "bear" in "teddy bear". An unlisted word never mends a round, unless it's
-  a longer word around a listed piece.
+  word doesn't count, as with "bear" in "teddy bear".
 - A round is only reported as sound if it's checked in some language that doesn't skip it.
 - A variant may be saved for a language that has no translation, and may have more or fewer pictures than
   the draft. It keeps all of its own pictures when the draft's wrong ones change.

@@ -52,8 +52,11 @@ word's *sound* can mean, as with pear and pair.
 A picture fits if it has one of the meanings of every word. Doubt counts against the round: a
 comparison rules a picture out only if another beats it by the minimum difference however the words
 are taken. A round is checked by the words that its translation lists, and again with any or all of
-the other recorded words in its text. If a listed word is only spoken inside a longer recorded one, as
-"blue" may be in "blueish", it's also checked with the longer one in its place.
+the other recorded words in its text. Wherever a listed word is spoken inside a longer one that's recorded
+or listed, as "blue" may be in "blueish", a child may hear either. So the round is also checked with each
+longer word in its piece's place, in any combination. **A phrase that only overlaps a listed one doesn't
+take its place.** If "the sea green cup" lists "green cup", a blue cup passes as a wrong picture, even
+though "sea green" can mean blue.
 
 An everyday word, such as "can" or the particle は, can be marked `only_when_listed`. It counts in full
 where a translation lists it, and elsewhere as if it weren't recorded, also for the limit of 8 words.

@@ -84,6 +84,37 @@ pub spec fn clearly_fits(prompt: Prompt, pictures: [Tags], picture: Tags) -> Boo
   }
 }
 
+// A child who heeds one of the doubtful words would still take it to mean this picture.
+pub spec fn suits_each_doubtful(prompt: Prompt, pictures: [Tags], picture: Tags) -> Bool {
+  every word in prompt.doubtful {
+    any meaning in word.meanings {
+      matches(meaning, picture)
+        and (if meaning.compare is some(way) {
+          leads_if_heeded(prompt, word, pictures, picture, way)
+        } else {
+          true
+        })
+    }
+  }
+}
+
+// The picture beats all the others that both the request and this word describe.
+pub spec fn leads_if_heeded(
+  prompt: Prompt,
+  word: HeardWord,
+  pictures: [Tags],
+  picture: Tags,
+  direction: Direction,
+) -> Bool {
+  every other in pictures {
+    if is_described(prompt, other)
+        and (any meaning in word.meanings { matches(meaning, other) })
+        and other != picture {
+      beats(prompt, picture, other, direction)
+    }
+  }
+}
+
 // Nothing but size could tell this picture from the answer, and the difference is too small.
 pub spec fn is_too_close(prompt: Prompt, answer: Tags, picture: Tags) -> Bool {
   is_described_at(prompt, picture, answer.size)
@@ -94,6 +125,7 @@ pub spec fn has_one_answer(prompt: Prompt, pictures: [Tags], answer: Int) -> Boo
   0 <= answer < pictures.size
     and fits(prompt, pictures, pictures[answer])
     and clearly_fits(prompt, pictures, pictures[answer])
+    and suits_each_doubtful(prompt, pictures, pictures[answer])
     and every at, picture in pictures {
       if at != answer {
         not fits(prompt, pictures, picture) and not is_too_close(prompt, pictures[answer], picture)
@@ -120,4 +152,5 @@ proof fn order_does_not_matter(prompt: Prompt, these: [Tags], those: [Tags], pic
   require every each in those { these.has(each) }
   claim fits(prompt, these, picture) == fits(prompt, those, picture)
   claim clearly_fits(prompt, these, picture) == clearly_fits(prompt, those, picture)
+  claim suits_each_doubtful(prompt, these, picture) == suits_each_doubtful(prompt, those, picture)
 }

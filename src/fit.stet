@@ -16,7 +16,8 @@ pub fn flaws(prompt: Prompt, pictures: [Tags], answer: Size) -> List<Flaw> {
   var found = List<Flaw>()
   if not fits(prompt, pictures, pictures[answer]) {
     found.push(:answer_does_not_fit)
-  } else if not clearly_fits(prompt, pictures, pictures[answer]) {
+  } else if not clearly_fits(prompt, pictures, pictures[answer])
+      or not suits_each_doubtful(prompt, pictures, pictures[answer]) {
     found.push(:no_clear_comparison)
   }
 
@@ -55,6 +56,19 @@ fn clearly_fits(prompt: Prompt, pictures: [Tags], picture: Tags) -> Bool {
   )
 }
 
+fn suits_each_doubtful(prompt: Prompt, pictures: [Tags], picture: Tags) -> Bool {
+  claim result == fairness.suits_each_doubtful(prompt, pictures, picture)
+
+  prompt.doubtful.all(
+    word => suits(
+      word,
+      picture,
+      is_bigger: leads_if_heeded(prompt, word, pictures, picture, :bigger),
+      is_smaller: leads_if_heeded(prompt, word, pictures, picture, :smaller),
+    )
+  )
+}
+
 fn is_too_close(prompt: Prompt, answer: Tags, picture: Tags) -> Bool {
   claim result == fairness.is_too_close(prompt, answer, picture)
 
@@ -63,7 +77,11 @@ fn is_too_close(prompt: Prompt, answer: Tags, picture: Tags) -> Bool {
 }
 
 fn suits_every_word(prompt: Prompt, picture: Tags, is_bigger: Bool, is_smaller: Bool) -> Bool {
-  prompt.words.all(word => word.meanings.any(meaning => {
+  prompt.words.all(word => suits(word, picture, is_bigger, is_smaller))
+}
+
+fn suits(word: HeardWord, picture: Tags, is_bigger: Bool, is_smaller: Bool) -> Bool {
+  word.meanings.any(meaning => {
     passes_comparison = match meaning.compare {
       none => true
       some(:bigger) => is_bigger
@@ -71,7 +89,7 @@ fn suits_every_word(prompt: Prompt, picture: Tags, is_bigger: Bool, is_smaller: 
     }
 
     passes_comparison and matches(meaning, picture, picture.size)
-  }))
+  })
 }
 
 fn loses(prompt: Prompt, pictures: [Tags], picture: Tags, direction: Direction) -> Bool {
@@ -94,6 +112,23 @@ fn wins(prompt: Prompt, pictures: [Tags], picture: Tags, direction: Direction) -
   }
 
   has_rival
+}
+
+fn leads_if_heeded(
+  prompt: Prompt,
+  word: HeardWord,
+  pictures: [Tags],
+  picture: Tags,
+  direction: Direction,
+) -> Bool {
+  claim result == fairness.leads_if_heeded(prompt, word, pictures, picture, direction)
+
+  pictures.all(other => {
+    other == picture
+      or lead(picture, other, direction) >= prompt.min_difference
+      or not word.meanings.any(meaning => matches(meaning, other, other.size))
+      or not is_described(prompt, other, other.size)
+  })
 }
 
 // How far `picture` is ahead of `other`, which is negative if it's behind.

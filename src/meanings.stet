@@ -32,12 +32,16 @@ pub type Meanings = List<Meaning> where 1 <= it.size <= 100, "must have 1 to 100
 // `only_when_listed` marks an everyday word, such as "can", that's seldom said of a picture.
 pub data Word { spelling: Text, meanings: Meanings, only_when_listed: Bool = false }
 
-// All that's recorded for one sound.
-pub data HeardWord { spelling: Text, meanings: List<Meaning> }
+// All that's recorded for one sound. If it's heard as a piece of longer words, `meanings` has
+// theirs too, and `wholes` says where those came from.
+pub data HeardWord { spelling: Text, meanings: List<Meaning>, wholes: List<Whole> = [] }
+
+pub data Whole { spelling: Text, meanings: List<Meaning> }
 
 // A request as a child hears it: the words that pick out a picture, and the smallest difference in
 // size that the child can be expected to see. The child may also heed any of the `doubtful` words.
-// Those never rule a picture out, but they can leave it fewer to be compared with.
+// Those never rule a picture out, but they can leave it fewer to be compared with, and the answer
+// has to suit each of them.
 pub data Prompt {
   words: List<HeardWord>,
   doubtful: List<HeardWord> = [],

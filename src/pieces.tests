@@ -1,4 +1,5 @@
 // Rounds whose translations list a piece of a longer word.
+import json
 import server/scenarios { anonymous }
 import ./scenes { Team, with_team }
 
@@ -86,6 +87,43 @@ test "a word inside a listed one is heard around a listed piece, and isn't an un
     expect team.problems_of_one("en") == []
     team.translate("en", text, text, ["light blueish", "blue", "cup"])
     expect team.problems_of_one("en") == ["answer_does_not_fit"]
+  })
+}
+
+test "a picture's reason names the whole word that has the meaning" {
+  with_cups(team => {
+    team.define("en", "blueish", `{"color":"teal"},{"color":"green"}`)
+    team.add_pictures(["teal-cup-50"])
+    team.define("en", "blue", `{"color":"blue"},{"color":"teal"}`)
+    team.prepare_one("en", "Find the blueish cup", ["blue", "cup"], ["teal-cup-50", "green-cup-50"])
+    because =
+      json.parse(team.author.get("/rounds/one/check").json_at("languages.0.problems.1.because"))
+    expect because.root().items().map(reason => "{reason.at("word").text()}") == ["blueish", "cup"]
+  })
+}
+
+test "a listed word that only happens to be inside another is freed by marking that one" {
+  with_cups(team => {
+    team.add_pictures(["red-hat-50"])
+    team.define("en", "hat", `{"kind":"hat"}`)
+    team.define("en", "that", `{}`)
+    team.prepare_one("en", "Find that hat", ["hat"], ["red-hat-50", "red-cup-50"])
+    expect team.problems_of_one("en") == ["unlisted_word that", "also_fits red-cup-50"]
+    team.define_only_when_listed("en", "that", `{}`)
+    expect team.problems_of_one("en") == []
+  })
+}
+
+test "fewer pictures keep one that the whole word can be compared with" {
+  with_cups(team => {
+    team.add_pictures(["red-cup-80", "red-ball-50"])
+    team.define("en", "big", `{"min_size":70},{"compare":"bigger"}`)
+    team.define("en", "bigger", `{"compare":"bigger"}`)
+    pictures: List<Text> = ["red-cup-80", "red-ball-50", "red-cup-50"]
+    team.prepare_one("en", "So big! Find the bigger cup", ["big", "cup"], pictures)
+    expect team.release_one("en") == 201
+    fewer = anonymous().get("/releases/one/en?pictures=2")
+    expect fewer.contains("red-cup-50") and not fewer.contains("red-ball-50")
   })
 }
 

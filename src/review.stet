@@ -6,6 +6,7 @@ import ./fit { Flaw }
 import ./lexicon
 import ./meanings { Meaning, Prompt, Tags, HeardWord }
 import ./names { Id, Spelling }
+import ./pieces { Spoken }
 import ./release { ReleasedRound }
 import ./speech
 import ./state { max_words, Round, State, Translation }
@@ -161,9 +162,9 @@ fn problems(
   for prompt in prompts {
     flaws = fit.flaws(prompt, pictures, answer)
     if flaws.is_empty() { continue }
-    heard = prompt.words + prompt.doubtful
-    unlisted = heard
-      .filter(word => not prompts[0].words.has(word))
+    keys = speech.unlisted_words(state, language, text, words)
+    unlisted = (prompt.words + prompt.doubtful)
+      .filter(word => keys.has(names.search_key(word.spelling)))
       .map(word => Problem { problem: :unlisted_word, word: word.spelling })
 
     return found + unlisted + flaws.map(flaw => explain(flaw, prompt, ids, pictures))
@@ -177,7 +178,9 @@ fn problems(
 //   so mustn't be what rules a picture out.
 // - Those and the other recorded words in the text.
 // - Those and just some of the others, since one may be meant and another not.
-// - The whole words in place of listed pieces of them, since a whole may mean more than its piece.
+// - Any longer words in place of listed pieces of them, since a whole may mean more than its piece.
+//
+// Recording a word only adds to these, or makes one harder to pass, so it never mends a round.
 //
 // Returns none if a listed word hasn't been recorded, or there are too many words in all.
 pub fn prompts_for(state: State, language: Str, text: Str, words: [Spelling]) -> List<Prompt>? {
@@ -204,30 +207,36 @@ pub fn prompts_for(state: State, language: Str, text: Str, words: [Spelling]) ->
   keys = speech.unlisted_words(state, language, text, words)
   if words.size + keys.size > max_words { return none }
 
-  unlisted = found_words(state, language, keys, unlisted: keys)
+  unlisted = found_words(state, language, keys)
   all = Prompt { ..listed, words: listed.words + unlisted }
   prove hears_everything(state, language, text, words, all.words)
   var prompts: List<Prompt> = [listed]
   prompts.push_unique(all)
   if unlisted.size > 1 { prompts.push(Prompt { ..listed, doubtful: unlisted }) }
-  if speech.whole_words(language, text, words, keys) is some(whole_keys) {
-    whole = found_words(state, language, whole_keys, unlisted: keys)
-    doubtful = unlisted.filter(word => not whole.has(word))
-    prompts.push(Prompt { ..listed, words: whole, doubtful })
+
+  between = speech.words_between(state, language, text, words).filter(key => not keys.has(key))
+  heard = all.words + found_words(state, language, between)
+  if not between.is_empty() { prompts.push(Prompt { ..listed, words: heard }) }
+
+  heard_keys = speech.keys_of(words) + keys + between
+  spoken = List.filled_by(heard.size, at => Spoken { key: heard_keys[at], word: heard[at] })
+  widened = spoken[..words.size].map(piece => pieces.with_wholes(piece, spoken))
+  if widened != listed.words {
+    doubtful = heard.filter(word => not widened.has(word))
+    prompts.push(Prompt { ..listed, words: widened, doubtful })
   }
 
   prompts
 }
 
-fn found_words(state: State, language: Str, keys: [Text], unlisted: [Text]) -> List<HeardWord> {
+fn found_words(state: State, language: Str, keys: [Text]) -> List<HeardWord> {
   claim result.size == keys.size
   claim every at, word in result {
-    lexicon.look_up(state, language, keys[at], not unlisted.has(keys[at])) == some(word)
+    lexicon.look_up(state, language, keys[at], is_listed: false) == some(word)
   }
 
   keys.map(key => {
-    lexicon.look_up(state, language, key, is_listed: not unlisted.has(key))
-      else panic("it was just found")
+    lexicon.look_up(state, language, key, is_listed: false) else panic("it was just found")
   })
 }
 
@@ -340,6 +349,7 @@ fn reasons(prompt: Prompt, picture: Tags) -> List<Reason> {
     matching = word.meanings.filter(meaning => fit.matches(meaning, picture, picture.size))
     meaning = matching.min_by(it => it.compare is not none)
       else panic("a picture that fits matches every word")
-    Reason { word: word.spelling, meaning }
+    whole = word.wholes.first_where(it => it.meanings.has(meaning))
+    Reason { word: whole?.spelling else word.spelling, meaning }
   })
 }

@@ -133,7 +133,8 @@ test "an unlisted word doesn't mend a round by leaving another one less to compa
     team.define("en", "larger", `{"compare":"bigger"}`)
     expect team.problems_of_one("en") == ["unlisted_word larger", "no_clear_comparison"]
     team.define("en", "red", `{"color":"red"}`)
-    expect team.problems_of_one("en") == ["unlisted_word larger", "no_clear_comparison"]
+    expect team.problems_of_one("en")
+      == ["unlisted_word larger", "unlisted_word red", "no_clear_comparison"]
   })
 }
 

@@ -1,8 +1,8 @@
-// Finds what a child hears in a text, beyond what its translation lists: the other recorded words,
-// and the whole words that listed ones are pieces of.
+// Finds the recorded words that a child hears in a text, beyond those that its translation lists.
 import unicode
 import ./lexicon
 import ./names { Spelling }
+import ./pieces { is_piece }
 import ./state { State }
 
 // The word whose search key is `key` is spoken somewhere in the text, other than in a listed word.
@@ -41,36 +41,21 @@ pub fn unlisted_words(state: State, language: Str, text: Str, listed: [Spelling]
   find_unlisted(state, language, names.searchable(language, text), keys_of(listed))
 }
 
-// Returns the keys of the listed words. But where one is only spoken as a piece of a longer
-// recorded word, as "blue" may be of "blueish", that word takes its place. Returns none if there's
-// no piece.
-pub fn whole_words(language: Str, text: Str, listed: [Spelling], unlisted: [Text]) -> List<Text>? {
+// Returns the keys of the unmarked words that are spoken inside one listed word and around another,
+// as "blueish" is if "light blueish" and "blue" are listed.
+pub fn words_between(state: State, language: Str, text: Str, listed: [Spelling]) -> List<Text> {
   keys = keys_of(listed)
-  heard = keys + unlisted
-  pieces = keys.filter(key => is_piece(language, text, heard, key))
-  if pieces.is_empty() { return none }
+  inner = keys.filter(key => keys.any(whole => is_piece(key, whole)))
+  if inner.is_empty() { return [] }
 
-  around = unlisted.filter(key => pieces.any(piece => key.contains(piece)))
-  (keys + around).filter(key => not is_piece(language, text, heard, key))
+  find_unlisted(state, language, names.searchable(language, text), listed: []).filter(key => {
+    not keys.has(key)
+      and inner.any(piece => is_piece(piece, key))
+      and keys.any(whole => is_piece(key, whole))
+  })
 }
 
-// Whether one of the heard words has this one inside it, and the text never has it by itself.
-fn is_piece(language: Str, text: Str, heard: [Text], key: Str) -> Bool {
-  longer = heard.filter(other => other != key and other.contains(key))
-  if longer.is_empty() { return false }
-
-  spoken = names.searchable(language, text)
-  for start in 0..spoken.size {
-    if not spoken.bytes[start..].starts_with(key) { continue }
-    end = start + key.size
-    is_whole = is_edge(spoken, start) and is_edge(spoken, end)
-    if is_whole and not is_covered(spoken, longer, start, end) { return false }
-  }
-
-  true
-}
-
-fn keys_of(words: [Spelling]) -> List<Text> { words.map(word => names.search_key(word)) }
+pub fn keys_of(words: [Spelling]) -> List<Text> { words.map(word => names.search_key(word)) }
 
 // A language may have 200,000 words, so this looks up the parts of the text.
 fn find_unlisted(state: State, language: Str, spoken: Str, listed: [Text]) -> List<Text> {

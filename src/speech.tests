@@ -114,19 +114,3 @@ test "another language's words aren't heard" {
 
   expect unlisted_words(state, "en", "Find the red cup", ["cup"]) == []
 }
-
-test "a listed piece gives way to the recorded word around it" {
-  expect whole_words("en", "Find the big Reddish cup", ["red", "cup"], ["big", "reddish"])
-    == ["cup", "reddish"]
-  expect whole_words("en", "The reddish-colored one", ["red"], ["reddish"]) == ["reddish"]
-  expect whole_words("en", "The reddish one", ["red", "reddish"], []) == ["reddish"]
-  expect whole_words("en", "The reddish brown one", ["red"], ["reddish", "reddish brown"])
-    == ["reddish brown"]
-}
-
-test "a listed word isn't a piece if it's also spoken by itself, or nothing around it is recorded" {
-  expect whole_words("en", "Can you find the can?", ["can you", "can"], []) is none
-  expect whole_words("en", "Find that hat", ["hat"], ["that"]) is none
-  expect whole_words("ja", "おおきいき", ["おおきい", "き"], []) is none
-  expect whole_words("en", "Find the red cups", ["cup"], ["red"]) is none
-}

@@ -169,11 +169,11 @@ fn main() {
     panic("the longest text isn't served")
   }
 
-  // With two unlisted words, one of which has a listed piece, each round is judged in all four
-  // ways.
-  with_piece = "w0x w1 w2 w3 w4 w5 w6"
-  release_longest_text(editor, with_piece, listed_count: 6)
-  put(editor, "/languages/en/words/w0x", largest_word())
+  // Each of four listed words is a piece of all four unlisted ones, which gives the most ways to
+  // hear the text.
+  with_piece = "w0w1w2w3a w0w1w2w3b w0w1w2w3c w0w1w2w3d"
+  release_longest_text(editor, with_piece, listed_count: 4)
+  for whole in with_piece.words() { put(editor, "/languages/en/words/{whole}", largest_word()) }
   _ = editor.request("/releases/big/en", web.Request { method: "POST" })
   if game.get_json<Pack>("/releases/big/en").rounds.size != 200 {
     panic("the text with the most hearings isn't served")
