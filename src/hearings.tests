@@ -1,5 +1,6 @@
 // Draws texts whose words lie inside one another, and compares their rounds' checks with trying
 // every way that a child may hear them. This doesn't use the search of the text.
+import unicode
 import server/attachments
 import ./fit
 import ./meanings { Direction, HeardWord, Meaning, Prompt, Tags, Word }
@@ -63,8 +64,24 @@ fn World.terms(self, script: [Text]) -> List<Term> {
   })
 }
 
+// Each bit says whether a letter is a capital, in the text, in its list or in the recorded words.
+data Typing { language: Text = "xx", text: u8 = 0, list: u8 = 0, words: u8 = 0 }
+
+// By the rules of Turkish.
+fn with_capitals(text: Str, bits: u8) -> Text {
+  var typed = ""
+  for at, letter in text.char_list() {
+    is_capital = ((bits >> (at % 8)) & 1) == 1
+    typed.push_char(
+      if not is_capital { letter } else if letter == 'i' { 'İ' } else { unicode.upper_char(letter) }
+    )
+  }
+
+  typed
+}
+
 // The first picture is the answer.
-fn is_sound(terms: [Term], pictures: [Tags]) -> Bool {
+fn is_sound(terms: [Term], pictures: [Tags], typing: Typing = Typing {}) -> Bool {
   var state = State {}
   for at, tags in pictures {
     image = Media { file: attachments.fake_file("p{at}"), media_type: "" }
@@ -72,20 +89,25 @@ fn is_sound(terms: [Term], pictures: [Tags]) -> Bool {
   }
 
   for term in terms.filter(it => it.role != :unrecorded) {
-    state.words.put(word_key("xx", term.spelling), Word {
-      spelling: term.spelling,
+    spelling = with_capitals(term.spelling, typing.words)
+    state.words.put(word_key(typing.language, spelling), Word {
+      spelling,
       meanings: term.meanings,
       only_when_listed: term.role is :marked | :marked_and_listed,
     })
   }
 
-  state.translations.put(("Find it", "xx"), Translation {
-    text: terms.filter(it => it.is_said).map(it => "{it.spelling}").join(", "),
-    words: terms.filter(it => it.is_listed()).map(it => it.spelling),
+  text = terms.filter(it => it.is_said).map(it => "{it.spelling}").join(", ")
+  state.translations.put(("Find it", typing.language), Translation {
+    text: with_capitals(text, typing.text),
+    words: terms
+      .filter(it => it.is_listed())
+      .map(it => Spelling(with_capitals(it.spelling, typing.list))),
   })
 
   others = List.filled_by(pictures.size - 1, at => Id("p{at + 1}"))
-  review.draft_problems(state, "xx", Round { request: "Find it", answer: "p0", others }).is_empty()
+  round = Round { request: "Find it", answer: "p0", others }
+  review.draft_problems(state, typing.language, round).is_empty()
 }
 
 // The listed words, and the unmarked ones that are spoken. One that's only spoken in a listed word
@@ -151,5 +173,23 @@ test "recording a word that isn't listed never makes a round sound" (world: Worl
       before[at].role = :unrecorded
       expect is_sound(before, pictures)
     }
+  }
+}
+
+// The last word differs from the first only by its dot.
+const turkish: List<Text> = [
+  "sarı", "iri", "sarımsı", "sarıçiçek", "inci sarımsı", "irice", "irisarı", "sari",
+]
+
+test "in Turkish and Azerbaijani, capitals never change whether a round is sound" (
+  world: World,
+  text: u8,
+  list: u8,
+  words: u8,
+) {
+  (terms, language) = (world.terms(turkish), each("tr", "az-latn"))
+  for pictures in world.rounds() {
+    expect is_sound(terms, pictures, Typing { language, text, list, words })
+      == is_sound(terms, pictures)
   }
 }
