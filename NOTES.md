@@ -28,6 +28,7 @@ None.
 15. A round with fewer pictures has the same answer, and no picture that its released round doesn't have.
 16. Asking again, with nothing changed in between, gives the same reply, even after a restart.
 17. Recording a new word that a translation doesn't list never makes its round sound.
+18. In Turkish and Azerbaijani, capitals never change whether a round is sound.
 
 ## Other rules that a user would notice
 - There's one team. An editor can't change their own role or remove themselves, and accounts aren't
@@ -49,8 +50,7 @@ None.
 - Ids, tags and languages are in lower-case letters, digits and hyphens. A language has no fallback,
   so pt-br shares nothing with pt.
 - A word's spelling ignores case, and how an accent was typed. A request and a spoken text are exact.
-  In Turkish and Azerbaijani, record and list words in small letters: one that's spelled with I or İ is
-  a separate word, and is only found where the text has that capital.
+  In tr and az, and their regional tags, İ is the capital of i, and I of ı. So I doesn't match i there.
 - Spellings that differ only in their spaces are recorded and deleted apart, but are heard as one word
   with all of their meanings.
 - A PUT replaces the whole thing, and the last one that's accepted wins. A word's meanings are compared

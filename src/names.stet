@@ -27,22 +27,20 @@ fn is_written(text: Str, max_characters: Int) -> Bool {
   not unicode.trim(text).is_empty() and text.char_count() <= max_characters
 }
 
-// The form in which a spelling is looked for. It ignores case and how an accent was typed, and has
-// one plain space for each run of white space.
-pub fn search_key(spelling: Str) -> Text { single_spaced(unicode.name_key(spelling)) }
+// The form in which a spelling is looked for, and a text is searched. It has one plain space for
+// each run of white space.
+pub fn search_key(language: Str, text: Str) -> Text { single_spaced(folded(language, text)) }
 
 pub fn single_spaced(text: Str) -> Text { unicode.words(text).join(" ") }
 
-// A text in the form that its words' keys are looked for in. A key pairs I with i. Turkish and
-// Azerbaijani pair I with ı and İ with i, so there a text is given both ways, and a word is found
-// whether or not it was recorded with the text's capital.
-pub fn searchable(language: Str, text: Str) -> Text {
-  usual = search_key(text)
-  if language.cut('-').0 is not "tr" | "az" { return usual }
-
-  turkic = search_key(unicode.nfc(text).replace("İ", "i").replace("I", "ı"))
-  if turkic == usual { usual } else { "{usual}\n{turkic}" }
+// Ignores case and how an accent was typed. Turkish and Azerbaijani pair İ with i and I with ı. An
+// i with a second dot is what other programs make of İ.
+pub fn folded(language: Str, text: Str) -> Text {
+  if not is_turkic(language) { return unicode.name_key(text) }
+  unicode.name_key(unicode.nfc(text).replace("İ", "i").replace("i\u{307}", "i").replace("I", "ı"))
 }
+
+pub fn is_turkic(language: Str) -> Bool { language.cut('-').0 is "tr" | "az" }
 
 pub fn are_distinct(ids: [Id]) -> Bool {
   claim result == ids.all_distinct(id => id)

@@ -164,7 +164,7 @@ fn problems(
     if flaws.is_empty() { continue }
     keys = speech.unlisted_words(state, language, text, words)
     unlisted = (prompt.words + prompt.doubtful)
-      .filter(word => keys.has(names.search_key(word.spelling)))
+      .filter(word => keys.has(names.search_key(language, word.spelling)))
       .map(word => Problem { problem: :unlisted_word, word: word.spelling })
 
     return found + unlisted + flaws.map(flaw => explain(flaw, prompt, ids, pictures))
@@ -218,7 +218,7 @@ pub fn prompts_for(state: State, language: Str, text: Str, words: [Spelling]) ->
   heard = all.words + found_words(state, language, between)
   if not between.is_empty() { prompts.push(Prompt { ..listed, words: heard }) }
 
-  heard_keys = speech.keys_of(words) + keys + between
+  heard_keys = speech.keys_of(language, words) + keys + between
   spoken = List.filled_by(heard.size, at => Spoken { key: heard_keys[at], word: heard[at] })
   widened = spoken[..words.size].map(piece => pieces.with_wholes(piece, spoken))
   if widened != listed.words {
@@ -281,7 +281,7 @@ fn prompt_for(state: State, language: Str, spellings: [Spelling]) -> Prompt? {
 }
 
 fn recorded(state: State, language: Str, spelling: Str) -> HeardWord? {
-  lexicon.look_up(state, language, names.search_key(spelling), is_listed: true)
+  lexicon.look_up(state, language, names.search_key(language, spelling), is_listed: true)
 }
 
 // Returns none if one of the pictures doesn't exist.

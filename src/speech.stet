@@ -7,7 +7,7 @@ import ./state { State }
 
 // The word whose search key is `key` is spoken somewhere in the text, other than in a listed word.
 pub spec fn is_unlisted(language: Str, text: Str, listed: [Spelling], key: Str) -> Bool {
-  stands_apart(names.searchable(language, text), keys_of(listed), key)
+  stands_apart(names.search_key(language, text), keys_of(language, listed), key)
 }
 
 spec fn stands_apart(spoken: Str, listed: [Text], key: Str) -> Bool {
@@ -38,24 +38,26 @@ pub fn unlisted_words(state: State, language: Str, text: Str, listed: [Spelling]
 
   claim result.all_distinct(key => key)
 
-  find_unlisted(state, language, names.searchable(language, text), keys_of(listed))
+  find_unlisted(state, language, names.search_key(language, text), keys_of(language, listed))
 }
 
 // Returns the keys of the unmarked words that are spoken inside one listed word and around another,
 // as "blueish" is if "light blueish" and "blue" are listed.
 pub fn words_between(state: State, language: Str, text: Str, listed: [Spelling]) -> List<Text> {
-  keys = keys_of(listed)
+  keys = keys_of(language, listed)
   inner = keys.filter(key => keys.any(whole => is_piece(key, whole)))
   if inner.is_empty() { return [] }
 
-  find_unlisted(state, language, names.searchable(language, text), listed: []).filter(key => {
+  find_unlisted(state, language, names.search_key(language, text), listed: []).filter(key => {
     not keys.has(key)
       and inner.any(piece => is_piece(piece, key))
       and keys.any(whole => is_piece(key, whole))
   })
 }
 
-pub fn keys_of(words: [Spelling]) -> List<Text> { words.map(word => names.search_key(word)) }
+pub fn keys_of(language: Str, words: [Spelling]) -> List<Text> {
+  words.map(word => names.search_key(language, word))
+}
 
 // A language may have 200,000 words, so this looks up the parts of the text.
 fn find_unlisted(state: State, language: Str, spoken: Str, listed: [Text]) -> List<Text> {

@@ -1,6 +1,5 @@
 // The stored data, and the rules that every change has to follow. Rows are kept in memory, and each
 // change is synced to a log on disk before its response is sent.
-import unicode
 import server/saved_state { Tx }
 import server/store
 import ./meanings { Difference, Tags, Word }
@@ -22,14 +21,15 @@ pub PictureIndexes is store.Indexes<Text, Picture> {
   }
 }
 
-// A word is filed under its language and its `unicode.name_key`, since a capital can't be heard.
+// A word is filed under its language and its `names.folded` spelling, since a capital can't be
+// heard.
 pub fn word_key(language: Str, spelling: Str) -> (Text, Text) {
-  (language, with_search_key(unicode.name_key(spelling)))
+  (language, with_search_key(names.folded(language, spelling)))
 }
 
 // The search key goes first, so that a text's words can be found by it. It has no tabs. A tuple
 // would be plainer, but proofs only know about a prefix of a key's last part.
-fn with_search_key(name_key: Str) -> Text { "{names.single_spaced(name_key)}\t{name_key}" }
+fn with_search_key(folded: Str) -> Text { "{names.single_spaced(folded)}\t{folded}" }
 
 fn upgrade_word_key(key: (Text, Text)) -> (Text, Text)? { (key.0, with_search_key(key.1)) }
 
@@ -254,8 +254,8 @@ pub State is saved_state.Stored {
       "a translation only lists words that are in its text",
       translations.all_changes(before.translations, ((_, language), _, now) => {
         said = now else return true
-        spoken = names.searchable(language, said.text)
-        said.words.all(word => spoken.contains(names.search_key(word)))
+        spoken = names.search_key(language, said.text)
+        said.words.all(word => spoken.contains(names.search_key(language, word)))
       }),
     )
     proved require kept_spoken

@@ -50,8 +50,8 @@ fn save(
 
     // A word that the child never hears mustn't be what rules a picture out. Some languages have no
     // spaces, so any part of the text counts.
-    spoken = names.searchable(language, new.text)
-    if not new.words.all(word => spoken.contains(names.search_key(word))) {
+    spoken = names.search_key(language, new.text)
+    if not new.words.all(word => spoken.contains(names.search_key(language, word))) {
       fail error.bad_request("Each of the words has to be in the text.", code: "word_not_spoken")
     }
 
