@@ -1,7 +1,9 @@
 # Notes
 
 ## Open questions about the spec
-None.
+- An older build let a Turkish or Azerbaijani translation list "inek" for the text "INEK", which no longer
+  has that word. Such a list can't be saved again, but one that's stored still counts, and isn't reported.
+  Should it make its round unsound?
 
 ## Rules that must always hold
 1. A toddler who taps a reasonable picture is never told that it's wrong: in every round that the
@@ -51,6 +53,9 @@ None.
   so pt-br shares nothing with pt.
 - A word's spelling ignores case, and how an accent was typed. A request and a spoken text are exact.
   In tr and az, and their regional tags, İ is the capital of i, and I of ı. So I doesn't match i there.
+- An older build's Turkish and Azerbaijani words go by the spelling that was last saved. Those that now
+  match are joined as the server starts, into one word that's marked only if all of them were. It keeps all
+  of their meanings, and if that's more than 100, a PUT of it needs `replace`.
 - Spellings that differ only in their spaces are recorded and deleted apart, but are heard as one word
   with all of their meanings.
 - A PUT replaces the whole thing, and the last one that's accepted wins. A word's meanings are compared

@@ -18,6 +18,7 @@ import ./mending
 import ./packs
 import ./pictures
 import ./recordings
+import ./refiling
 import ./release_status
 import ./releasing
 import ./replacements
@@ -61,6 +62,7 @@ pub fn main() {
   http_config.validate(host)
   with saved_state.Store = database.open(saved_state.Options { files: media.quota }) {
     team.add_first_editor()
+    refiling.catch_up()
     corrections.catch_up()
     cores.each(config.core_count(port), _ => {
       http.serve(

@@ -1,5 +1,6 @@
 // The stored data, and the rules that every change has to follow. Rows are kept in memory, and each
 // change is synced to a log on disk before its response is sent.
+import unicode
 import server/saved_state { Tx }
 import server/store
 import ./meanings { Difference, Tags, Word }
@@ -25,6 +26,12 @@ pub PictureIndexes is store.Indexes<Text, Picture> {
 // heard.
 pub fn word_key(language: Str, spelling: Str) -> (Text, Text) {
   (language, with_search_key(names.folded(language, spelling)))
+}
+
+// Where older builds filed a word, which differs if it's Turkish or Azerbaijani and has an I or an
+// İ.
+pub fn older_word_key(language: Str, spelling: Str) -> (Text, Text) {
+  (language, with_search_key(unicode.name_key(spelling)))
 }
 
 // The search key goes first, so that a text's words can be found by it. It has no tabs. A tuple
@@ -217,7 +224,9 @@ pub State is saved_state.Stored {
 
     kept_languages = tx.keeps_rule(
       "only a language's translators and the editors change its words, translations and recordings",
-      words.all_changes(before.words, ((language, _), _, _) => may_translate(teammate, language))
+      words.all_changes(before.words, (key, was, now) => {
+        may_translate(teammate, key.0) or is_refiling(before, after, key, now else was)
+      })
         and translations.all_changes(
           before.translations,
           ((_, language), _, _) => may_translate(teammate, language),
@@ -274,6 +283,18 @@ pub State is saved_state.Stored {
     )
     proved require kept_lists
   }
+}
+
+// Whether the word has left its older key and joined whatever was under its own, and `key` is one
+// of those two.
+pub fn is_refiling(before: State, after: State, key: (Text, Text), word: Word?) -> Bool {
+  spelling = word?.spelling else return false
+  (from, to) = (older_word_key(key.0, spelling), word_key(key.0, spelling))
+  moved = before.words.get(from) else return false
+  (key == from or key == to)
+    and moved.spelling == spelling
+    and not after.words.has(from)
+    and after.words.get(to) == some(moved.joined_with(before.words.get(to)))
 }
 
 // Whether a release is as it was, except that its rounds have taken their latest lists.

@@ -18,7 +18,7 @@ pub fn add_routes(edit router: http.Router<Text>) {
 // A tag that no picture has may be misspelled, and would then let an ambiguous round through.
 data WordView is Json {
   word: Text,
-  meanings: Meanings,
+  meanings: List<Meaning>,
   only_when_listed: Bool,
   unused_tags: List<Text>,
 }
