@@ -1,7 +1,7 @@
 import server/scenarios { anonymous, kill, start, stored_rows }
 import ./scenes {
-  Team, aoi_koppu, approval_json, bigger_red_cup, image, image_hash, played_in, tags_json, voice,
-  with_team,
+  Team, aoi_koppu, approval_json, bigger_red_cup, chunk, format_chunk, wav, image, image_hash,
+  played_in, tags_json, voice, with_team,
 }
 
 with scenarios
@@ -86,6 +86,41 @@ test "a link that the game already has never plays the voice of a later release"
     expect anonymous().get(earlier).status() == 404
     later = anonymous().get(cups).text_at("rounds.0.recording")
     expect anonymous().get(later).body == voice("Tap the blue cup")
+  })
+}
+
+// Releases "cups" with a recording of 59 bytes, and returns those and the game's link to it.
+fn release_short_recording(team: Team) -> (List<u8>, Text) {
+  team.prepare_cups(1)
+  var sound = wav([format_chunk(1), chunk("data", "a short sentence")])
+  sound.truncate(59)
+  path = "/languages/en/recording?text=Find+the+blue+cup"
+  expect team.translator.call_with_bytes("PUT", path, sound).status() == 204
+  expect team.editor.post(cups, "").status() == 201
+  (sound, anonymous().get(cups).text_at("rounds.0.recording"))
+}
+
+test "a player gets just the part of a recording that it asks for, while that's released" {
+  with_team(team => {
+    (sound, link) = release_short_recording(team)
+    for (range, first, last) in [
+      ("0-1", 0, 1),
+      ("10-", 10, 58),
+      ("-4", 55, 58),
+      ("58-99", 58, 58),
+    ] {
+      part = anonymous().with_header("range", "bytes={range}").get(link)
+      expect part.status() == 206 and part.bytes() == sound[first..last + 1]
+      expect part.header("content-range") == "bytes {first}-{last}/59"
+      expect part.header("content-type") == "audio/wav"
+    }
+
+    expect anonymous().with_header("range", "bytes=59-").get(link).status() == 416
+    whole = anonymous().get(link)
+    expect whole.status() == 200 and whole.bytes() == sound
+
+    expect team.editor.delete(cups).status() == 204
+    expect anonymous().with_header("range", "bytes=0-1").get(link).status() == 404
   })
 }
 
