@@ -100,6 +100,8 @@
   when a list is saved, or when the server starts. If the draft is gone, the round keeps its list.
 - A correction rewrites every release that it reaches in one change. One that's too large to save is
   refused whole, with 413, as for 2,000 packs of 200 rounds.
+- The game's link to a recording serves a single range, and a request for several gets the whole file.
+  Pictures, and the team's link to the latest take, only serve a range that comes with `If-Range`.
 - While a release is held back, its recordings and its approved pictures can still be fetched.
 - Sizes: 2 to 6 pictures in a round, 200 rounds in a pack, 10 kinds and 10 colors on a picture, 8 recorded
   words in a text, 100 meanings of a word, 300 characters in a request or a title, and 5 MiB in a

@@ -113,6 +113,7 @@ test "a player gets just the part of a recording that it asks for, while that's 
       expect part.status() == 206 and part.bytes() == sound[first..last + 1]
       expect part.header("content-range") == "bytes {first}-{last}/59"
       expect part.header("content-type") == "audio/wav"
+      expect part.header("cache-control") == "no-cache"
     }
 
     expect anonymous().with_header("range", "bytes=59-").get(link).status() == 416
