@@ -31,6 +31,18 @@ test "an upload needs an image, valid tags and a new id" {
   })
 }
 
+test "an upload with a misspelled color is refused, though one with no color isn't" {
+  with_team(team => {
+    path = "/pictures/odd"
+    refused = team.author.call_with_bytes("POST", "{path}?kind=cup&colour=blue&size=5", image(""))
+    expect refused.status() == 400 and refused.text_at("message").contains("colour")
+    expect team.author.get(path).status() == 404
+
+    expect team.author.call_with_bytes("POST", "{path}?kind=cup&size=5", image("")).status() == 201
+    expect team.author.get(path).json_at("tags.colors") == "[]"
+  })
+}
+
 test "an editor approves the tags that they saw, and then an author can't change them" {
   with_team(team => {
     team.draft_picture("red-cup-30")
