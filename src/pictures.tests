@@ -43,6 +43,38 @@ test "an upload with a misspelled color is refused, though one with no color isn
   })
 }
 
+// How one of a query's three names is mistyped.
+type Typo = capitals | plural | brackets | letter_missing | replaced(Text)
+type TagPlace = Int where 0 <= it < 3
+
+test "an upload is saved with every tag in its query, or refused with the name that isn't one" (
+  typo: Typo,
+  place: TagPlace,
+) {
+  var names: List<Text> = ["kind", "color", "size"]
+  right = names[place]
+  names[place] = match typo {
+    :capitals => right.upper_ascii()
+    :plural => "{right}s"
+    :brackets => "{right}[]"
+    :letter_missing => right[1..]
+    :replaced(other) => "{right[..1]}-{other.first_bytes(100)}"
+  }
+
+  [kind, color, size] = names.map(name => name.percent_encode()) else panic("there are three")
+  with_team(team => {
+    path = "/pictures/odd?{kind}=cup&{color}=blue&{size}=5"
+    refused = team.author.call_with_bytes("POST", path, image(""))
+    expect refused.status() == 400 and refused.text_at("message").contains(names[place])
+    expect team.author.get("/pictures/odd").status() == 404
+
+    // A name may be escaped.
+    path_with_escapes = "/pictures/odd?%6Bind=cup&c%6Flor=blue&size=5&"
+    expect team.author.call_with_bytes("POST", path_with_escapes, image("")).json_at("tags")
+      == `{"kinds":["cup"],"colors":["blue"],"size":5}`
+  })
+}
+
 test "an editor approves the tags that they saw, and then an author can't change them" {
   with_team(team => {
     team.draft_picture("red-cup-30")
