@@ -115,7 +115,7 @@ and `from`, which is the last page's `next`.
 |-|-|-|
 | `GET /team`; `PUT`, `DELETE /team/:name` | editor | `role` (`editor`, `author` or `translator`), and a translator's `languages` |
 | `GET`, `PUT /settings` | editor | `min_difference`, from 1 to 99. It starts at 20 |
-| `GET /pictures`; `GET`, `POST`, `DELETE /pictures/:id` | author | A PNG, JPEG, GIF or WebP, with `?kind=…&color=…&size=…`. Kinds and colors may repeat |
+| `GET /pictures`; `GET`, `POST`, `DELETE /pictures/:id` | author | A PNG, JPEG, GIF or WebP, with `?kind=…&color=…&size=…`. Kinds and colors may repeat, and any other name gets 400 |
 | `GET /pictures/:id/image` | | |
 | `PUT /pictures/:id/tags` | author | `kinds`, `colors`, `size` |
 | `PUT`, `DELETE /pictures/:id/approval` | editor | The tags that the editor checked, and the `sha256` of the image that they saw, which is in a picture's JSON. DELETE retires the picture |

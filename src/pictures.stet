@@ -1,6 +1,7 @@
 // The routes for the collection of pictures.
 import error
 import json { Json }
+import url
 import server/attachments
 import server/http { Request, Response, SignedIn }
 import server/rules
@@ -56,7 +57,28 @@ fn find(caller: SignedIn<Text>, id: Id) -> Picture {
 // The body is the image, so its first tags come in the query.
 data FirstTags is http.Query { kind: Kinds, color: Colors = [], size: PictureSize }
 
-fn add(caller: SignedIn<Text>, edit out: http.Stream, request: Request, id: Id, first: FirstTags) {
+data UnknownNames is Json { error: Text, message: Text }
+
+// A query's other names would be ignored, so "colour" would leave a picture with no color.
+fn refusal_of_unknown_names(request: Request) -> Response? {
+  query = try request.target().cut('?').1
+  unknown = url.parse_query(query).filter(it => it.name is not "kind" | "color" | "size")
+  if unknown.is_empty() { return none }
+
+  quoted = unknown.map(it => "'{it.name}'").join(", ")
+  message = "The query may only have kind, color and size, and not {quoted}."
+  http.json(400, json.encode(UnknownNames { error: "bad_request", message }))
+}
+
+fn add(
+  caller: SignedIn<Text>,
+  edit out: http.Stream,
+  request: Request,
+  id: Id,
+  query: http.Later<FirstTags>,
+) {
+  if refusal_of_unknown_names(request) is some(refusal) { return out.send(refusal) }
+  first = query.read()
   attachments.receive_only(
     [:png, :jpeg, :gif, :webp],
     request,
