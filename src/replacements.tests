@@ -89,6 +89,26 @@ test "a proposal never brings in the answer's file, though wrong pictures may sh
   })
 }
 
+test "a picture that would beat the answer is neither kept nor brought in" {
+  with_team(team => {
+    ducks = [10, 30, 35, 40, 80, 90].map(size => "gold-duck-{size}")
+    team.add_pictures(ducks.map(id => id[..]) + ["red-ball-50", "red-cup-50"])
+    team.define("en", "little", `{"max_size":40},{"compare":"smaller"}`)
+    team.define("en", "bigger", `{"compare":"bigger"}`)
+    team.define("en", "duck", `{"kind":"duck"}`)
+    pictures = each([35, 10, 30, 40], [35, 10, 80, 90]).map(size => "gold-duck-{size}")
+    team.prepare_one("en", "Which little duck is bigger?", ["little", "bigger", "duck"], pictures)
+    expect team.release_one("en") == 409
+
+    found = team.author.get("/rounds/one/replacements")
+    mend = `["gold-duck-10","red-ball-50","red-cup-50"]`
+    expect found.int_at("proposals.size") == 1 and found.json_at("proposals.0.others") == mend
+    expect team.author.post("/packs/one/mend/en", "").int_at("mended.size") == 1
+    expect team.author.get("/rounds/one").json_at("variants.0.others") == mend
+    expect team.release_one("en") == 201
+  })
+}
+
 const nothing = `{"languages":[],"proposals":[]}`
 
 test "a language's proposals start from its variant, and the draft's leave that language out" {
