@@ -32,6 +32,7 @@ const blue = Meaning { color: "blue" }
 const green = Meaning { color: "green" }
 const purple = Meaning { color: "purple" }
 const bigger = Meaning { compare: :bigger }
+const smaller = Meaning { compare: :smaller }
 
 test "only the ambiguous picture is swapped, for the most similar ones" {
   more: List<Text> = ["red-ball-50", "green-ball-50", "green-cup-90", "pink-cup-10", "white-cup-50"]
@@ -109,19 +110,23 @@ test "a proposal can't show a picture twice" {
 // How a language says each part of a request, such as "the bigger blue cup". A broad word covers
 // the other color or kind too.
 type Breadth = unsaid | exact | broad
-type SizeWord = unsaid | bigger | smaller | small | little
-data Wording { size: SizeWord, color: Breadth, kind: Breadth }
+type SizeWord = unsaid | bigger | smaller | small | little | great | either_way
+data Wording { size: SizeWord, other_size: SizeWord?, color: Breadth, kind: Breadth }
 
-fn Wording.prompt(self, answer: Sketch) -> Prompt {
-  (smaller, small) = (Meaning { compare: :smaller }, Meaning { max_size: 45 })
-  size: Meanings = match @size {
+fn SizeWord.meanings(self) -> Meanings {
+  small = Meaning { max_size: 45 }
+  match self {
     :unsaid => [Meaning {}]
     :bigger => [bigger]
     :smaller => [smaller]
     :small => [small]
     :little => [small, smaller]
+    :great => [Meaning { min_size: 45 }, bigger]
+    :either_way => [Meaning { ..blue, compare: :bigger }, Meaning { ..cup, compare: :smaller }]
   }
+}
 
+fn Wording.prompt(self, answer: Sketch) -> Prompt {
   color: Meanings = match @color {
     :unsaid => [Meaning {}]
     :exact => [Meaning { color: answer.color.name }]
@@ -134,7 +139,7 @@ fn Wording.prompt(self, answer: Sketch) -> Prompt {
     :broad => [cup, Meaning { kind: "mug" }]
   }
 
-  ask([size, color, kind])
+  ask([@size.meanings(), (@other_size else :unsaid).meanings(), color, kind])
 }
 
 // The pictures of a small world. Most are wrong in every language, or few rounds could be mended.
@@ -223,6 +228,50 @@ test "in rounds of any width and several languages, the search agrees with tryin
   world: World,
 ) {
   expect_search_agrees(world)
+}
+
+// Words that compare both ways are where pictures get in each other's way. So these rounds are of
+// cups on either side of the answer, which is at step 3, and each size word is tried with each
+// other.
+type Cup = tiny | close | large | huge
+type Cups = List<Cup> where 2 <= it.size <= 3
+
+fn Cup.shown(self) -> Shown { :red_cup([1, 2, 5, 6][Int(self)]) }
+
+test "with any two words for size, the search agrees with trying every swap" (
+  others: Cups,
+  spares: [Cup; 2],
+) {
+  hats = List.filled(each(0..3), Shown.red_hat(1))
+  for size in SizeWord.all {
+    for other_size in SizeWord.all {
+      expect_search_agrees(World {
+        answer: Sketch { color: :blue, kind: :cup, step: 3 },
+        wordings: [Wording { size, other_size, color: :unsaid, kind: :exact }],
+        others: others.map(it => it.shown()),
+        spares: spares.map(it => it.shown()) + hats,
+        retired: [],
+      })
+    }
+  }
+}
+
+// The blue hat and the red cups are each wrong, but the answer can't beat both.
+test "a word that compares either way keeps the pictures on one side of the answer" {
+  round: List<Text> = ["blue-cup-50", "blue-hat-10", "red-cup-80", "red-cup-90", "red-cup-55"]
+  expect proposed([ask([SizeWord.either_way.meanings()])], round, ["red-hat-10", "red-ball-55"])
+    == ["red-hat-10 red-cup-80 red-cup-90 red-ball-55"]
+}
+
+// Each cup loses one of the comparisons to the other, and the answer needs neither.
+test "a picture is kept or brought in if only another wrong one rules it out" {
+  ball = Meaning { kind: "ball" }
+  prompt =
+    ask([[ball, Meaning { ..cup, compare: :bigger }], [ball, Meaning { ..cup, compare: :smaller }]])
+  expect proposed([prompt], ["red-ball-50", "red-cup-80", "red-ball-10"], ["red-cup-20"])
+    == ["red-cup-80 red-cup-20"]
+  expect proposed([prompt], ["red-ball-50", "red-cup-80", "red-cup-20"], ["red-hat-1", "red-hat-2"])
+    == []
 }
 
 // NOTES.md allows this. One language needs a smaller green thing, and the other a bigger cup.
