@@ -84,8 +84,8 @@
   become out of date in between. A search that takes over 5 minutes is stopped, and saves nothing.
 - There are at most three proposals, no two with the same pictures. Those most like the picture that
   they replace come first: by kind, then color, then size. The answer is never replaced. A language is
-  left out if its words are missing or don't describe the answer. The search can miss a mend that
-  needs two particular pictures at once, as when two languages compare the answer with different ones.
+  left out if its words are missing or don't describe the answer. The search only misses a mend
+  that needs two particular new pictures at once, as when two languages compare the answer with different ones.
 - Only a pack's latest release in a language is kept. It keeps its rounds, requests, texts and
   recordings until the next one, and each release deals the positions anew. A pack can't be deleted
   while it has one. Its title isn't translated.

@@ -2,7 +2,7 @@
 // search only suggests, and `works` decides.
 import ./fairness
 import ./fit
-import ./meanings { Prompt, Tags }
+import ./meanings { Direction, Prompt, Tags }
 import ./names { Id }
 
 pub data Candidate { id: Id, tags: Tags }
@@ -28,9 +28,24 @@ const max_proposals = 3
 pub fn Puzzle.proposals(self) -> List<Proposal> {
   claim every proposal in result { @is_solved_by(proposal) }
 
+  drafted = @others.map(other => @collection.first_where(it => it.id == other.id))
+  if @works(Proposal { others: shown(drafted) }) { return [] }
+
+  proposals = @from_safe_pictures(drafted)
+  if proposals.is_empty() and @prompts.any(prompt => compares_both_ways(prompt)) {
+    return @around_one_picture(drafted)
+  }
+
+  proposals
+}
+
+// Chooses each picture by how it looks beside just the answer. That's quick, and it's all that
+// matters unless a request compares both ways.
+fn Puzzle.from_safe_pictures(self, drafted: [Candidate?]) -> List<Proposal> {
+  claim every proposal in result { @is_solved_by(proposal) }
+
   var proposals = List<Proposal>()
-  kept = @others.map(drafted => @collection.first_where(it => it.id == drafted.id and @is_safe(it)))
-  if @works(Proposal { others: kept.filter_map(it => it) }) { return proposals }
+  kept = drafted.map(slot => if slot is some(picture) and @is_safe(picture) { slot } else { none })
 
   // With no picture to throw out, what's missing is one to compare the answer with. Any may make
   // way.
@@ -51,8 +66,7 @@ pub fn Puzzle.proposals(self) -> List<Proposal> {
       candidate = @collection[index]
       if not @is_safe(candidate) { continue }
       proposal = fill(spares, slot, candidate) else continue
-      is_repeat = proposals.any(earlier => earlier.others.all(other => proposal.others.has(other)))
-      if is_repeat or not @works(proposal) { continue }
+      if is_repeat(proposals, proposal) or not @works(proposal) { continue }
       proposals.push(proposal)
       if proposals.size == max_proposals { return proposals }
     }
@@ -61,6 +75,79 @@ pub fn Puzzle.proposals(self) -> List<Proposal> {
   }
 
   proposals
+}
+
+// When a request compares both ways, two safe pictures may clash, and one that isn't safe may be
+// ruled out by another. So this looks for drafted pictures that leave one answer with one new one,
+// and then adds whatever keeps it so.
+fn Puzzle.around_one_picture(self, drafted: [Candidate?]) -> List<Proposal> {
+  claim every proposal in result { @is_solved_by(proposal) }
+
+  beside = shown(drafted)
+  is_usable = @collection.map(candidate => @is_safe(candidate, beside))
+  is_rival = @collection.map(it => @prompts.any(prompt => is_described(prompt, it)))
+  ranked = List.filled_by(drafted.size, slot => @ranked_for(slot).filter(index => is_usable[index]))
+
+  var proposals = List<Proposal>()
+  for kept in ways_to_keep(drafted) {
+    slot = kept.find_where(it => it is none) else continue
+
+    // A picture that no request describes can't be what the others are missing.
+    needs_rival = not @has_one_answer(shown(kept))
+    for index in ranked[slot] {
+      if needs_rival and not is_rival[index] { continue }
+      var chosen = copy kept
+      chosen[slot] = @collection[index]
+      if not @has_one_answer(shown(chosen)) { continue }
+      proposal = @completed(chosen, ranked) else continue
+      if is_repeat(proposals, proposal) or not @works(proposal) { continue }
+      proposals.push(proposal)
+      if proposals.size == max_proposals { return proposals }
+    }
+
+    if not proposals.is_empty() { break }
+  }
+
+  proposals
+}
+
+// Every choice of the pictures, in their slots. Those that keep more come first, and then those
+// that keep earlier ones.
+fn ways_to_keep(drafted: [Candidate?]) -> List<List<Candidate?>> {
+  var ways: List<List<Candidate?>> = [[]]
+  for picture in drafted {
+    choices: List<Candidate?> = if picture is none { [none] } else { [picture, none] }
+    ways = ways.flat_map(way => choices.map(choice => way + [choice]))
+  }
+
+  ways.sorted_by(way => way.count(it => it is none))
+}
+
+// Gives each empty slot the first picture in its ranking that still leaves one answer.
+fn Puzzle.completed(self, take slots: List<Candidate?>, ranked: [List<Size>]) -> Proposal? {
+  for slot, choices in ranked {
+    if slots[slot] is not none { continue }
+    others = shown(slots)
+    index = try choices.first_where(it => {
+      not others.has(@collection[it]) and @has_one_answer(copy others + [@collection[it]])
+    })
+
+    slots[slot] = @collection[index]
+  }
+
+  Proposal { others: shown(slots) }
+}
+
+fn shown(slots: [Candidate?]) -> List<Candidate> { slots.filter_map(it => it) }
+
+fn is_repeat(proposals: [Proposal], proposal: Proposal) -> Bool {
+  proposals.any(earlier => earlier.others.all(other => proposal.others.has(other)))
+}
+
+fn compares_both_ways(prompt: Prompt) -> Bool {
+  Direction.all.all(way => {
+    prompt.words.any(word => word.meanings.any(meaning => meaning.compare == some(way)))
+  })
 }
 
 pub spec fn Puzzle.is_solved_by(self, proposal: Proposal) -> Bool {
@@ -75,20 +162,36 @@ pub spec fn Puzzle.is_solved_by(self, proposal: Proposal) -> Bool {
 fn Puzzle.works(self, proposal: Proposal) -> Bool {
   claim result == @is_solved_by(proposal)
 
-  var pictures: List<Tags> = [@answer.tags]
-  pictures += proposal.others.map(other => other.tags)
   proposal.others.size == @others.size
-    and @prompts.all(prompt => fit.flaws(prompt, pictures, 0).is_empty())
+    and @has_one_answer(proposal.others)
     and names.are_distinct(proposal.others.map(other => other.id))
     and proposal.others.all(other => other.id != @answer.id and @collection.has(other))
 }
 
-// Whether the picture is plainly wrong beside the answer, in every language.
-fn Puzzle.is_safe(self, candidate: Candidate) -> Bool {
+fn Puzzle.has_one_answer(self, others: [Candidate]) -> Bool {
+  var pictures: List<Tags> = [@answer.tags]
+  pictures += others.map(other => other.tags)
+  @prompts.all(prompt => fit.flaws(prompt, pictures, 0).is_empty())
+}
+
+// Whether in every language the picture is plainly wrong, and doesn't keep the answer from being
+// right. It may be ruled out by the answer, or by one of those `beside` it.
+fn Puzzle.is_safe(self, candidate: Candidate, beside: [Candidate] = []) -> Bool {
   pair: List<Tags> = [@answer.tags, candidate.tags]
   candidate.id != @answer.id and @prompts.all(prompt => {
-    not fit.flaws(prompt, pair, 0).any(flaw => flaw is :also_fits(_) | :too_close(_))
+    fit.flaws(prompt, pair, 0).all(flaw => match flaw {
+      :too_close(_) => false
+      :also_fits(_) => not beside.is_empty()
+        and not fit.flaws(prompt, copy pair + beside.map(it => it.tags), 0).has(flaw)
+
+      // Another picture may give the answer something to be compared with.
+      :answer_does_not_fit | :no_clear_comparison => not is_described(prompt, candidate)
+    })
   })
+}
+
+fn is_described(prompt: Prompt, candidate: Candidate) -> Bool {
+  fit.is_described(prompt, candidate.tags, candidate.tags.size)
 }
 
 // The indexes of the pictures that aren't in the round, starting with those most like the one in
