@@ -60,7 +60,11 @@ fn replacements(state: State, round: Round, wanted: [Text]) -> Replacements {
 
   answer = state.pictures.get(round.answer) else return Replacements {}
   var languages = List<Text>(), prompts = List<Prompt>()
-  for language in wanted {
+  for done, language in wanted {
+    invariant every each: Text {
+      languages.has(each) == (wanted[..done].has(each) and can_help(state, round, each))
+    }
+
     invariant every each in languages {
       prompts_in(state, round, each) is some(heard)
         and every prompt in heard { prompts.has(prompt) }

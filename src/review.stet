@@ -6,7 +6,7 @@ import ./fit { Flaw }
 import ./lexicon
 import ./meanings { Meaning, Prompt, Tags, HeardWord }
 import ./names { Id, Spelling }
-import ./pieces { Spoken }
+import ./pieces
 import ./release { ReleasedRound }
 import ./speech
 import ./state { max_words, Round, State, Translation }
@@ -203,6 +203,10 @@ pub fn prompts_for(state: State, language: Str, text: Str, words: [Spelling]) ->
     }
   }
 
+  claim if result is some(prompts) {
+    any prompt in prompts { hears_wholes(state, language, text, words, prompt.words) }
+  }
+
   listed = try prompt_for(state, language, words)
   keys = speech.unlisted_words(state, language, text, words)
   if words.size + keys.size > max_words { return none }
@@ -218,15 +222,35 @@ pub fn prompts_for(state: State, language: Str, text: Str, words: [Spelling]) ->
   heard = all.words + found_words(state, language, between)
   if not between.is_empty() { prompts.push(Prompt { ..listed, words: heard }) }
 
-  heard_keys = speech.keys_of(language, words) + keys + between
-  spoken = List.filled_by(heard.size, at => Spoken { key: heard_keys[at], word: heard[at] })
-  widened = spoken[..words.size].map(piece => pieces.with_wholes(piece, spoken))
+  widened = with_wholes(state, language, text, words, keys + between)
+  prove hears_wholes(state, language, text, words, widened)
   if widened != listed.words {
     doubtful = heard.filter(word => not widened.has(word))
     prompts.push(Prompt { ..listed, words: widened, doubtful })
   }
 
   prompts
+}
+
+// The listed words as a child may hear them. `others` has the keys of the text's other words.
+fn with_wholes(
+  state: State,
+  language: Str,
+  text: Str,
+  words: [Spelling],
+  others: [Text],
+) -> List<HeardWord> {
+  proved require every key: Text {
+    if lexicon.has_word(state, language, key, is_listed: false)
+        and speech.is_unlisted(language, text, words, key) {
+      others.has(key)
+    }
+  }
+
+  claim hears_wholes(state, language, text, words, result)
+
+  listed = speech.keys_of(language, words)
+  listed.map(piece => pieces.with_wholes(state, language, piece, listed, others))
 }
 
 fn found_words(state: State, language: Str, keys: [Text]) -> List<HeardWord> {
@@ -262,6 +286,39 @@ spec fn hears_everything(
           and speech.is_unlisted(language, text, words, key)
       }
     }
+}
+
+// `heard` has a word for each listed one, with its meanings and those of every listed or unlisted
+// word that it's spoken in.
+spec fn hears_wholes(
+  state: State,
+  language: Str,
+  text: Str,
+  words: [Spelling],
+  heard: [HeardWord],
+) -> Bool {
+  opaque
+  heard.size == words.size and every at, piece in speech.keys_of(language, words) {
+    every key: Text, meaning: Meaning {
+      if key.contains(piece) and is_heard(state, language, text, words, key, meaning) {
+        heard[at].meanings.has(meaning)
+      }
+    }
+  }
+}
+
+spec fn is_heard(
+  state: State,
+  language: Str,
+  text: Str,
+  words: [Spelling],
+  key: Text,
+  meaning: Meaning,
+) -> Bool {
+  (speech.keys_of(language, words).has(key)
+      and pieces.can_mean(state, language, key, true, meaning))
+    or (speech.is_unlisted(language, text, words, key)
+      and pieces.can_mean(state, language, key, false, meaning))
 }
 
 // Returns none if one of the words hasn't been recorded.
