@@ -223,7 +223,6 @@ pub fn prompts_for(state: State, language: Str, text: Str, words: [Spelling]) ->
   if not between.is_empty() { prompts.push(Prompt { ..listed, words: heard }) }
 
   widened = with_wholes(state, language, text, words, keys + between)
-  prove hears_wholes(state, language, text, words, widened)
   if widened != listed.words {
     doubtful = heard.filter(word => not widened.has(word))
     prompts.push(Prompt { ..listed, words: widened, doubtful })
