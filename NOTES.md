@@ -44,7 +44,8 @@
 - A listed word may be any part of the text, so "cup" can be listed for "cups". It's a piece of any longer
   word that has its letters, as "hat" is of "that", even if it's also spoken alone. Marking "that" stops it.
 - A recorded word that's inside one listed word and around another is heard too, but isn't reported as
-  unlisted, and doesn't count toward the 8 words.
+  unlisted, and doesn't count toward the 8 words. A hundred of those, with 100 meanings each, make a
+  200-round pack too slow to release, and it gets 422.
 - Every start of a pack is balanced, for a child who stops early. So with two pictures, each second
   round's answer is opposite the one before. In each language, the rounds of a pack that aren't skipped
   all have the same number of pictures.

@@ -131,7 +131,7 @@ and `from`, which is the last page's `next`.
 | `POST /packs/:id/mend/:language` | author, translator | Gives `mended`, with each `round` and its `swaps`, and the pack's check afterward as `report` |
 | `POST`, `DELETE /releases/:pack/:language` | editor | Releases or withdraws. A 409 has the check's `report` |
 | `GET /releases`, `/releases/:pack/:language/check` | | Which releases are held back, and why |
-| `GET /releases/:pack/:language` | | **Public.** The rounds, each with `answer` (a position from 0) and links to its files. `?pictures=N`, from 2 to 6, shows at most that many in each round, or gets 409 `needs_more_pictures` |
+| `GET /releases/:pack/:language` | | **Public.** The rounds, each with `answer` (a position from 0) and links to its files. `?pictures=N`, from 2 to 6, shows at most that many in each round, or gets 409 `needs_more_pictures`. A recording's link takes a `Range` |
 
 A release is judged again whenever the game asks for it. If a later meaning, tag, retirement or
 minimum difference has spoiled a round, the game gets 409 `held_back` until that's undone or the pack
@@ -162,8 +162,11 @@ the function that a route calls, and not the HTTP around it.
 
 **Proved.**
 - A sound round has one answer by its listed words, and again with all the other unmarked words that are
-  found in its text. No wrong picture fits if a child heeds only some of those others. The further check
-  of a longer word around a listed piece is only tested, and so is that nothing else makes a round unsound.
+  found in its text. No wrong picture fits if a child heeds only some of those others. That nothing else
+  makes a round unsound is only tested.
+- A sound round still has one answer if each listed word may mean anything that a longer word around it
+  means, in any combination. That covers longer words that are listed or found in the text. One that's
+  itself inside a listed word is only tested.
 - A reasonable tap in a sound round is the answer. A tap is reasonable if the picture has one meaning of
   each listed word, and doesn't lose a comparison by the minimum difference.
 - In a sound round, a wrong picture with the answer's kinds and colors differs from it in size by at least
@@ -193,14 +196,18 @@ the function that a route calls, and not the HTTP around it.
 - No route saves a translation or a release and leaves a released round with an outdated list of words.
   Which list is a round's latest is only tested, since the rule and the code look it up in the same way.
 - No route lets anyone change pictures, rounds, variants, words, translations, recordings, packs,
-  releases or the minimum difference without the role for it. The exception is that a released round takes
-  its translation's list of words.
+  releases or the minimum difference without the role for it. The exceptions are that a released round takes
+  its translation's list of words, and that an older build's Turkish or Azerbaijani word is refiled with
+  all of its meanings.
 - No route changes the image of a picture that has been approved, or lets a variant outlast its round.
 
 **Only tested.**
-- *HTTP:* that each route calls its function and sends the result, with the right status, JSON or file.
+- *HTTP:* that each route calls its function and sends the result, with the right status, JSON, file or
+  range of a file. That an upload with an unknown name in its query is refused.
 - *Words:* that a recorded word is filed where the search looks for it, whatever its case, its spacing and
-  how its accents were typed. The word boundaries other than spaces.
+  how its accents were typed. The word boundaries other than spaces. That capitals don't change a Turkish
+  or Azerbaijani round's verdict, and that recording an unlisted word never makes a round sound. Checks are
+  also compared with trying every way to hear a text.
 - *Files:* which count as recordings, that two pictures are compared by their files' SHA-256, and that an
   approval is of the image and tags that the editor saw.
 - *Checks:* which languages a round's check covers, its `sound`, and the reports' other details.
