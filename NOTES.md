@@ -86,7 +86,8 @@
 - There are at most three proposals, no two with the same pictures. Those most like the picture that
   they replace come first: by kind, then color, then size. The answer is never replaced. A language is
   left out if its words are missing or don't describe the answer. The search only misses a mend
-  that needs two particular new pictures at once, as when two languages compare the answer with different ones.
+  that needs two particular new pictures at once, as when two languages compare the answer with
+  different ones.
 - Only a pack's latest release in a language is kept. It keeps its rounds, requests, texts and
   recordings until the next one, and each release deals the positions anew. A pack can't be deleted
   while it has one. Its title isn't translated.
@@ -102,7 +103,8 @@
 - A correction rewrites every release that it reaches in one change. One that's too large to save is
   refused whole, with 413, as for 2,000 packs of 200 rounds.
 - The game's link to a recording serves a single range, and a request for several gets the whole file.
-  Pictures, and the team's link to the latest take, only serve a range that comes with `If-Range`.
+  A range without `If-Range` is sent as a download, which no cache keeps. Pictures, and the team's link
+  to the latest take, only serve a range that comes with `If-Range`.
 - While a release is held back, its recordings and its approved pictures can still be fetched.
 - Sizes: 2 to 6 pictures in a round, 200 rounds in a pack, 10 kinds and 10 colors on a picture, 8 recorded
   words in a text, 100 meanings of a word, 300 characters in a request or a title, and 5 MiB in a

@@ -2,7 +2,7 @@
 import error
 import json { Json }
 import server/attachments
-import server/blobs
+import server/backend_uploads { SavedFile }
 import server/http { Anyone, Request }
 import server/verbs { Verbs }
 import ./media { Media }
@@ -184,11 +184,15 @@ fn play_recording(
   sha256: Str,
 ) {
   sound = database.read(request, state => released_recording(state, pack, language, sha256))
+  folder = database.upload_folder()
+  if request.header("range") is none or request.header("if-range") is not none {
+    return attachments.show(request, folder, sound.file, sound.media_type, edit out)
+  }
 
-  // `attachments.show` ignores a plain range, in case the file has been replaced, but this link is
-  // named by its bytes. A player has to ask before it reuses a copy, as the release may be gone.
-  headers = http.user_file(sound.media_type, []).header("cache-control", "no-cache")
-  blobs.send_with_headers(request, database.upload_folder(), sound.file.blob, headers, edit out)
+  // `show` ignores a plain range, in case the file has been replaced, but this link is named by its
+  // bytes. This call serves one, though as a download that no cache keeps.
+  saved = SavedFile { file: sound.file, name: sha256, media_type: sound.media_type }
+  backend_uploads.send_unchecked(request, folder, saved, edit out)
 }
 
 // A recording's link leads to one of the release's own files that has that hash, and so those

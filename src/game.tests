@@ -113,15 +113,34 @@ test "a player gets just the part of a recording that it asks for, while that's 
       expect part.status() == 206 and part.bytes() == sound[first..last + 1]
       expect part.header("content-range") == "bytes {first}-{last}/59"
       expect part.header("content-type") == "audio/wav"
-      expect part.header("cache-control") == "no-cache"
+      expect part.header("cache-control") == "private, no-store"
     }
 
     expect anonymous().with_header("range", "bytes=59-").get(link).status() == 416
     whole = anonymous().get(link)
     expect whole.status() == 200 and whole.bytes() == sound
+    expect whole.header("cache-control") == "no-cache"
+    expect anonymous().with_header("range", "bytes=0-1").get(link).header("etag")
+      == whole.header("etag")
 
     expect team.editor.delete(cups).status() == 204
     expect anonymous().with_header("range", "bytes=0-1").get(link).status() == 404
+  })
+}
+
+test "each kind of recording can be fetched in parts" {
+  with_team(team => {
+    team.prepare_cups(1)
+    path = "/languages/en/recording?text=Find+the+blue+cup"
+    for start_of_file in ["OggS", "fLaC", "ID3", "....ftypM4A"] {
+      expect team.translator.call_with_bytes("PUT", path, start_of_file.pad_end(100)).status()
+        == 204
+      expect team.editor.post(cups, "").status() == 201
+      link = anonymous().get(cups).text_at("rounds.0.recording")
+      part = anonymous().with_header("range", "bytes=0-2").get(link)
+      expect part.status() == 206 and part.body == start_of_file[..3]
+      expect part.header("content-type") == anonymous().get(link).header("content-type")
+    }
   })
 }
 
