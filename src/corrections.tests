@@ -1,6 +1,5 @@
 // Releases as an older build saved them, whose rounds have no request.
-import server/attachments
-import ./media { Media }
+import ./fixtures { fake_media }
 import ./names { Line }
 import ./state { Round, Translation }
 
@@ -9,12 +8,11 @@ const text = "Finde die rote Tasse"
 // The round was released listing only "Tasse". Its translation has listed "rot" too since then.
 fn older_state(drafts_request: Line?) -> State {
   var state = State {}
-  recording = Media { file: attachments.fake_file(), media_type: "" }
   round = ReleasedRound {
     id: "red",
     text,
     words: ["Tasse"],
-    recording,
+    recording: fake_media(text),
     pictures: ["a", "b"],
     answer: 0,
   }

@@ -1,21 +1,10 @@
-import ./meanings { Meanings, PictureSize, HeardWord }
+import ./fixtures { ask, bigger, blue, cup, green, little, mug, smaller }
+import ./meanings { PictureSize }
 import ./names { Tag }
 
 fn picture(kind: Tag, size: PictureSize, color: Tag = "red") -> Tags {
   Tags { kinds: [kind], colors: [color], size }
 }
-
-fn ask(words: [Meanings]) -> Prompt {
-  Prompt { words: words.map(meanings => HeardWord { spelling: "", meanings }), min_difference: 20 }
-}
-
-const cup = Meaning { kind: "cup" }
-const mug = Meaning { kind: "mug" }
-const blue = Meaning { color: "blue" }
-const green = Meaning { color: "green" }
-const little = Meaning { max_size: 40 }
-const bigger = Meaning { compare: :bigger }
-const smaller = Meaning { compare: :smaller }
 
 test "a round can be clear in one language and ambiguous in another" {
   cups = [picture("cup", 50, "blue"), picture("cup", 50, "red"), picture("cup", 50, "green")]

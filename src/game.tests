@@ -1,4 +1,5 @@
 import server/scenarios { anonymous, kill, start, stored_rows }
+import ./fixtures { tags_in }
 import ./scenes {
   Team, aoi_koppu, approval_json, bigger_red_cup, chunk, format_chunk, wav, image, image_hash,
   played_in, tags_json, voice, with_team,
@@ -23,7 +24,8 @@ test "the game gets balanced rounds, whose links lead to the right picture and v
 // Drafts, translates and records a round that asks for the first picture. Every language gets its
 // own text, as in "es: blue cup".
 fn draft_in_two_languages(team: Team, pictures: [Text]) {
-  [color, kind, _] = pictures[0].split('-').list() else panic("an id has three parts")
+  tags = tags_in(pictures[0])
+  (color, kind) = (tags.colors[0], tags.kinds[0])
   request = "{color} {kind}"
   team.draft_round(pictures[0], request, pictures)
   for language in ["en", "es"] {

@@ -1,13 +1,12 @@
 // Draws texts whose words lie inside one another, and compares their rounds' checks with trying
 // every way that a child may hear them. This doesn't use the search of the text.
 import unicode
-import server/attachments
 import ./fit
+import ./fixtures { numbered_ids, state_with_pictures }
 import ./meanings { Direction, HeardWord, Meaning, Prompt, Tags, Word }
-import ./media { Media }
-import ./names { Id, Spelling }
+import ./names { Spelling }
 import ./review
-import ./state { Picture, Round, State, Translation, word_key }
+import ./state { Round, Translation, word_key }
 
 // Few values, so that pictures and words often overlap.
 type Color = blue | green
@@ -82,12 +81,8 @@ fn with_capitals(text: Str, bits: u8) -> Text {
 
 // The first picture is the answer.
 fn is_sound(terms: [Term], pictures: [Tags], typing: Typing = Typing {}) -> Bool {
-  var state = State {}
-  for at, tags in pictures {
-    image = Media { file: attachments.fake_file("p{at}"), media_type: "" }
-    state.pictures.put("p{at}", Picture { tags, image, status: :approved })
-  }
-
+  ids = numbered_ids(pictures.size)
+  var state = state_with_pictures(ids, pictures)
   for term in terms.filter(it => it.role != :unrecorded) {
     spelling = with_capitals(term.spelling, typing.words)
     state.words.put(word_key(typing.language, spelling), Word {
@@ -105,8 +100,7 @@ fn is_sound(terms: [Term], pictures: [Tags], typing: Typing = Typing {}) -> Bool
       .map(it => Spelling(with_capitals(it.spelling, typing.list))),
   })
 
-  others = List.filled_by(pictures.size - 1, at => Id("p{at + 1}"))
-  round = Round { request: "Find it", answer: "p0", others }
+  round = Round { request: "Find it", answer: ids[0], others: ids[1..] }
   review.draft_problems(state, typing.language, round).is_empty()
 }
 

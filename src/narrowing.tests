@@ -1,22 +1,12 @@
-import server/attachments
-import ./meanings { Meaning, Tags, Word }
-import ./media { Media }
-import ./state { Picture, word_key }
+import ./fixtures { fake_media, state_with_pictures, tags_in }
+import ./meanings { Meaning, Word }
+import ./state { word_key }
 
 expect choices(["a", "b", "c", "d"], 2).map(ids => ids.map(id => "{id}").join(""))
   == ["ab", "ac", "ad", "bc", "bd", "cd"]
 
-fn file(name: Str) -> Media { Media { file: attachments.fake_file(name), media_type: "" } }
-
-// An id such as "red-cup-30" gives a picture's color, kind and size.
 fn collection(ids: [Id]) -> State {
-  var state = State {}
-  for id in ids {
-    [color, kind, size] = id.split('-').list() else panic("an id has three parts")
-    tags = Tags { kinds: [kind], colors: [color], size: size.to_int() else panic("it's a size") }
-    state.pictures.put(id, Picture { tags, image: file(id), status: :approved })
-  }
-
+  var state = state_with_pictures(ids, ids.map(id => tags_in(id)))
   for (spelling, meaning) in [
     ("bigger", Meaning { compare: :bigger }),
     ("cup", Meaning { kind: "cup" }),
@@ -34,7 +24,7 @@ fn bigger_cup(text: Str, pictures: [Id], answer: Size) -> ReleasedRound {
     id: "bigger",
     text,
     words: ["bigger", "cup"],
-    recording: file(text),
+    recording: fake_media(text),
     pictures,
     answer,
   }

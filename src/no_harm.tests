@@ -1,11 +1,9 @@
 // Draws requests whose spoken words are known, and taps as a toddler might. This uses neither the
 // search of the text nor the definition of one answer, so it checks how they're put together.
-import server/attachments
+import ./fixtures { numbered_ids, state_with_pictures }
 import ./meanings { Word }
-import ./media { Media }
-import ./names { Id }
 import ./review
-import ./state { Picture, Round, State, Translation, word_key }
+import ./state { Round, State, Translation, word_key }
 
 // Few values, so that pictures and words often overlap.
 type Color = blue | green | red
@@ -47,12 +45,7 @@ fn Cup.tags(self) -> Tags {
 fn Request.cups(self) -> List<Cup> { [@answer] + @others }
 
 fn Request.to_state(self, script: Script) -> State {
-  var state = State {}
-  for at, cup in @cups() {
-    image = Media { file: attachments.fake_file("p{at}"), media_type: "" }
-    state.pictures.put("p{at}", Picture { tags: cup.tags(), image, status: :approved })
-  }
-
+  var state = state_with_pictures(numbered_ids(@cups().size), @cups().map(cup => cup.tags()))
   size = match @size {
     :any_size => Meaning {}
     :bigger => Meaning { compare: :bigger }
@@ -88,8 +81,8 @@ fn Request.to_state(self, script: Script) -> State {
 }
 
 fn Request.problems_in(self, state: State) -> List<review.Problem> {
-  others = List.filled_by(@others.size, at => Id("p{at + 1}"))
-  review.draft_problems(state, "xx", Round { request: "Find it", answer: "p0", others })
+  ids = numbered_ids(@cups().size)
+  review.draft_problems(state, "xx", Round { request: "Find it", answer: ids[0], others: ids[1..] })
 }
 
 fn Request.is_sound(self, script: Script) -> Bool { @problems_in(@to_state(script)).is_empty() }

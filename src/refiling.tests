@@ -1,10 +1,9 @@
 // Words as an older build filed them.
-import server/attachments
 import server/saved_state
+import ./fixtures { state_with_pictures }
 import ./meanings { Meaning, Tags, Word }
-import ./media { Media }
 import ./review
-import ./state { Picture, Round, Translation }
+import ./state { Round, Translation }
 
 fn State.record_as_before(
   edit self,
@@ -44,16 +43,8 @@ fn State.kinds_of(self, language: Str, spelling: Str) -> List<Text> {
 }
 
 test "a word that was saved with a capital gets the meanings of the one without" {
-  var state = State {}
-  for id in ["cow", "calf"] {
-    image = Media { file: attachments.fake_file(id), media_type: "" }
-    state.pictures.put(id, Picture {
-      tags: Tags { kinds: [id], size: 50 },
-      image,
-      status: :approved,
-    })
-  }
-
+  tags: List<Tags> = [Tags { kinds: ["cow"], size: 50 }, Tags { kinds: ["calf"], size: 50 }]
+  var state = state_with_pictures(["cow", "calf"], tags)
   state.record_as_before("tr", "inek", ["cow", "calf"])
   state.record_as_before("tr", "İnek", ["cow"])
   state.translations.put(("Cow", "tr"), Translation { text: "İnek nerede?", words: ["İnek"] })

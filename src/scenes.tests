@@ -3,6 +3,7 @@ import codec
 import json
 import sha256
 import server/scenarios { TestClient, anonymous, as_user }
+import ./fixtures { tags_in }
 import ./main
 import ./review { Problem }
 
@@ -41,16 +42,7 @@ pub fn with_team(scene: fn(Team)) {
 // The start of a GIF, made different for each picture.
 pub fn image(id: Str) -> Text { "GIF89a, a picture of {id}" }
 
-// An id such as "red-cup-30" gives a picture's color, kind and size.
-fn tags_in(id: Str) -> (Str, Str, Str) {
-  [color, kind, size] = id.split('-').list() else panic("an id has three parts")
-  (color, kind, size)
-}
-
-pub fn tags_json(id: Str) -> Text {
-  (color, kind, size) = tags_in(id)
-  "\{\"kinds\":[\"{kind}\"],\"colors\":[\"{color}\"],\"size\":{size}}"
-}
+pub fn tags_json(id: Str) -> Text { json.encode(tags_in(id)) }
 
 pub fn image_hash(id: Str) -> Text { codec.hex(sha256.sha256(image(id))) }
 
@@ -61,8 +53,8 @@ pub fn approval_json(tags: Str, hash: Str) -> Text {
 pub fn Team.draft_picture(self, id: Str) { @upload(id, image(id)) }
 
 fn Team.upload(self, id: Str, file: Str) {
-  (color, kind, size) = tags_in(id)
-  path = "/pictures/{id}?kind={kind}&color={color}&size={size}"
+  tags = tags_in(id)
+  path = "/pictures/{id}?kind={tags.kinds[0]}&color={tags.colors[0]}&size={tags.size}"
   expect @author.call_with_bytes("POST", path, file).status() == 201
 }
 

@@ -1,16 +1,12 @@
 // These tests break each rule in `State.rules` on purpose. The routes never do, so nothing else
 // would notice if a rule were weakened or removed.
 import unicode
-import server/attachments
+import ./fixtures { fake_media }
 import ./meanings { Meaning }
 import ./release { ReleasedRound }
 
-fn media(contents: Str) -> Media {
-  Media { file: attachments.fake_file(contents), media_type: "" }
-}
-
 fn picture(status: PictureStatus) -> Picture {
-  Picture { tags: Tags { kinds: ["cup"], size: 50 }, image: media("cup"), status }
+  Picture { tags: Tags { kinds: ["cup"], size: 50 }, image: fake_media("cup"), status }
 }
 
 fn cup() -> Round {
@@ -24,7 +20,7 @@ fn red_cup() -> ReleasedRound {
     request: "Red cup",
     text: "la taza roja",
     words: ["taza"],
-    recording: media("a voice saying la taza roja"),
+    recording: fake_media("a voice saying la taza roja"),
     pictures: ["a", "b"],
     answer: 0,
   }
@@ -43,7 +39,7 @@ fn who_may(make_edit: fn(edit State)) -> Text {
 
   before.rounds.put("cup", cup())
   before.variants.put(("cup", "de"), Variant.of(cup(), :skip))
-  before.recordings.put(("es", "la taza"), media("a voice saying la taza"))
+  before.recordings.put(("es", "la taza"), fake_media("a voice saying la taza"))
   before.releases.put(("out", "es"), release_of(red_cup()))
 
   var allowed = List<Text>()
@@ -80,7 +76,8 @@ test "once a picture has been approved, its id always stands for the same image"
   id = each("approved", "retired")
   expect who_may(state => state.pictures.remove(id)) == ""
   expect who_may(state => state.pictures.put(id, picture(:draft))) == ""
-  expect who_may(state => _ = state.pictures.update(id, it => { it.image = media("hat") })) == ""
+  expect who_may(state => _ = state.pictures.update(id, it => { it.image = fake_media("hat") }))
+    == ""
 }
 
 test "only an author or an editor drafts rounds" {
@@ -106,11 +103,11 @@ test "a language is changed only by its translators and the editors" {
   expect who_may(state => state.words.put(word_key(language, "a"), word)) == allowed
   translation = Translation { text: "a", words: ["a"] }
   expect who_may(state => state.translations.put(("a", language), translation)) == allowed
-  expect who_may(state => state.recordings.put((language, "a"), media("a"))) == allowed
+  expect who_may(state => state.recordings.put((language, "a"), fake_media("a"))) == allowed
 }
 
 fn who_may_release(language: Str, text: Line, voice: Str) -> Text {
-  recording = media("a voice saying {voice}")
+  recording = fake_media("a voice saying {voice}")
   round = ReleasedRound {
     id: "a",
     text,

@@ -1,19 +1,11 @@
-import ./meanings { Meaning, Meanings, PictureSize, HeardWord }
+import ./fixtures { ask, bigger, blue, cup, green, little, mug, purple, smaller, tags_in }
+import ./meanings { Meaning, Meanings }
 
-// An id such as "red-cup-30" gives a picture's color, kind and size.
-fn candidate(id: Str) -> Candidate {
-  [color, kind, size] = id.split('-').list() else panic("an id has three parts")
-  tags = Tags { kinds: [kind], colors: [color], size: size.to_int() else panic("no size") }
-  Candidate { id, tags }
-}
-
-fn ask(words: [Meanings]) -> Prompt {
-  Prompt { words: words.map(meanings => HeardWord { spelling: "", meanings }), min_difference: 20 }
-}
+fn candidate(id: Str) -> Candidate { Candidate { id, tags: tags_in(id) } }
 
 // The round's first picture is its answer.
 fn puzzle(prompts: [Prompt], round: [Text], approved: [Text]) -> Puzzle {
-  others = round[1..].map(id => Drafted { id, tags: candidate(id).tags })
+  others = round[1..].map(id => Drafted { id, tags: tags_in(id) })
   Puzzle {
     prompts,
     answer: candidate(round[0]),
@@ -26,13 +18,6 @@ fn proposed(prompts: [Prompt], round: [Text], more: [Text]) -> List<Text> {
   proposals = puzzle(prompts, round, round + more).proposals()
   proposals.map(proposal => proposal.others.map(other => other.id).join(" "))
 }
-
-const cup = Meaning { kind: "cup" }
-const blue = Meaning { color: "blue" }
-const green = Meaning { color: "green" }
-const purple = Meaning { color: "purple" }
-const bigger = Meaning { compare: :bigger }
-const smaller = Meaning { compare: :smaller }
 
 test "only the ambiguous picture is swapped, for the most similar ones" {
   more: List<Text> = ["red-ball-50", "green-ball-50", "green-cup-90", "pink-cup-10", "white-cup-50"]
@@ -87,14 +72,14 @@ test "if one wrong picture can be swapped to mend a round, a swap is proposed" (
   other: Sketch,
   more: List<Sketch>,
 ) {
-  size = each(Meaning {}, bigger, Meaning { compare: :smaller }, Meaning { max_size: 40 })
+  size = each(Meaning {}, bigger, smaller, little)
   prompt = ask([[size], [Meaning { kind: answer.kind.name }]])
   round: List<Text> = [answer.id(), other.id()]
   is_mended_by = more.map(sketch => {
-    fit.flaws(prompt, [candidate(answer.id()).tags, candidate(sketch.id()).tags], 0).is_empty()
+    fit.flaws(prompt, [tags_in(answer.id()), tags_in(sketch.id())], 0).is_empty()
   })
 
-  is_sound = fit.flaws(prompt, round.map(id => candidate(id).tags), 0).is_empty()
+  is_sound = fit.flaws(prompt, round.map(id => tags_in(id)), 0).is_empty()
   expect proposed([prompt], round, more.map(sketch => sketch.id())).is_empty()
     == (is_sound or not is_mended_by.has(true))
 }
@@ -136,7 +121,7 @@ fn Wording.prompt(self, answer: Sketch) -> Prompt {
   kind: Meanings = match @kind {
     :unsaid => [Meaning {}]
     :exact => [Meaning { kind: answer.kind.name }]
-    :broad => [cup, Meaning { kind: "mug" }]
+    :broad => [cup, mug]
   }
 
   ask([@size.meanings(), (@other_size else :unsaid).meanings(), color, kind])
@@ -160,7 +145,7 @@ fn numbered(name: Str, pictures: [Shown]) -> List<Candidate> {
       :red_hat(step) => "red-hat-{step * 15}"
     }
 
-    Candidate { id: "{name}-{at}", tags: candidate(like).tags }
+    Candidate { id: "{name}-{at}", tags: tags_in(like) }
   })
 }
 
@@ -276,7 +261,7 @@ test "a picture is kept or brought in if only another wrong one rules it out" {
 
 // NOTES.md allows this. One language needs a smaller green thing, and the other a bigger cup.
 test "the search misses a mend that needs two particular pictures at once" {
-  prompts: List<Prompt> = [ask([[bigger], [green]]), ask([[Meaning { compare: :smaller }], [cup]])]
+  prompts: List<Prompt> = [ask([[bigger], [green]]), ask([[smaller], [cup]])]
   more: List<Text> = ["red-cup-75", "green-mug-15"]
   expect proposed(prompts, ["green-cup-45", "blue-mug-15", "blue-hat-15"], more) == []
   expect proposed(prompts, ["green-cup-45", "red-cup-75", "blue-hat-15"], more[1..])
