@@ -10,6 +10,21 @@ fn with_turkic_team(scene: fn(Team)) {
   })
 }
 
+test "a Turkish word is the same at the start of a sentence" with scenarios {
+  with_turkic_team(team => {
+    team.add_pictures(["red-cup-10", "red-hat-90"])
+    team.draft_round("big", "Find the big cup", ["red-cup-10", "red-hat-90"])
+    team.define("tr", "iri", `{"min_size":60}`)
+    team.define("tr", "bardak", `{"kind":"cup"}`)
+    team.translate("tr", "Find the big cup", "İri bardak nerede?", ["bardak"])
+    expect team.problems_json("big", "tr")
+      == `[{"problem":"unlisted_word","word":"iri"},{"problem":"answer_does_not_fit"}]`
+
+    team.translate("tr", "Find the big cup", "İri bardak nerede?", ["iri", "bardak"])
+    expect team.problems_json("big", "tr") == `[{"problem":"answer_does_not_fit"}]`
+  })
+}
+
 test "a Turkish phrase is judged the same with or without its capitals" with scenarios {
   with_turkic_team(team => {
     text = each("İnci beyazı bardağı bul", "inci beyazı bardağı bul", "İNCİ BEYAZI BARDAĞI BUL")
@@ -19,7 +34,7 @@ test "a Turkish phrase is judged the same with or without its capitals" with sce
     team.define("tr", "bardağı", `{"kind":"cup"}`)
     team.prepare_one("tr", text, ["beyazı", "bardağı"], ["white-cup-50", "cream-cup-50"])
     expect team.release_one("tr") == 409
-    expect team.problems_of_one("tr").has("also_fits cream-cup-50")
+    expect team.problems("one", "tr").has("also_fits cream-cup-50")
 
     team.prepare_one("tr", text, ["inci beyazı", "bardağı"], ["cream-cup-50", "red-cup-50"])
     expect team.release_one("tr") == 201
@@ -33,7 +48,7 @@ test "an Azerbaijani phrase is heard in capitals" with scenarios {
     team.define("az", "açık mor", `{"color":"purple"},{"color":"lilac"}`)
     team.define("az", "top", `{"kind":"ball"}`)
     team.prepare_one("az", "AÇIK MOR TOP", ["mor", "top"], ["purple-ball-50", "lilac-ball-50"])
-    expect team.problems_of_one("az").has("also_fits lilac-ball-50")
+    expect team.problems("one", "az").has("also_fits lilac-ball-50")
   })
 }
 
@@ -46,7 +61,7 @@ test "a Turkish word with a capital has the meanings of the one without" with sc
     expect refused.status() == 409 and refused.text_at("error") == "drops_meanings"
 
     team.prepare_one("tr", "İnek nerede?", ["İnek"], ["brown-cow-50", "brown-calf-50"])
-    expect team.problems_of_one("tr") == ["also_fits brown-calf-50"]
+    expect team.problems("one", "tr") == ["also_fits brown-calf-50"]
     expect team.translator.delete(path).status() == 204
     expect team.author.get("/languages/tr/words").int_at("items.size") == 0
   })

@@ -26,7 +26,7 @@ test "the whole word is heard, though its piece is also in a word that isn't rec
     team.define("ja", "コップ", cup)
     team.prepare_one("ja", text, ["あお", "コップ"], ["blue-cup-50", "green-cup-50"])
     expect team.release_one("ja") == 409
-    expect team.problems_of_one("ja") == ["unlisted_word あおい", "also_fits green-cup-50"]
+    expect team.problems("one", "ja") == ["unlisted_word あおい", "also_fits green-cup-50"]
 
     team.draft_round("one", text, ["blue-cup-50", "red-cup-50"])
     expect team.release_one("ja") == 201
@@ -60,10 +60,10 @@ test "whole words are heard together, though their pieces are also spoken alone"
     team.define("en", "blueish", blue_or_green)
     team.define("en", "cups", `{"kind":"cup"},{"kind":"mug"}`)
     team.prepare_one("en", text, ["blue", "cup"], ["blue-cup-50", wrong])
-    expect team.problems_of_one("en").has("also_fits {wrong}")
+    expect team.problems("one", "en").has("also_fits {wrong}")
 
     team.draft_round("one", text, ["blue-cup-50", "red-cup-50"])
-    expect team.problems_of_one("en") == []
+    expect team.problems("one", "en") == []
   })
 }
 
@@ -72,9 +72,9 @@ test "a whole word that's marked is heard in its piece's place only if it's list
     text = "Blue! Find the blueish cup"
     team.define_only_when_listed("en", "blueish", blue_or_green)
     team.prepare_one("en", text, ["blue", "cup"], ["blue-cup-50", "green-cup-50"])
-    expect team.problems_of_one("en") == []
+    expect team.problems("one", "en") == []
     team.translate("en", text, text, ["blue", "blueish", "cup"])
-    expect team.problems_of_one("en") == ["also_fits green-cup-50"]
+    expect team.problems("one", "en") == ["also_fits green-cup-50"]
   })
 }
 
@@ -84,9 +84,9 @@ test "a word inside a listed one is heard around a listed piece, and isn't an un
     team.define("en", "blueish", `{"color":"green"}`)
     team.define("en", "light blueish", blue)
     team.prepare_one("en", text, ["light blueish", "cup"], ["blue-cup-50", "red-cup-50"])
-    expect team.problems_of_one("en") == []
+    expect team.problems("one", "en") == []
     team.translate("en", text, text, ["light blueish", "blue", "cup"])
-    expect team.problems_of_one("en") == ["answer_does_not_fit"]
+    expect team.problems("one", "en") == ["answer_does_not_fit"]
   })
 }
 
@@ -108,9 +108,9 @@ test "a listed word that only happens to be inside another is freed by marking t
     team.define("en", "hat", `{"kind":"hat"}`)
     team.define("en", "that", `{}`)
     team.prepare_one("en", "Find that hat", ["hat"], ["red-hat-50", "red-cup-50"])
-    expect team.problems_of_one("en") == ["unlisted_word that", "also_fits red-cup-50"]
+    expect team.problems("one", "en") == ["unlisted_word that", "also_fits red-cup-50"]
     team.define_only_when_listed("en", "that", `{}`)
-    expect team.problems_of_one("en") == []
+    expect team.problems("one", "en") == []
   })
 }
 
@@ -133,6 +133,6 @@ test "a phrase that only overlaps a listed one doesn't take its place" {
     team.define("en", "sea green", blue_or_green)
     team.define("en", "green cup", `{"kind":"cup","color":"green"}`)
     team.prepare_one("en", "Find the sea green cup", ["green cup"], ["green-cup-50", "blue-cup-50"])
-    expect team.problems_of_one("en") == []
+    expect team.problems("one", "en") == []
   })
 }

@@ -103,8 +103,7 @@ test "a variant may have its own answer, whose picture is served and judged in t
     rita.define("ru", "чашка", `{"kind":"cup"}`)
     rita.translate("ru", "Find the blue cup", text, ["синяя", "чашка"])
     rita.record("ru", text)
-    expect team.author.get("/rounds/blue/check?language=ru").json_at("languages.0.problems")
-      == `[{"problem":"answer_does_not_fit"}]`
+    expect team.problems_json("blue", "ru") == `[{"problem":"answer_does_not_fit"}]`
 
     rita.vary("blue", "ru", `{"answer":"navy-cup-50","others":["green-cup-50"]}`)
     for language in ["en", "ru"] { team.release_colors(language) }

@@ -1,11 +1,7 @@
 import server/scenarios
-import ./scenes { Team, bigger_red_cup, hire, with_team }
+import ./scenes { bigger_red_cup, with_team }
 
 with scenarios
-
-fn problems_in(team: Team, round: Str, language: Str) -> Text {
-  team.author.get("/rounds/{round}/check?language={language}").json_at("languages.0.problems")
-}
 
 test "a round is checked in each of its languages, and the report says which meaning is at fault" {
   with_team(team => {
@@ -27,11 +23,11 @@ test "a round isn't sound while anything about it is missing" {
     team.draft_picture("red-cup-50")
     team.draft_round("cup", "Find the cup", ["red-cup-50", "red-ball-50"])
     expect team.author.get("/rounds/cup/check").json_at("sound") == "false"
-    expect problems_in(team, "cup", "es") == `[{"problem":"not_translated"}]`
+    expect team.problems_json("cup", "es") == `[{"problem":"not_translated"}]`
 
     team.translate("es", "Find the cup", "Busca la taza", ["taza"])
     team.define("en", "taza", `{"kind":"cup"}`)
-    expect problems_in(team, "cup", "es")
+    expect team.problems_json("cup", "es")
       == `[{"problem":"unknown_word","word":"taza"},`
         + `{"problem":"not_approved","picture":"red-cup-50"},`
         + `{"problem":"unknown_picture","picture":"red-ball-50"}]`
@@ -42,7 +38,7 @@ test "a reworded request has to be translated again" {
   with_team(team => {
     team.draft_blue_cup()
     team.draft_round("blue", "Find the big blue cup", ["blue-cup-50", "red-cup-50"])
-    expect problems_in(team, "blue", "en") == `[{"problem":"not_translated"}]`
+    expect team.problems_json("blue", "en") == `[{"problem":"not_translated"}]`
   })
 }
 
@@ -53,11 +49,11 @@ test "the editor's minimum difference decides whether the little cup is little e
     team.define("es", "Tacita", `{"kind":"cup","max_size":40}`)
     team.translate("es", "Find the little cup", "Busca la tacita", ["TACITA"])
     expect team.author.get("/settings").int_at("min_difference") == 20
-    expect problems_in(team, "little", "es") == "[]"
+    expect team.problems_json("little", "es") == "[]"
 
     expect team.editor.put("/settings", `{"min_difference":0}`).status() == 400
     expect team.editor.put("/settings", `{"min_difference":21}`).status() == 200
-    expect problems_in(team, "little", "es") == `[{"problem":"too_close","picture":"red-cup-50"}]`
+    expect team.problems_json("little", "es") == `[{"problem":"too_close","picture":"red-cup-50"}]`
   })
 }
 
@@ -67,7 +63,7 @@ test "a picture that fits gets one reason for each word" {
     team.draft_round("little", "Find the little one", ["red-cup-10", "red-cup-40"])
     team.define("en", "little", `{"compare":"smaller"},{"max_size":40},{"max_size":45}`)
     team.translate("en", "Find the little one", "Find the little one", ["little"])
-    expect problems_in(team, "little", "en")
+    expect team.problems_json("little", "en")
       == `[{"problem":"also_fits","picture":"red-cup-40",`
         + `"because":[{"word":"little","meaning":{"min_size":1,"max_size":40}}]}]`
   })
@@ -77,9 +73,8 @@ test "a word that the translation doesn't list is still heard" {
   with_team(team => {
     team.draft_bigger_red_cup(["blue-cup-80", "red-cup-50", "red-cup-25"])
     team.define("en", "red", `{"color":"red"}`)
-    problems = json.decode<List<Problem>>(problems_in(team, "bigger", "en"))
-    expect problems.map(it => (it.problem, it.word else it.picture else ""))
-      == [(:unlisted_word, "red"), (:answer_does_not_fit, ""), (:also_fits, "red-cup-50")]
+    expect team.problems("bigger", "en")
+      == ["unlisted_word red", "answer_does_not_fit", "also_fits red-cup-50"]
   })
 }
 
@@ -87,7 +82,7 @@ test "an unlisted word that agrees with the answer is no problem" {
   with_team(team => {
     team.draft_bigger_red_cup(["red-cup-80", "red-cup-50", "blue-cup-25"])
     team.define("en", "red", `{"color":"red"}`)
-    expect problems_in(team, "bigger", "en") == "[]"
+    expect team.problems_json("bigger", "en") == "[]"
   })
 }
 
@@ -114,9 +109,8 @@ test "an unlisted word doesn't mend a round that another one spoils" {
 
     // "Little" is the child here, and not the cup.
     team.define("en", "little", `{"max_size":40}`)
-    problems = json.decode<List<Problem>>(problems_in(team, "dark", "en"))
-    expect problems.map(it => (it.problem, it.word else it.picture else ""))
-      == [(:unlisted_word, "little"), (:unlisted_word, "dark"), (:also_fits, "brown-cup-70")]
+    expect team.problems("dark", "en")
+      == ["unlisted_word little", "unlisted_word dark", "also_fits brown-cup-70"]
   })
 }
 
@@ -127,13 +121,13 @@ test "an unlisted word doesn't mend a round by leaving another one less to compa
     team.define("en", "big", `{"kind":"ball"},{"kind":"cup","compare":"bigger"}`)
     team.define("en", "little", `{"kind":"ball"},{"kind":"cup","compare":"smaller"}`)
     team.prepare_one("en", "The larger red big little one", ["big", "little"], pictures)
-    expect team.problems_of_one("en") == []
+    expect team.problems("one", "en") == []
 
     // The ball is only the larger one for a child who heeds "red".
     team.define("en", "larger", `{"compare":"bigger"}`)
-    expect team.problems_of_one("en") == ["unlisted_word larger", "no_clear_comparison"]
+    expect team.problems("one", "en") == ["unlisted_word larger", "no_clear_comparison"]
     team.define("en", "red", `{"color":"red"}`)
-    expect team.problems_of_one("en")
+    expect team.problems("one", "en")
       == ["unlisted_word larger", "unlisted_word red", "no_clear_comparison"]
   })
 }
@@ -143,12 +137,12 @@ test "a word that only looks like a recorded one is set aside by listing a phras
     team.draft_blue_cup()
     team.define("en", "can", `{"kind":"can"}`)
     team.translate("en", "Find the blue cup", "Can you find the blue cup?", ["blue", "cup"])
-    expect problems_in(team, "blue", "en")
+    expect team.problems_json("blue", "en")
       == `[{"problem":"unlisted_word","word":"can"},{"problem":"answer_does_not_fit"}]`
 
     team.define("en", "can you", `{}`)
     team.translate("en", "Find the blue cup", "Can you find the blue cup?", ["can you", "blue"])
-    expect problems_in(team, "blue", "en") == "[]"
+    expect team.problems_json("blue", "en") == "[]"
   })
 }
 
@@ -158,9 +152,8 @@ test "marking one word doesn't hide another that isn't listed" {
     team.define_only_when_listed("en", "can", `{"kind":"can"}`)
     team.define("en", "red", `{"color":"red"}`)
     team.translate("en", bigger_red_cup, "Can you find the bigger red cup?", ["bigger", "cup"])
-    problems = json.decode<List<Problem>>(problems_in(team, "bigger", "en"))
-    expect problems.map(it => (it.problem, it.word else it.picture else ""))
-      == [(:unlisted_word, "red"), (:answer_does_not_fit, ""), (:also_fits, "red-cup-50")]
+    expect team.problems("bigger", "en")
+      == ["unlisted_word red", "answer_does_not_fit", "also_fits red-cup-50"]
   })
 }
 
@@ -175,9 +168,8 @@ test "listing a piece of a recorded word doesn't hide that word's meanings" {
     team.define(language, whole, `{"color":"blue"},{"color":"green"}`)
     team.translate(language, "Find the blue cup", text, [piece])
 
-    problems = json.decode<List<Problem>>(problems_in(team, "blue", language))
-    expect problems.map(it => (it.problem, it.word else it.picture else ""))
-      == [(:unlisted_word, whole), (:unlisted_word, cup), (:also_fits, "green-cup-50")]
+    expect team.problems("blue", language)
+      == ["unlisted_word {whole}", "unlisted_word {cup}", "also_fits green-cup-50"]
   })
 }
 
@@ -190,13 +182,10 @@ test "a pasted space doesn't hide a phrase, whether or not it's listed" {
     team.define("en", "blue", `{"color":"blue"}`)
     team.define("en", "dark blue", `{"color":"blue"},{"color":"navy"}`)
     team.translate("en", "Dark blue cup", text, ["blue", "cup"])
-    problems = json.decode<List<Problem>>(problems_in(team, "dark", "en"))
-    expect problems.map(it => (it.problem, it.word else it.picture else ""))
-      == [(:unlisted_word, "dark blue"), (:also_fits, "navy-cup-50")]
+    expect team.problems("dark", "en") == ["unlisted_word dark blue", "also_fits navy-cup-50"]
 
     team.translate("en", "Dark blue cup", text, ["dark blue", "cup"])
-    expect json.decode<List<Problem>>(problems_in(team, "dark", "en")).map(it => it.problem)
-      == [:also_fits]
+    expect team.problems("dark", "en") == ["also_fits navy-cup-50"]
   })
 }
 
@@ -211,30 +200,10 @@ test "phrases that differ only in their spaces are both kept, and heard with all
 
     listed = each("blue", "dark blue")
     team.translate("en", "Dark blue cup", "Find the dark blue cup", [listed])
-    expect problems_in(team, "dark", "en").contains("also_fits")
+    expect team.problems_json("dark", "en").contains("also_fits")
 
     team.define_only_when_listed("en", "dark\u{a0}blue", `{"color":"navy"}`)
-    expect problems_in(team, "dark", "en").contains("also_fits") == (listed == "dark blue")
-  })
-}
-
-test "a Turkish word is the same at the start of a sentence" {
-  with_team(team => {
-    team.add_pictures(["red-cup-10", "red-hat-90"])
-    team.draft_round("big", "Find the big cup", ["red-cup-10", "red-hat-90"])
-    tuna = Team {
-      ..team,
-      translator: hire(team.editor, "tuna", `{"role":"translator","languages":["tr"]}`),
-    }
-
-    tuna.define("tr", "iri", `{"min_size":60}`)
-    tuna.define("tr", "bardak", `{"kind":"cup"}`)
-    tuna.translate("tr", "Find the big cup", "İri bardak nerede?", ["bardak"])
-    expect problems_in(team, "big", "tr")
-      == `[{"problem":"unlisted_word","word":"iri"},{"problem":"answer_does_not_fit"}]`
-
-    tuna.translate("tr", "Find the big cup", "İri bardak nerede?", ["iri", "bardak"])
-    expect problems_in(team, "big", "tr") == `[{"problem":"answer_does_not_fit"}]`
+    expect team.problems_json("dark", "en").contains("also_fits") == (listed == "dark blue")
   })
 }
 
@@ -243,14 +212,14 @@ test "a text may have eight recorded words, listed or not" {
     team.draft_blue_cup()
     team.translate("en", "Find the blue cup", "a b c d e f g blue cup", ["blue", "cup"])
     for word in ["a", "b", "c", "d", "e", "f"] { team.define("en", word, `{}`) }
-    expect problems_in(team, "blue", "en") == "[]"
+    expect team.problems_json("blue", "en") == "[]"
     team.define("en", "g", `{}`)
-    expect problems_in(team, "blue", "en") == `[{"problem":"too_many_words"}]`
+    expect team.problems_json("blue", "en") == `[{"problem":"too_many_words"}]`
 
     // A marked word only counts toward the limit where it's listed.
     team.define_only_when_listed("en", "g", `{}`)
-    expect problems_in(team, "blue", "en") == "[]"
+    expect team.problems_json("blue", "en") == "[]"
     team.translate("en", "Find the blue cup", "a b c d e f g blue cup", ["g", "blue", "cup"])
-    expect problems_in(team, "blue", "en") == `[{"problem":"too_many_words"}]`
+    expect team.problems_json("blue", "en") == `[{"problem":"too_many_words"}]`
   })
 }

@@ -231,9 +231,13 @@ pub fn Team.release_one(self, language: Str) -> Int {
   @editor.post("/releases/one/{language}", "").status()
 }
 
-// Each problem of the round "one", with any word or picture that it names.
-pub fn Team.problems_of_one(self, language: Str) -> List<Text> {
-  found = @author.get("/rounds/one/check?language={language}").json_at("languages.0.problems")
-  json.decode<List<Problem>>(found)
+// The problems that a round's check reports in one language, as they're sent.
+pub fn Team.problems_json(self, round: Str, language: Str) -> Text {
+  @author.get("/rounds/{round}/check?language={language}").json_at("languages.0.problems")
+}
+
+// Each problem's name, with any word or picture that it names.
+pub fn Team.problems(self, round: Str, language: Str) -> List<Text> {
+  json.decode<List<Problem>>(@problems_json(round, language))
     .map(it => "{it.problem.name} {it.word else it.picture else ""}".trim())
 }

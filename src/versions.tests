@@ -1,15 +1,7 @@
-import json
 import server/scenarios
-import ./review { Problem }
-import ./scenes { Team, blue_and_red, skip, with_colors }
+import ./scenes { blue_and_red, skip, with_colors }
 
 with scenarios
-
-// Each problem of the round "blue", with any picture that it names.
-fn problems_in(team: Team, language: Str) -> List<Text> {
-  found = team.author.get("/rounds/blue/check?language={language}").json_at("languages.0.problems")
-  json.decode<List<Problem>>(found).map(it => "{it.problem.name} {it.picture else ""}".trim())
-}
 
 test "a round is checked with its variant's pictures, in that language alone" {
   with_colors(team => {
@@ -18,10 +10,11 @@ test "a round is checked with its variant's pictures, in that language alone" {
       == `{"sound":true,"languages":[{"language":"en","problems":[]},{"language":"ja","problems":[]}]}`
 
     team.vary("blue", "ja", `{"answer":"blue-cup-50","others":["gone"]}`)
-    expect problems_in(team, "ja") == ["unknown_picture gone"] and problems_in(team, "en") == []
+    expect team.problems("blue", "ja") == ["unknown_picture gone"]
+      and team.problems("blue", "en") == []
 
     expect team.translator.delete("/rounds/blue/variants/ja").status() == 204
-    expect problems_in(team, "ja") == ["also_fits green-cup-50"]
+    expect team.problems("blue", "ja") == ["also_fits green-cup-50"]
   })
 }
 
@@ -57,7 +50,7 @@ test "a variant is stale while the draft has another answer, but not other wrong
     ] {
       team.draft_round("blue", "Find the blue cup", [answer, "red-ball-50"])
       expect team.author.get("/rounds/blue").json_at("variants.0.stale") == "{is_stale}"
-      expect problems_in(team, "ja").join(", ") == if is_stale { "stale_variant" } else { "" }
+      expect team.problems("blue", "ja").join(", ") == if is_stale { "stale_variant" } else { "" }
     }
   })
 }
@@ -74,6 +67,6 @@ test "a skip goes stale when the request is reworded, until it's saved again or 
 
     team.draft_round("blue", "Where's the blue cup?", ["blue-cup-50", "green-cup-50"])
     expect team.translator.delete("/rounds/blue/variants/ja").status() == 204
-    expect problems_in(team, "ja") == ["not_translated"]
+    expect team.problems("blue", "ja") == ["not_translated"]
   })
 }
