@@ -1,8 +1,8 @@
 import server/scenarios { anonymous, kill, start, stored_rows }
 import ./fixtures { tags_in }
 import ./scenes {
-  Team, aoi_koppu, approval_json, bigger_red_cup, chunk, format_chunk, wav, image, image_hash,
-  played_in, tags_json, voice, with_team,
+  Team, approval_json, bigger_red_cup, blue_cup, chunk, format_chunk, wav, image, image_hash,
+  played_in, tags_json, voice, with_colors, with_team,
 }
 
 with scenarios
@@ -269,18 +269,10 @@ test "later drafts, translations and recordings, and a refused release, leave a 
 }
 
 const colors = "/releases/colors/en"
-const blue_cup = "Find the blue cup"
 
 // Runs a scene with "colors" released in English. Its one round has four pictures.
 fn with_four_pictures(scene: fn(Team)) {
-  with_team(team => {
-    team.add_pictures(["blue-cup-50", "green-cup-50", "red-cup-50", "green-ball-50", "red-ball-50"])
-    team.draft_round("blue", blue_cup, ["blue-cup-50", "green-cup-50", "red-cup-50", "red-ball-50"])
-    team.save_pack("colors", ["blue"])
-    team.define("en", "blue", `{"color":"blue"}`)
-    team.define("en", "cup", `{"kind":"cup"}`)
-    team.translate("en", blue_cup, blue_cup, ["blue", "cup"])
-    team.record("en", blue_cup)
+  with_colors(others: ["green-cup-50", "red-cup-50", "red-ball-50"], team => {
     team.release_colors("en")
     scene(team)
   })
@@ -333,10 +325,7 @@ test "the number of pictures is a whole number from 2 to 6" {
 
 test "each language's fewer pictures come from its own release" {
   with_four_pictures(team => {
-    team.define("ja", "aoi", `{"color":"blue"},{"color":"green"}`)
-    team.define("ja", "koppu", `{"kind":"cup"}`)
-    team.translate("ja", blue_cup, aoi_koppu, ["aoi", "koppu"])
-    team.record("ja", aoi_koppu)
+    team.add_pictures(["green-ball-50"])
     team.vary(
       "blue",
       "ja",

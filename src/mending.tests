@@ -42,7 +42,7 @@ test "a mend frees a pack that was held back, once an editor releases it again" 
     team.release_colors("ja")
     kill()
     start([])
-    team.define("ja", "aoi", `{"color":"blue"},{"color":"green"},{"color":"red"}`)
+    team.define("ja", "あおい", `{"color":"blue"},{"color":"green"},{"color":"red"}`)
     expect anonymous().get("/releases/colors/ja").status() == 409
 
     reply = team.translator.post(mend_ja, "")

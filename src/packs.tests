@@ -1,5 +1,5 @@
 import server/scenarios
-import ./scenes { skip, with_colors, with_team }
+import ./scenes { blue_cup_in_japanese, skip, with_colors, with_team }
 
 with scenarios
 
@@ -27,7 +27,7 @@ test "a pack is ready in a language once its rounds are sound and recorded" {
       == `{"ready":false,"rounds":[],"skipped":[],"recordings":{"required":1,"missing":["Find the blue cup"]}}`
 
     team.record("en", "Find the blue cup")
-    team.record("ja", "あおいコップはどれ?")
+    team.record("ja", blue_cup_in_japanese)
     expect team.author.get("/packs/cups/check/en").json_at("ready") == "true"
     japanese = team.author.get("/packs/cups/check/ja")
     expect japanese.json_at("ready") == "false" and japanese.int_at("rounds.size") == 2

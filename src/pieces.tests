@@ -1,29 +1,17 @@
 // Rounds whose translations list a piece of a longer word.
 import json
 import server/scenarios { anonymous }
-import ./scenes { Team, with_team }
+import ./scenes { with_cups }
 
 with scenarios
 
 const blue = `{"color":"blue"}`
 const blue_or_green = `{"color":"blue"},{"color":"green"}`
-const cup = `{"kind":"cup"}`
-
-fn with_cups(scene: fn(Team)) {
-  with_team(team => {
-    team.add_pictures(["blue-cup-50", "green-cup-50", "red-cup-50"])
-    team.define("en", "blue", blue)
-    team.define("en", "cup", cup)
-    scene(team)
-  })
-}
 
 test "the whole word is heard, though its piece is also in a word that isn't recorded" {
   with_cups(team => {
     text = "あおぞらの したで、あおい コップを さがそう"
     team.define("ja", "あお", blue)
-    team.define("ja", "あおい", blue_or_green)
-    team.define("ja", "コップ", cup)
     team.prepare_one("ja", text, ["あお", "コップ"], ["blue-cup-50", "green-cup-50"])
     expect team.release_one("ja") == 409
     expect team.problems("one", "ja") == ["unlisted_word あおい", "also_fits green-cup-50"]

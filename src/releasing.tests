@@ -1,5 +1,7 @@
 import server/scenarios { anonymous }
-import ./scenes { Team, blue_and_red, hire, image, played_in, skip, with_colors, with_team }
+import ./scenes {
+  blue_cup_in_japanese, Team, blue_and_red, hire, image, played_in, skip, with_colors, with_team,
+}
 
 with scenarios
 
@@ -15,7 +17,7 @@ test "a release spreads its answers evenly" {
 test "a pack isn't released in a language where it's ambiguous or silent" {
   with_team(team => {
     team.prepare_cups(1)
-    team.record("ja", "あおいコップはどれ?")
+    team.record("ja", blue_cup_in_japanese)
     ambiguous = team.editor.post("/releases/cups/ja", "")
     expect ambiguous.status() == 409
     expect ambiguous.text_at("report.rounds.0.problems.0.problem") == "also_fits"
@@ -126,8 +128,8 @@ test "a skipped round is left out, and the rest are as wide and balanced among t
       team.draft_round(id, request, if id == "wide" { pictures[..3] } else { pictures[..2] })
       team.translate("en", request, "Find the blue cup", ["blue"])
       if id == "wide" { continue }
-      team.translate("ja", request, "Aoi koppu, {id}", ["aoi", "koppu"])
-      team.record("ja", "Aoi koppu, {id}")
+      team.translate("ja", request, "あおいコップ、{id}", ["あおい", "コップ"])
+      team.record("ja", "あおいコップ、{id}")
     }
 
     team.save_pack("colors", ids)

@@ -96,16 +96,34 @@ pub fn Team.translate(self, language: Str, request: Str, text: Str, words: [Text
   expect @translator.put("/languages/{language}/translations", body.finish()).status() == 200
 }
 
-// Drafts "blue", a round that's clear in English. In Japanese it isn't, since "aoi" can mean green.
-pub fn Team.draft_blue_cup(self) {
+// Approves a blue, a red and a green cup, and records the words for "blue" and "cup". In Japanese,
+// あおい can mean green too.
+fn Team.add_cups(self) {
   @add_pictures(["blue-cup-50", "red-cup-50", "green-cup-50"])
-  @draft_round("blue", "Find the blue cup", ["blue-cup-50", "red-cup-50", "green-cup-50"])
   @define("en", "blue", `{"color":"blue"}`)
   @define("en", "cup", `{"kind":"cup"}`)
-  @translate("en", "Find the blue cup", "Find the blue cup", ["blue", "cup"])
   @define("ja", "あおい", `{"color":"blue"},{"color":"green"}`)
   @define("ja", "コップ", `{"kind":"cup"}`)
-  @translate("ja", "Find the blue cup", "あおいコップはどれ?", ["あおい", "コップ"])
+}
+
+// Runs a scene with those cups and words, and no round.
+pub fn with_cups(scene: fn(Team)) {
+  with_team(team => {
+    team.add_cups()
+    scene(team)
+  })
+}
+
+pub const blue_cup = "Find the blue cup"
+pub const blue_cup_in_japanese = "あおいコップはどれ?"
+
+// Adds the cups, and drafts and translates "blue", which asks for the blue one. Beside a green cup,
+// it's sound in English but not in Japanese.
+pub fn Team.draft_blue_cup(self, others: [Text] = ["red-cup-50", "green-cup-50"]) {
+  @add_cups()
+  @draft_round("blue", blue_cup, ["blue-cup-50"] + others)
+  @translate("en", blue_cup, blue_cup, ["blue", "cup"])
+  @translate("ja", blue_cup, blue_cup_in_japanese, ["あおい", "コップ"])
 }
 
 pub const bigger_red_cup = "Find the bigger red cup"
@@ -159,10 +177,10 @@ pub fn Team.save_pack(self, id: Str, rounds: [Text]) {
 // Makes "cups", a pack of `count` rounds that's ready in English.
 pub fn Team.prepare_cups(self, count: Size) {
   @draft_blue_cup()
-  @record("en", "Find the blue cup")
+  @record("en", blue_cup)
   ids = List.filled_by(count, i => "blue-{i}")
   for id in ids {
-    @draft_round(id, "Find the blue cup", ["blue-cup-50", "red-cup-50", "green-cup-50"])
+    @draft_round(id, blue_cup, ["blue-cup-50", "red-cup-50", "green-cup-50"])
   }
 
   @save_pack("cups", ids)
@@ -173,23 +191,15 @@ pub fn Team.release_cups(self, count: Size) {
   expect @editor.post("/releases/cups/en", "").status() == 201
 }
 
-pub const aoi_koppu = "Aoi koppu wa?"
-
-// Runs a scene with "colors", a recorded pack of the round "blue". That shows a blue cup and a
-// green one, so it's sound in English but not in Japanese.
-pub fn with_colors(scene: fn(Team)) {
+// Runs a scene with "colors", a pack of the round "blue" that's recorded in both languages. The
+// collection has a red ball too.
+pub fn with_colors(others: [Text] = ["green-cup-50"], scene: fn(Team)) {
   with_team(team => {
-    request = "Find the blue cup"
-    team.add_pictures(["blue-cup-50", "green-cup-50", "red-cup-50", "red-ball-50"])
-    team.draft_round("blue", request, ["blue-cup-50", "green-cup-50"])
+    team.draft_blue_cup(others)
+    team.add_pictures(["red-ball-50"])
+    team.record("en", blue_cup)
+    team.record("ja", blue_cup_in_japanese)
     team.save_pack("colors", ["blue"])
-    team.define("en", "blue", `{"color":"blue"}`)
-    team.translate("en", request, request, ["blue"])
-    team.record("en", request)
-    team.define("ja", "aoi", `{"color":"blue"},{"color":"green"}`)
-    team.define("ja", "koppu", `{"kind":"cup"}`)
-    team.translate("ja", request, aoi_koppu, ["aoi", "koppu"])
-    team.record("ja", aoi_koppu)
     scene(team)
   })
 }
