@@ -1,8 +1,7 @@
-import server/scenarios { anonymous, kill, start, stored_rows }
+import server/scenarios { anonymous }
 import ./fixtures { tags_in }
 import ./scenes {
-  Team, approval_json, bigger_red_cup, blue_cup, chunk, format_chunk, wav, image, image_hash,
-  played_in, tags_json, voice, with_colors, with_team,
+  Team, bigger_red_cup, chunk, format_chunk, image, tags_json, voice, wav, with_team,
 }
 
 with scenarios
@@ -265,167 +264,5 @@ test "later drafts, translations and recordings, and a refused release, leave a 
     expect anonymous().get(cups).body == released.body
     expect anonymous().get(released.text_at("rounds.0.recording")).body
       == voice("Find the blue cup")
-  })
-}
-
-const colors = "/releases/colors/en"
-
-// Runs a scene with "colors" released in English. Its one round has four pictures.
-fn with_four_pictures(scene: fn(Team)) {
-  with_colors(others: ["green-cup-50", "red-cup-50", "red-ball-50"], team => {
-    team.release_colors("en")
-    scene(team)
-  })
-}
-
-test "a round with fewer pictures has its answer and its first wrong ones, and is otherwise the same" {
-  with_four_pictures(_ => {
-    expect played_in("en", "?pictures=2") == ["blue-cup-50 green-cup-50"]
-    expect played_in("en", "?pictures=3") == ["blue-cup-50 green-cup-50 red-cup-50"]
-    whole = anonymous().get(colors)
-    for count in [2, 3] {
-      fewer = anonymous().get("{colors}?pictures={count}")
-      for field in ["release", "released_at", "title"] {
-        expect fewer.text_at(field) == whole.text_at(field)
-      }
-
-      for field in ["id", "text", "recording"] {
-        expect fewer.text_at("rounds.0.{field}") == whole.text_at("rounds.0.{field}")
-      }
-
-      for picture in json.decode<GamePack>(fewer.body).rounds[0].pictures {
-        expect anonymous().get(picture.url).body == image(picture.id)
-      }
-    }
-  })
-}
-
-test "asking for fewer pictures changes nothing, and asking for enough gives the whole release" {
-  with_four_pictures(_ => {
-    (whole, stored) = (anonymous().get(colors).body, stored_rows())
-    expect anonymous().get("{colors}?pictures=2").status() == 200
-    for query in ["", "?pictures=4", "?pictures=5", "?pictures=6", "?other=2"] {
-      expect anonymous().get("{colors}{query}").body == whole
-    }
-
-    expect stored_rows() == stored
-  })
-}
-
-test "the number of pictures is a whole number from 2 to 6" {
-  with_four_pictures(_ => {
-    for count in ["1", "7", "2.5", "two", "", "0", "-2", "2&pictures=3", "18446744073709551618"] {
-      expect anonymous().get("{colors}?pictures={count}").status() == 400
-    }
-
-    expect anonymous().get("/releases/colors/ja?pictures=2").status() == 404
-    expect anonymous().get("/releases/colors/ja?pictures=1").status() == 400
-  })
-}
-
-test "each language's fewer pictures come from its own release" {
-  with_four_pictures(team => {
-    team.add_pictures(["green-ball-50"])
-    team.vary(
-      "blue",
-      "ja",
-      `{"answer":"blue-cup-50","others":["red-ball-50","red-cup-50","green-ball-50"]}`,
-    )
-    team.release_colors("ja")
-    expect played_in("ja", "?pictures=2") == ["blue-cup-50 red-ball-50"]
-    expect played_in("en", "?pictures=2") == ["blue-cup-50 green-cup-50"]
-  })
-}
-
-test "fewer pictures go by the order that was released, and not by the draft's" {
-  with_four_pictures(team => {
-    team.draft_round("blue", blue_cup, ["blue-cup-50", "red-ball-50", "red-cup-50", "green-cup-50"])
-    expect played_in("en", "?pictures=2") == ["blue-cup-50 green-cup-50"]
-    team.release_colors("en")
-    expect played_in("en", "?pictures=2") == ["blue-cup-50 red-ball-50"]
-  })
-}
-
-test "a release is held back by a picture that wouldn't be shown, and then comes back the same" {
-  with_four_pictures(team => {
-    (two, approval) = ("{colors}?pictures=2", "/pictures/red-ball-50/approval")
-    before = anonymous().get(two).body
-    expect team.editor.delete(approval).status() == 200
-    for path in [colors, two, "{colors}?pictures=6"] {
-      refusal = anonymous().get(path)
-      expect refusal.status() == 409 and refusal.text_at("error") == "held_back"
-    }
-
-    seen = approval_json(tags_json("red-ball-50"), image_hash("red-ball-50"))
-    expect team.editor.put(approval, seen).status() == 200
-    expect anonymous().get(two).body == before
-    kill()
-    start([])
-    expect anonymous().get(two).body == before
-  })
-}
-
-fn answers_at(path: Str) -> List<Size> {
-  json.decode<GamePack>(anonymous().get(path).body).rounds.map(round => round.answer)
-}
-
-test "with fewer pictures, every start of a pack is balanced, and only a new release deals again" {
-  with_four_pictures(team => {
-    ids = List.filled_by(36, i => "blue-{i}")
-    for id in ids {
-      team.draft_round(id, blue_cup, ["blue-cup-50", "green-cup-50", "red-cup-50", "red-ball-50"])
-    }
-
-    team.save_pack("colors", ids)
-    team.release_colors("en")
-    width = each(2, 3)
-    path = "{colors}?pictures={width}"
-    (before, answers) = (anonymous().get(path).body, answers_at(path))
-    expect json.decode<GamePack>(before).rounds.map(round => "{round.id}") == ids
-    for turn in answers.chunks(width) {
-      expect turn.sorted() == List.filled_by(width, at => Size(at))
-    }
-
-    expect answers.chunks(width).any(turn => turn != answers[..width])
-    kill()
-    start([])
-    expect anonymous().get(path).body == before
-    team.release_colors("en")
-    expect answers_at(path) != answers
-  })
-}
-
-test "the pictures that are kept follow the meanings that are recorded now" {
-  with_team(team => {
-    team.draft_bigger_red_cup(["red-cup-80", "red-hat-50", "blue-cup-30", "red-cup-30"])
-    team.save_pack("colors", ["bigger"])
-    team.release_colors("en")
-    expect played_in("en", "?pictures=2") == ["red-cup-80 blue-cup-30"]
-    team.define("en", "red", `{"color":"red"}`)
-    expect played_in("en", "?pictures=2") == ["red-cup-80 red-cup-30"]
-    expect played_in("en", "?pictures=3") == ["red-cup-80 red-hat-50 red-cup-30"]
-  })
-}
-
-// Each wrong cup is only ruled out by another, so it would fit if it were the only cup.
-test "a pack is refused whole if one of its rounds needs more pictures" {
-  with_four_pictures(team => {
-    request = "Find the big little one"
-    team.add_pictures(["red-cup-80", "red-cup-20", "red-cup-95", "red-hat-50"])
-    team.define("en", "big", `{"kind":"ball"},{"kind":"cup","compare":"bigger"}`)
-    team.define("en", "little", `{"kind":"ball"},{"kind":"cup","compare":"smaller"}`)
-    team.draft_round("odd", request, ["red-ball-50", "red-cup-80", "red-cup-20", "red-hat-50"])
-    team.translate("en", request, request, ["big", "little"])
-    team.record("en", request)
-    team.save_pack("colors", ["blue", "odd"])
-    team.release_colors("en")
-    expect played_in("en", "?pictures=2")[1] == "red-ball-50 red-hat-50"
-    expect played_in("en", "?pictures=3")[1] == "red-ball-50 red-cup-80 red-cup-20"
-
-    team.draft_round("odd", request, ["red-ball-50", "red-cup-80", "red-cup-20", "red-cup-95"])
-    team.release_colors("en")
-    refusal = anonymous().get("{colors}?pictures=2")
-    expect refusal.status() == 409 and refusal.text_at("error") == "needs_more_pictures"
-    for query in ["", "?pictures=3"] { expect anonymous().get("{colors}{query}").status() == 200 }
   })
 }

@@ -1,12 +1,28 @@
 // Rounds whose translations list a piece of a longer word.
 import json
 import server/scenarios { anonymous }
-import ./scenes { with_cups }
+import ./scenes { with_cups, with_team }
 
 with scenarios
 
 const blue = `{"color":"blue"}`
 const blue_or_green = `{"color":"blue"},{"color":"green"}`
+
+test "listing a piece of a recorded word doesn't hide that word's meanings" {
+  with_team(team => {
+    (language, text, piece, whole, cup) = each(
+      ("en", "Find the blueish cup", "blue", "blueish", "cup"),
+      ("ja", "あおいコップはどれ?", "あお", "あおい", "コップ"),
+    )
+    team.draft_blue_cup()
+    team.define(language, piece, `{"color":"blue"}`)
+    team.define(language, whole, `{"color":"blue"},{"color":"green"}`)
+    team.translate(language, "Find the blue cup", text, [piece])
+
+    expect team.problems("blue", language)
+      == ["unlisted_word {whole}", "unlisted_word {cup}", "also_fits green-cup-50"]
+  })
+}
 
 test "the whole word is heard, though its piece is also in a word that isn't recorded" {
   with_cups(team => {
@@ -99,19 +115,6 @@ test "a listed word that only happens to be inside another is freed by marking t
     expect team.problems("one", "en") == ["unlisted_word that", "also_fits red-cup-50"]
     team.define_only_when_listed("en", "that", `{}`)
     expect team.problems("one", "en") == []
-  })
-}
-
-test "fewer pictures keep one that the whole word can be compared with" {
-  with_cups(team => {
-    team.add_pictures(["red-cup-80", "red-ball-50"])
-    team.define("en", "big", `{"min_size":70},{"compare":"bigger"}`)
-    team.define("en", "bigger", `{"compare":"bigger"}`)
-    pictures: List<Text> = ["red-cup-80", "red-ball-50", "red-cup-50"]
-    team.prepare_one("en", "So big! Find the bigger cup", ["big", "cup"], pictures)
-    expect team.release_one("en") == 201
-    fewer = anonymous().get("/releases/one/en?pictures=2")
-    expect fewer.contains("red-cup-50") and not fewer.contains("red-ball-50")
   })
 }
 

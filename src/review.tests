@@ -157,22 +157,6 @@ test "marking one word doesn't hide another that isn't listed" {
   })
 }
 
-test "listing a piece of a recorded word doesn't hide that word's meanings" {
-  with_team(team => {
-    (language, text, piece, whole, cup) = each(
-      ("en", "Find the blueish cup", "blue", "blueish", "cup"),
-      ("ja", "あおいコップはどれ?", "あお", "あおい", "コップ"),
-    )
-    team.draft_blue_cup()
-    team.define(language, piece, `{"color":"blue"}`)
-    team.define(language, whole, `{"color":"blue"},{"color":"green"}`)
-    team.translate(language, "Find the blue cup", text, [piece])
-
-    expect team.problems("blue", language)
-      == ["unlisted_word {whole}", "unlisted_word {cup}", "also_fits green-cup-50"]
-  })
-}
-
 test "a pasted space doesn't hide a phrase, whether or not it's listed" {
   with_team(team => {
     text = "Find the dark{each("\u{a0}", "  ")}blue cup"
