@@ -1,7 +1,8 @@
 import server/scenarios { anonymous }
 import ./fixtures { tags_in }
 import ./scenes {
-  Team, bigger_red_cup, chunk, format_chunk, image, tags_json, voice, wav, with_team,
+  Team, bigger_red_cup, blue_cup, chunk, format_chunk, image, tags_json, voice, wav, with_colors,
+  with_team,
 }
 
 with scenarios
@@ -142,6 +143,39 @@ test "each kind of recording can be fetched in parts" {
       expect part.status() == 206 and part.body == start_of_file[..3]
       expect part.header("content-type") == anonymous().get(link).header("content-type")
     }
+  })
+}
+
+// Releases "colors", and returns its round as the game gets it.
+fn release_blue_and_green(team: Team) -> GameRound {
+  team.release_colors("en")
+  json.decode<GamePack>(anonymous().get("/releases/colors/en").body).rounds[0]
+}
+
+test "several ranges get the whole recording, and so does a plain range at any other link" {
+  with_colors(team => {
+    round = release_blue_and_green(team)
+    for (client, range, link, file) in [
+      (anonymous(), "0-1,4-5", round.recording, voice(blue_cup)),
+      (anonymous(), "0-1", round.pictures[round.answer].url, image("blue-cup-50")),
+      (team.author, "0-1", "/languages/en/recording?text=Find+the+blue+cup", voice(blue_cup)),
+    ] {
+      reply = client.with_header("range", "bytes={range}").get(link)
+      expect reply.status() == 200 and reply.body == file
+    }
+  })
+}
+
+test "the links that the game already has still work while their release is held back" {
+  with_colors(team => {
+    round = release_blue_and_green(team)
+    team.define("en", "blue", `{"color":"blue"},{"color":"green"}`)
+    refusal = anonymous().get("/releases/colors/en")
+    expect refusal.status() == 409 and refusal.text_at("error") == "held_back"
+
+    for picture in round.pictures { expect anonymous().get(picture.url).status() == 200 }
+    expect anonymous().get(round.recording).status() == 200
+    expect anonymous().with_header("range", "bytes=0-1").get(round.recording).status() == 206
   })
 }
 

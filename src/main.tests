@@ -13,6 +13,29 @@ with scenarios
 
 const cups = "/releases/cups/en"
 
+test "anyone may ask whether the server is up" {
+  with_server(() => {
+    reply = anonymous().get("/healthz")
+    expect reply.status() == 200 and reply.body == "ok"
+  })
+}
+
+test "a token no longer works once it's logged out" {
+  with_team(team => {
+    expect team.author.post("/logout", "").status() == 204
+    expect team.author.get("/team").status() == 401
+  })
+}
+
+test "a page has up to 20 releases, or 200 pictures" {
+  with_team(team => {
+    for (path, most) in [("/releases", 20), ("/pictures", 200)] {
+      expect team.author.get("{path}?limit={most}").status() == 200
+      expect team.author.get("{path}?limit={most + 1}").status() == 400
+    }
+  })
+}
+
 test "the whole team may read everything, and nobody else may" {
   with_team(team => {
     team.release_cups(1)

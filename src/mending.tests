@@ -79,6 +79,18 @@ test "a mend leaves a skip, a stale variant and a missing round alone" {
   })
 }
 
+test "a mend leaves a sound round alone, though it has more pictures than the pack's first" {
+  with_colors(team => {
+    team.draft_round("a", "Find the blue cup", ["blue-cup-50", "red-cup-50"])
+    team.draft_round("b", "Find the blue cup", ["blue-cup-50", "red-cup-50", "green-cup-50"])
+    team.save_pack("colors", ["a", "b"])
+    reply = team.translator.post("/packs/colors/mend/en", "")
+    expect reply.json_at("mended") == "[]"
+    expect reply.json_at("report.rounds")
+      == `[{"round":"b","problems":[{"problem":"different_picture_count"}]}]`
+  })
+}
+
 test "a pack that exists may be mended by whoever may save the language's variants" {
   with_colors(team => {
     jun = hire(team.editor, "jun", `{"role":"translator","languages":["ja"]}`)

@@ -94,6 +94,20 @@ test "a word inside a listed one is heard around a listed piece, and isn't an un
   })
 }
 
+test "a word between two listed ones doesn't count toward the 8 words" {
+  with_cups(team => {
+    team.define("en", "light blueish", blue)
+    team.define("en", "blueish", blue_or_green)
+    for word in ["a", "b", "c", "d", "e", "f"] { team.define("en", word, `{}`) }
+
+    listed: List<Text> = ["light blueish", "blue", "cup"]
+    team.prepare_one("en", "a b c d e light blueish cup", listed, ["blue-cup-50", "red-cup-50"])
+    expect team.problems("one", "en") == []
+    team.prepare_one("en", "a b c d e f light blueish cup", listed, ["blue-cup-50", "red-cup-50"])
+    expect team.problems("one", "en") == ["too_many_words"]
+  })
+}
+
 test "a picture's reason names the whole word that has the meaning" {
   with_cups(team => {
     team.define("en", "blueish", `{"color":"teal"},{"color":"green"}`)

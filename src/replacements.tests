@@ -1,4 +1,5 @@
 import server/scenarios
+import ./meanings { Tags }
 import ./scenes { blue_and_red, skip, with_colors, with_team }
 
 with scenarios
@@ -106,6 +107,22 @@ test "a picture that would beat the answer is neither kept nor brought in" {
     expect team.author.post("/packs/one/mend/en", "").int_at("mended.size") == 1
     expect team.author.get("/rounds/one").json_at("variants.0.others") == mend
     expect team.release_one("en") == 201
+  })
+}
+
+test "any shared kind counts as the same kind, so a cat may be proposed before a dog" {
+  with_team(team => {
+    dog = Tags { kinds: ["dog", "animal"], colors: ["brown"], size: 50 }
+    team.add_picture("black-dog", Tags { ..dog, colors: ["black"] })
+    team.add_picture("dark-dog", Tags { ..dog, colors: ["brown", "black"] })
+    team.add_picture("brown-dog", Tags { ..dog, size: 55 })
+    team.add_picture("brown-cat", Tags { ..dog, kinds: ["cat", "animal"] })
+    team.define("en", "black", `{"color":"black"}`)
+    team.define("en", "dog", `{"kind":"dog"}`)
+    team.prepare_one("en", "Find the black dog", ["black", "dog"], ["black-dog", "dark-dog"])
+
+    found = json.decode<Replacements>(team.author.get("/rounds/one/replacements").body)
+    expect found.proposals.map(it => it.others) == [["brown-cat"], ["brown-dog"]]
   })
 }
 

@@ -1,5 +1,5 @@
 import server/scenarios
-import ./scenes { bigger_red_cup, with_team }
+import ./scenes { Team, bigger_red_cup, blue_cup, with_cups, with_team }
 
 with scenarios
 
@@ -31,6 +31,20 @@ test "a round isn't sound while anything about it is missing" {
       == `[{"problem":"unknown_word","word":"taza"},`
         + `{"problem":"not_approved","picture":"red-cup-50"},`
         + `{"problem":"unknown_picture","picture":"red-ball-50"}]`
+  })
+}
+
+test "a regional language shares no translation or word with its parent" {
+  with_cups(team => {
+    editors = Team { ..team, translator: team.editor }
+    team.draft_round("blue", blue_cup, ["blue-cup-50", "red-cup-50"])
+    editors.define("pt", "azul", `{"color":"blue"}`)
+    editors.translate("pt", blue_cup, "azul", ["azul"])
+    expect team.author.get("/rounds/blue/check?language=pt").json_at("sound") == "true"
+    expect team.problems("blue", "pt-br") == ["not_translated"]
+
+    editors.translate("pt-br", blue_cup, "azul", ["azul"])
+    expect team.problems("blue", "pt-br") == ["unknown_word azul"]
   })
 }
 

@@ -5,6 +5,7 @@ import sha256
 import server/scenarios { TestClient, anonymous, as_user }
 import ./fixtures { tags_in }
 import ./main
+import ./meanings { Tags }
 import ./review { Problem }
 
 // Runs a scene on a new server, whose first editor is Edna.
@@ -50,21 +51,23 @@ pub fn approval_json(tags: Str, hash: Str) -> Text {
   "{tags.trim_suffix("}")},\"sha256\":\"{hash}\"}"
 }
 
-pub fn Team.draft_picture(self, id: Str) { @upload(id, image(id)) }
+pub fn Team.draft_picture(self, id: Str) { @upload(id, tags_in(id), image(id)) }
 
-fn Team.upload(self, id: Str, file: Str) {
-  tags = tags_in(id)
-  path = "/pictures/{id}?kind={tags.kinds[0]}&color={tags.colors[0]}&size={tags.size}"
+fn Team.upload(self, id: Str, tags: Tags, file: Str) {
+  query = tags.kinds.map(kind => "kind={kind}") + tags.colors.map(color => "color={color}")
+  path = "/pictures/{id}?{query.join("&")}&size={tags.size}"
   expect @author.call_with_bytes("POST", path, file).status() == 201
 }
 
 pub fn Team.add_pictures(self, ids: [Str]) {
-  for id in ids { @add_picture(id, image_of: id) }
+  for id in ids { @add_picture(id) }
 }
 
-pub fn Team.add_picture(self, id: Str, image_of: Str) {
-  @upload(id, image(image_of))
-  approval = approval_json(tags_json(id), image_hash(image_of))
+// It's tagged as it's named and has its own file, unless it's given tags or another picture's file.
+pub fn Team.add_picture(self, id: Str, tags: Tags? = none, image_of: Str? = none) {
+  (tagged, shown) = (tags else tags_in(id), image_of else id)
+  @upload(id, tagged, image(shown))
+  approval = approval_json(json.encode(tagged), image_hash(shown))
   expect @editor.put("/pictures/{id}/approval", approval).status() == 200
 }
 
