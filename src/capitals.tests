@@ -1,7 +1,7 @@
 // Capitals in Turkish and Azerbaijani, where İ goes with i, and I with ı.
 import server/scenarios
-import ./names
 import ./scenes { Team, hire, with_team }
+import ./writing
 
 fn with_turkic_team(scene: fn(Team)) {
   with_team(team => {
@@ -68,8 +68,8 @@ test "a Turkish word with a capital has the meanings of the one without" with sc
 }
 
 test "a Turkish İ is the same however its dot was typed" {
-  expect names.search_key("tr", each("İnek", "I\u{307}nek", "i\u{307}nek")) == "inek"
-  expect names.search_key("tr", each("MİLLÎ", "MI\u{307}LLI\u{302}")) == "millî"
+  expect writing.search_key("tr", each("İnek", "I\u{307}nek", "i\u{307}nek")) == "inek"
+  expect writing.search_key("tr", each("MİLLÎ", "MI\u{307}LLI\u{302}")) == "millî"
 }
 
 test "I matches i in every language but Turkish and Azerbaijani" with scenarios {

@@ -1,7 +1,7 @@
 // Releases as an older build saved them, whose rounds have no request.
 import ./fixtures { fake_media }
-import ./names { Line }
 import ./state { Round, Translation }
+import ./writing { Line }
 
 const text = "Finde die rote Tasse"
 

@@ -32,11 +32,17 @@ data GameRound is Json {
 
 data GamePack is Json { release: Text, released_at: Moment, title: Text, rounds: List<GameRound> }
 
-data Wanted { pictures: PictureCount? }
-Wanted is http.Query { null_is_none = false }
+data PicturesQuery { pictures: PictureCount? }
+PicturesQuery is http.Query { null_is_none = false }
 
-fn show(_: Anyone, request: Request, pack: Id, language: Language, wanted: Wanted) -> GamePack {
-  database.read(request, state => playable(state, pack, language, wanted.pictures))
+fn show(
+  _: Anyone,
+  request: Request,
+  pack: Id,
+  language: Language,
+  query: PicturesQuery,
+) -> GamePack {
+  database.read(request, state => playable(state, pack, language, query.pictures))
 }
 
 // A release is judged again on each request, since meanings, tags, approvals and the minimum

@@ -4,9 +4,9 @@ import unicode
 import ./fit
 import ./fixtures { numbered_ids, state_with_pictures }
 import ./meanings { Direction, HeardWord, Meaning, Prompt, Tags, Word }
-import ./names { Spelling }
 import ./review
 import ./state { Round, Translation, word_key }
+import ./writing { Spelling }
 
 // Few values, so that pictures and words often overlap.
 type Color = blue | green

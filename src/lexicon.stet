@@ -1,4 +1,4 @@
-// Looks up a language's words by their `names.search_key`. Spellings that differ only in the kind
+// Looks up a language's words by their `writing.search_key`. Spellings that differ only in the kind
 // or amount of their white space are recorded apart, but sound the same, so they're heard as one
 // word with all their meanings. A space can't be left out: "teddybear" isn't "teddy bear".
 import ./meanings { HeardWord, Meaning, Word }

@@ -1,8 +1,6 @@
 // The names that people choose for things. All are in lower case, so that one thing can't be
 // spelled in two ways.
 
-import unicode
-
 const name_characters = ascii_set_where(c => c is 'a'..='z' | '0'..='9' | '-')
 
 fn is_name(text: Str, max_size: Int) -> Bool {
@@ -16,31 +14,6 @@ pub type Tag = Text where is_name(it, 40), "must be 1 to 40 lower-case letters, 
 
 // Names a picture, a round or a pack.
 pub type Id = Text where is_name(it, 64), "must be 1 to 64 lower-case letters, digits or hyphens"
-
-// A word of a language, or several that go together, as in "teddy bear".
-pub type Spelling = Text where is_written(it, 100), "must have 1 to 100 characters"
-
-// A title, or a request as an author writes it or as it's spoken in some language.
-pub type Line = Text where is_written(it, 300), "must have 1 to 300 characters"
-
-fn is_written(text: Str, max_characters: Int) -> Bool {
-  not unicode.trim(text).is_empty() and text.char_count() <= max_characters
-}
-
-// The form in which a spelling is looked for, and a text is searched. It has one plain space for
-// each run of white space.
-pub fn search_key(language: Str, text: Str) -> Text { single_spaced(folded(language, text)) }
-
-pub fn single_spaced(text: Str) -> Text { unicode.words(text).join(" ") }
-
-// Ignores case and how an accent was typed. Turkish and Azerbaijani pair İ with i and I with ı. An
-// i with a second dot is what other programs make of İ.
-pub fn folded(language: Str, text: Str) -> Text {
-  if not is_turkic(language) { return unicode.name_key(text) }
-  unicode.name_key(unicode.nfc(text).replace("İ", "i").replace("i\u{307}", "i").replace("I", "ı"))
-}
-
-pub fn is_turkic(language: Str) -> Bool { language.cut('-').0 is "tr" | "az" }
 
 pub fn are_distinct(ids: [Id]) -> Bool {
   claim result == ids.all_distinct(id => id)

@@ -4,10 +4,11 @@ import json { Json }
 import server/http { Request, Response, SignedIn }
 import server/verbs { Verbs }
 import ./access
-import ./names { Id, Language, Line }
+import ./names { Id, Language }
 import ./pack_review { PackReport }
-import ./paging { Page, Wanted }
+import ./paging { Page, PageQuery }
 import ./state { database, Pack, RoundIds }
+import ./writing { Line }
 
 pub fn add_routes(edit router: http.Router<Text>) {
   router.read("GET /packs", list)
@@ -21,10 +22,10 @@ data PackView is Json { id: Text, title: Text, rounds: List<Id> }
 
 fn view(id: Str, pack: Pack) -> PackView { PackView { id, title: pack.title, rounds: pack.rounds } }
 
-fn list(caller: SignedIn<Text>, request: Request, wanted: Wanted) -> Page<PackView> {
+fn list(caller: SignedIn<Text>, request: Request, query: PageQuery) -> Page<PackView> {
   database.read(request, state => {
     access.admit(state, caller.id)
-    Page.of(state.packs.all().page(wanted.from, wanted.limit, (id, pack) => view(id, pack)))
+    Page.of(state.packs.all().page(query.from, query.limit, (id, pack) => view(id, pack)))
   })
 }
 

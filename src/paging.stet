@@ -5,7 +5,7 @@ import server/store
 
 type PageSize = Int where 1 <= it <= 200
 
-pub data Wanted is http.Query { from: Text = "", limit: PageSize = 50 }
+pub data PageQuery is http.Query { from: Text = "", limit: PageSize = 50 }
 
 // `next` is the `from` of the following page, and is left out of the last one.
 pub data Page<T> { items: List<T>, next: Text? }

@@ -10,7 +10,7 @@ import ./access
 import ./meanings { Colors, Kinds, PictureSize, Tags }
 import ./media { Media }
 import ./names { Id }
-import ./paging { Page, Wanted }
+import ./paging { Page, PageQuery }
 import ./state { database, Picture, PictureStatus, State }
 
 pub fn add_routes(edit router: http.Router<Text>) {
@@ -32,12 +32,10 @@ fn view(id: Str, picture: Picture) -> PictureView {
   PictureView { id, status: picture.status, tags: picture.tags, sha256: picture.image.file.sha256 }
 }
 
-fn list(caller: SignedIn<Text>, request: Request, wanted: Wanted) -> Page<PictureView> {
+fn list(caller: SignedIn<Text>, request: Request, query: PageQuery) -> Page<PictureView> {
   database.read(request, state => {
     access.admit(state, caller.id)
-    Page.of(
-      state.pictures.all().page(wanted.from, wanted.limit, (id, picture) => view(id, picture))
-    )
+    Page.of(state.pictures.all().page(query.from, query.limit, (id, picture) => view(id, picture)))
   })
 }
 

@@ -7,8 +7,9 @@ import server/rules
 import server/verbs { Verbs }
 import ./access
 import ./media { Media }
-import ./names { Language, Line }
+import ./names { Language }
 import ./state { database }
+import ./writing { Line }
 
 pub fn add_routes(edit router: http.Router<Text>) {
   router.stream("GET /languages/:language/recording", play)

@@ -1,8 +1,8 @@
 // Older builds filed Turkish and Azerbaijani words as if I were the capital of i. A key doesn't say
 // which of its letters were capitals, so the store's own upgrade of keys can't move them.
 import server/rules
-import ./names
 import ./state { database, older_word_key, State, word_key }
+import ./writing
 
 // Moves those words to their own keys. Call this before serving.
 pub fn catch_up() {
@@ -20,7 +20,7 @@ pub fn catch_up() {
 fn movable(state: State) -> List<(Text, Text)> {
   state.words.all().filter_map(row => {
     (language, spelling) = (row.key().0, row.value().spelling)
-    is_movable = names.is_turkic(language)
+    is_movable = writing.is_turkic(language)
       and is_misfiled(state, row.key())
       and not is_misfiled(state, word_key(language, spelling))
     if is_movable { some((language, spelling)) } else { none }

@@ -1,9 +1,10 @@
 // A pack as it was released in one language.
 import server/store
 import ./media { Media }
-import ./names { Id, Line }
+import ./names { Id }
 import ./positions { are_balanced }
 import ./state { Spellings }
+import ./writing { Line }
 
 // This has the spellings of its words and the ids of its pictures, but not their meanings or tags.
 // Those are looked up each time, so that a correction reaches the packs that are already out.

@@ -25,13 +25,13 @@ data Summary is Json {
 }
 
 // Each release on a page is judged again, so these pages are shorter than the other lists'.
-type PageSize = Int where 1 <= it <= 20
-data Wanted is http.Query { from: Text = "", limit: PageSize = 20 }
+type ReleasePageSize = Int where 1 <= it <= 20
+data ReleasePageQuery is http.Query { from: Text = "", limit: ReleasePageSize = 20 }
 
-fn list(caller: SignedIn<Text>, request: Request, wanted: Wanted) -> Page<Summary> {
+fn list(caller: SignedIn<Text>, request: Request, query: ReleasePageQuery) -> Page<Summary> {
   database.read(request, state => {
     access.admit(state, caller.id)
-    Page.of(state.releases.all().page(wanted.from, wanted.limit, ((pack, language), release) => {
+    Page.of(state.releases.all().page(query.from, query.limit, ((pack, language), release) => {
       held_back = game.is_held_back(state, language, release)
       Summary { pack, language, release: release.id, released_at: release.released_at, held_back }
     }))

@@ -5,12 +5,13 @@ import ./fairness
 import ./fit { Flaw }
 import ./lexicon
 import ./meanings { Meaning, Prompt, Tags, HeardWord }
-import ./names { Id, Spelling }
+import ./names { Id }
 import ./pieces
 import ./release { ReleasedRound }
 import ./speech
 import ./state { max_words, Round, State, Translation }
 import ./versions { Version }
+import ./writing { Spelling }
 
 pub type ProblemKind =
   | stale_variant
@@ -164,7 +165,7 @@ fn problems(
     if flaws.is_empty() { continue }
     keys = speech.unlisted_words(state, language, text, words)
     unlisted = (prompt.words + prompt.doubtful)
-      .filter(word => keys.has(names.search_key(language, word.spelling)))
+      .filter(word => keys.has(writing.search_key(language, word.spelling)))
       .map(word => Problem { problem: :unlisted_word, word: word.spelling })
 
     return found + unlisted + flaws.map(flaw => explain(flaw, prompt, ids, pictures))
@@ -337,7 +338,7 @@ fn prompt_for(state: State, language: Str, spellings: [Spelling]) -> Prompt? {
 }
 
 fn recorded(state: State, language: Str, spelling: Str) -> HeardWord? {
-  lexicon.look_up(state, language, names.search_key(language, spelling), is_listed: true)
+  lexicon.look_up(state, language, writing.search_key(language, spelling), is_listed: true)
 }
 
 // Returns none if one of the pictures doesn't exist.

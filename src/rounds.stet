@@ -4,12 +4,13 @@ import json { Json }
 import server/http { Request, Response, SignedIn }
 import server/verbs { Verbs }
 import ./access
-import ./names { Id, Language, Line }
-import ./paging { Page, Wanted }
+import ./names { Id, Language }
+import ./paging { Page, PageQuery }
 import ./review { Problem }
 import ./state { database, OtherPictures, Round, State }
 import ./variants { VariantView }
 import ./versions
+import ./writing { Line }
 
 pub fn add_routes(edit router: http.Router<Text>) {
   router.read("GET /rounds", list)
@@ -37,12 +38,10 @@ fn view(state: State, id: Str, round: Round) -> RoundView {
   }
 }
 
-fn list(caller: SignedIn<Text>, request: Request, wanted: Wanted) -> Page<RoundView> {
+fn list(caller: SignedIn<Text>, request: Request, query: PageQuery) -> Page<RoundView> {
   database.read(request, state => {
     access.admit(state, caller.id)
-    Page.of(
-      state.rounds.all().page(wanted.from, wanted.limit, (id, round) => view(state, id, round))
-    )
+    Page.of(state.rounds.all().page(query.from, query.limit, (id, round) => view(state, id, round)))
   })
 }
 

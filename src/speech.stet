@@ -1,13 +1,13 @@
 // Finds the recorded words that a child hears in a text, beyond those that its translation lists.
 import unicode
 import ./lexicon
-import ./names { Spelling }
 import ./pieces { is_piece }
 import ./state { State }
+import ./writing { Spelling }
 
 // The word whose search key is `key` is spoken somewhere in the text, other than in a listed word.
 pub spec fn is_unlisted(language: Str, text: Str, listed: [Spelling], key: Str) -> Bool {
-  stands_apart(names.search_key(language, text), keys_of(language, listed), key)
+  stands_apart(writing.search_key(language, text), keys_of(language, listed), key)
 }
 
 spec fn stands_apart(spoken: Str, listed: [Text], key: Str) -> Bool {
@@ -38,7 +38,7 @@ pub fn unlisted_words(state: State, language: Str, text: Str, listed: [Spelling]
 
   claim result.all_distinct(key => key)
 
-  find_unlisted(state, language, names.search_key(language, text), keys_of(language, listed))
+  find_unlisted(state, language, writing.search_key(language, text), keys_of(language, listed))
 }
 
 // Returns the keys of the unmarked words that are spoken inside one listed word and around another,
@@ -48,7 +48,7 @@ pub fn words_between(state: State, language: Str, text: Str, listed: [Spelling])
   inner = keys.filter(key => keys.any(whole => is_piece(key, whole)))
   if inner.is_empty() { return [] }
 
-  find_unlisted(state, language, names.search_key(language, text), listed: []).filter(key => {
+  find_unlisted(state, language, writing.search_key(language, text), listed: []).filter(key => {
     not keys.has(key)
       and inner.any(piece => is_piece(piece, key))
       and keys.any(whole => is_piece(key, whole))
@@ -56,7 +56,7 @@ pub fn words_between(state: State, language: Str, text: Str, listed: [Spelling])
 }
 
 pub fn keys_of(language: Str, words: [Spelling]) -> List<Text> {
-  words.map(word => names.search_key(language, word))
+  words.map(word => writing.search_key(language, word))
 }
 
 // A language may have 200,000 words, so this looks up the parts of the text.

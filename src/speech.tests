@@ -1,5 +1,6 @@
 import ./meanings { Meaning, Word }
 import ./state { word_key }
+import ./writing { Spelling }
 
 // `recorded` has the words of the language "xx".
 fn unlisted(recorded: [Spelling], text: Str, listed: [Spelling]) -> List<Text> {

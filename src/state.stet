@@ -5,9 +5,10 @@ import server/saved_state { Tx }
 import server/store
 import ./meanings { Difference, Tags, Word }
 import ./media { Media }
-import ./names { Id, Line, Spelling }
+import ./names { Id }
 import ./release { Release, ReleasedRound }
 import ./roles { Teammate }
+import ./writing { Line, Spelling }
 
 pub type PictureStatus = draft | approved | retired
 
@@ -22,10 +23,10 @@ pub PictureIndexes is store.Indexes<Text, Picture> {
   }
 }
 
-// A word is filed under its language and its `names.folded` spelling, since a capital can't be
+// A word is filed under its language and its `writing.folded` spelling, since a capital can't be
 // heard.
 pub fn word_key(language: Str, spelling: Str) -> (Text, Text) {
-  (language, with_search_key(names.folded(language, spelling)))
+  (language, with_search_key(writing.folded(language, spelling)))
 }
 
 // Where older builds filed a word, which differs if it's Turkish or Azerbaijani and has an I or an
@@ -36,7 +37,7 @@ pub fn older_word_key(language: Str, spelling: Str) -> (Text, Text) {
 
 // The search key goes first, so that a text's words can be found by it. It has no tabs. A tuple
 // would be plainer, but proofs only know about a prefix of a key's last part.
-fn with_search_key(folded: Str) -> Text { "{names.single_spaced(folded)}\t{folded}" }
+fn with_search_key(folded: Str) -> Text { "{writing.single_spaced(folded)}\t{folded}" }
 
 fn upgrade_word_key(key: (Text, Text)) -> (Text, Text)? { (key.0, with_search_key(key.1)) }
 
@@ -263,8 +264,8 @@ pub State is saved_state.Stored {
       "a translation only lists words that are in its text",
       translations.all_changes(before.translations, ((_, language), _, now) => {
         said = now else return true
-        spoken = names.search_key(language, said.text)
-        said.words.all(word => spoken.contains(names.search_key(language, word)))
+        spoken = writing.search_key(language, said.text)
+        said.words.all(word => spoken.contains(writing.search_key(language, word)))
       }),
     )
     proved require kept_spoken

@@ -4,6 +4,7 @@ import unicode
 import ./fixtures { fake_media }
 import ./meanings { Meaning }
 import ./release { ReleasedRound }
+import ./writing { Line }
 
 fn picture(status: PictureStatus) -> Picture {
   Picture { tags: Tags { kinds: ["cup"], size: 50 }, image: fake_media("cup"), status }

@@ -5,9 +5,10 @@ import server/http { Request, Response, SignedIn }
 import server/verbs { Verbs }
 import ./access
 import ./corrections
-import ./names { Language, Line }
-import ./paging { Page, Wanted }
+import ./names { Language }
+import ./paging { Page, PageQuery }
 import ./state { database, Spellings, State, Translation }
+import ./writing { Line }
 
 pub fn add_routes(edit router: http.Router<Text>) {
   router.read("GET /languages/:language/translations", list)
@@ -26,13 +27,13 @@ fn list(
   caller: SignedIn<Text>,
   request: Request,
   language: Language,
-  wanted: Wanted,
+  query: PageQuery,
 ) -> Page<TranslationView> {
   database.read(request, state => {
     access.admit(state, caller.id)
     rows = state.translations.all_with_key(it => it.language, language)
     Page.of(
-      rows.page(wanted.from, wanted.limit, ((asked, _), row) => view(state, asked, language, row))
+      rows.page(query.from, query.limit, ((asked, _), row) => view(state, asked, language, row))
     )
   })
 }
@@ -50,8 +51,8 @@ fn save(
 
     // A word that the child never hears mustn't be what rules a picture out. Some languages have no
     // spaces, so any part of the text counts.
-    spoken = names.search_key(language, new.text)
-    if not new.words.all(word => spoken.contains(names.search_key(language, word))) {
+    spoken = writing.search_key(language, new.text)
+    if not new.words.all(word => spoken.contains(writing.search_key(language, word))) {
       fail error.bad_request("Each of the words has to be in the text.", code: "word_not_spoken")
     }
 

@@ -5,9 +5,10 @@ import server/http { Request, Response, SignedIn }
 import server/verbs { Verbs }
 import ./access
 import ./meanings { Meaning, Meanings, Word }
-import ./names { Language, Spelling }
-import ./paging { Page, Wanted }
+import ./names { Language }
+import ./paging { Page, PageQuery }
 import ./state { database, State, word_key }
+import ./writing { Spelling }
 
 pub fn add_routes(edit router: http.Router<Text>) {
   router.read("GET /languages/:language/words", list)
@@ -47,12 +48,12 @@ fn list(
   caller: SignedIn<Text>,
   request: Request,
   language: Language,
-  wanted: Wanted,
+  query: PageQuery,
 ) -> Page<WordView> {
   database.read(request, state => {
     access.admit(state, caller.id)
     words = state.words.all().under(language)
-    Page.of(words.page(wanted.from, wanted.limit, (_, word) => view(state, word)))
+    Page.of(words.page(query.from, query.limit, (_, word) => view(state, word)))
   })
 }
 
