@@ -3,10 +3,9 @@
 import unicode
 import ./fit
 import ./fixtures { numbered_ids, state_with_pictures }
-import ./meanings { Direction, HeardWord, Meaning, Prompt, Tags, Word }
+import ./meanings { Direction, Meaning, Tags, Word }
 import ./review
 import ./state { Round, Translation, word_key }
-import ./writing { Spelling }
 
 // Few values, so that pictures and words often overlap.
 type Color = blue | green

@@ -60,5 +60,6 @@ pub data Whole { spelling: Text, meanings: List<Meaning> }
 pub data Prompt {
   words: List<HeardWord>,
   doubtful: List<HeardWord> = [],
+  unlisted: List<Text> = [],  // the spellings of those words that a check reports as unlisted
   min_difference: Difference,
 }

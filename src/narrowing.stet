@@ -3,6 +3,7 @@ import random
 import sha256
 import ./fit
 import ./game
+import ./hearings
 import ./names { Id }
 import ./positions
 import ./release { Release, ReleasedRound }
@@ -128,7 +129,7 @@ fn kept_pictures(state: State, language: Str, round: ReleasedRound, count: Size)
   answer = others.remove(round.answer)
 
   // Searching the text is slow, so it's done once for all of the choices.
-  prompts = review.prompts_for(state, language, round.text, round.words)
+  prompts = hearings.prompts_for(state, language, round.text, round.words)
     else panic("a sound round's words are recorded")
   for chosen in choices(others, count) {
     pictures =

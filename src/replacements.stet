@@ -6,6 +6,7 @@ import server/verbs { Verbs }
 import ./access
 import ./fairness
 import ./fit
+import ./hearings
 import ./meanings { Prompt }
 import ./names { Id }
 import ./review
@@ -125,7 +126,7 @@ spec fn leaves_one_answer(state: State, round: Round, language: Str, others: [Id
 
 fn prompts_in(state: State, round: Round, language: Str) -> List<Prompt>? {
   said = try state.translations.get((round.request, language))
-  review.prompts_for(state, language, said.text, said.words)
+  hearings.prompts_for(state, language, said.text, said.words)
 }
 
 // Leaving out the answer's file both swaps a copy of it out, and keeps one from being brought in.

@@ -3,13 +3,12 @@
 import json { Json }
 import ./fairness
 import ./fit { Flaw }
-import ./lexicon
-import ./meanings { Meaning, Prompt, Tags, HeardWord }
+import ./hearings
+import ./meanings { Meaning, Prompt, Tags }
 import ./names { Id }
 import ./pieces
 import ./release { ReleasedRound }
-import ./speech
-import ./state { max_words, Round, State, Translation }
+import ./state { Round, State, Translation }
 import ./versions { Version }
 import ./writing { Spelling }
 
@@ -57,7 +56,7 @@ pub proof fn dealt_round_is_sound(
   require dealt.pictures.without(dealt.answer) == others
   claim is_sound(state, language, dealt.text, dealt.words, dealt.pictures, dealt.answer)
 
-  if prompts_for(state, language, dealt.text, dealt.words) is some(prompts)
+  if hearings.prompts_for(state, language, dealt.text, dealt.words) is some(prompts)
       and tags_for(state, [answer] + others) is some(before)
       and tags_for(state, dealt.pictures) is some(after) {
     prove every prompt in prompts { fairness.has_one_answer(prompt, after, dealt.answer) } by {
@@ -125,7 +124,7 @@ pub spec fn has_one_answer(
   ids: [Id],
   answer: Int,
 ) -> Bool {
-  prompts_for(state, language, text, words) is some(prompts)
+  hearings.prompts_for(state, language, text, words) is some(prompts)
     and tags_for(state, ids) is some(pictures)
     and every prompt in prompts { fairness.has_one_answer(prompt, pictures, answer) }
 }
@@ -140,7 +139,7 @@ pub proof fn tags_stand_for_ids(
 ) {
   require pictures.size == ids.size
   require every at, tags in pictures { state.pictures.row(ids[at])?.tags == some(tags) }
-  require prompts_for(state, language, said.text, said.words) is some(prompts)
+  require hearings.prompts_for(state, language, said.text, said.words) is some(prompts)
     and every prompt in prompts { fairness.has_one_answer(prompt, pictures, 0) }
   claim has_one_answer(state, language, said.text, said.words, ids, 0)
 }
@@ -157,188 +156,17 @@ fn problems(
   claim result.is_empty() == is_sound(state, language, text, words, ids, answer)
 
   found = unapproved_pictures(state, ids) + copies_of_answer(state, ids, answer)
-  prompts = prompts_for(state, language, text, words)
+  prompts = hearings.prompts_for(state, language, text, words)
     else return word_problems(state, language, words) + found
   pictures = tags_for(state, ids) else return found
   for prompt in prompts {
     flaws = fit.flaws(prompt, pictures, answer)
     if flaws.is_empty() { continue }
-    keys = speech.unlisted_words(state, language, text, words)
-    unlisted = (prompt.words + prompt.doubtful)
-      .filter(word => keys.has(writing.search_key(language, word.spelling)))
-      .map(word => Problem { problem: :unlisted_word, word: word.spelling })
-
+    unlisted = prompt.unlisted.map(word => Problem { problem: :unlisted_word, word })
     return found + unlisted + flaws.map(flaw => explain(flaw, prompt, ids, pictures))
   }
 
   found
-}
-
-// The ways of hearing a text that each have to leave one answer:
-// - The listed words alone, since a word that was only found by its spelling may not be meant, and
-//   so mustn't be what rules a picture out.
-// - Those and the other recorded words in the text.
-// - Those and just some of the others, since one may be meant and another not.
-// - Any longer words in place of listed pieces of them, since a whole may mean more than its piece.
-//
-// Recording a word only adds to these, or makes one harder to pass, so it never mends a round.
-//
-// Returns none if a listed word hasn't been recorded, or there are too many words in all.
-pub fn prompts_for(state: State, language: Str, text: Str, words: [Spelling]) -> List<Prompt>? {
-  claim (result is none)
-    == ((any word in words { recorded(state, language, word) is none })
-      or words.size + speech.unlisted_words(state, language, text, words).size > max_words)
-
-  claim if result is some(prompts) {
-    prompts.size >= 1
-      and prompt_for(state, language, words) == some(prompts[0])
-      and (any prompt in prompts { hears_everything(state, language, text, words, prompt.words) })
-      and every prompt in prompts { prompt.min_difference == state.min_difference }
-  }
-
-  claim if result is some(prompts)
-      and speech.unlisted_words(state, language, text, words).size > 1 {
-    any prompt in prompts {
-      prompt.words == prompts[0].words
-        and hears_everything(state, language, text, words, prompt.words + prompt.doubtful)
-    }
-  }
-
-  claim if result is some(prompts) {
-    any prompt in prompts { hears_wholes(state, language, text, words, prompt.words) }
-  }
-
-  listed = try prompt_for(state, language, words)
-  keys = speech.unlisted_words(state, language, text, words)
-  if words.size + keys.size > max_words { return none }
-
-  unlisted = found_words(state, language, keys)
-  all = Prompt { ..listed, words: listed.words + unlisted }
-  prove hears_everything(state, language, text, words, all.words)
-  var prompts: List<Prompt> = [listed]
-  prompts.push_unique(all)
-  if unlisted.size > 1 { prompts.push(Prompt { ..listed, doubtful: unlisted }) }
-
-  between = speech.words_between(state, language, text, words).filter(key => not keys.has(key))
-  heard = all.words + found_words(state, language, between)
-  if not between.is_empty() { prompts.push(Prompt { ..listed, words: heard }) }
-
-  widened = with_wholes(state, language, text, words, keys + between)
-  if widened != listed.words {
-    doubtful = heard.filter(word => not widened.has(word))
-    prompts.push(Prompt { ..listed, words: widened, doubtful })
-  }
-
-  prompts
-}
-
-// The listed words as a child may hear them. `others` has the keys of the text's other words.
-fn with_wholes(
-  state: State,
-  language: Str,
-  text: Str,
-  words: [Spelling],
-  others: [Text],
-) -> List<HeardWord> {
-  proved require every key: Text {
-    if lexicon.has_word(state, language, key, is_listed: false)
-        and speech.is_unlisted(language, text, words, key) {
-      others.has(key)
-    }
-  }
-
-  claim hears_wholes(state, language, text, words, result)
-
-  listed = speech.keys_of(language, words)
-  listed.map(piece => pieces.with_wholes(state, language, piece, listed, others))
-}
-
-fn found_words(state: State, language: Str, keys: [Text]) -> List<HeardWord> {
-  claim result.size == keys.size
-  claim every at, word in result {
-    lexicon.look_up(state, language, keys[at], is_listed: false) == some(word)
-  }
-
-  keys.map(key => {
-    lexicon.look_up(state, language, key, is_listed: false) else panic("it was just found")
-  })
-}
-
-// `heard` has the listed words, then each other unmarked word in the text, and no more.
-spec fn hears_everything(
-  state: State,
-  language: Str,
-  text: Str,
-  words: [Spelling],
-  heard: [HeardWord],
-) -> Bool {
-  heard.size >= words.size
-    and (every at, spelling in words { recorded(state, language, spelling) == some(heard[at]) })
-    and (every key: Text {
-      if lexicon.look_up(state, language, key, is_listed: false) is some(word)
-          and speech.is_unlisted(language, text, words, key) {
-        heard.has(word)
-      }
-    })
-    and every word in heard[words.size..] {
-      any key: Text {
-        lexicon.look_up(state, language, key, is_listed: false) == some(word)
-          and speech.is_unlisted(language, text, words, key)
-      }
-    }
-}
-
-// `heard` has a word for each listed one, with its meanings and those of every listed or unlisted
-// word that it's spoken in.
-spec fn hears_wholes(
-  state: State,
-  language: Str,
-  text: Str,
-  words: [Spelling],
-  heard: [HeardWord],
-) -> Bool {
-  opaque
-  heard.size == words.size and every at, piece in speech.keys_of(language, words) {
-    every key: Text, meaning: Meaning {
-      if key.contains(piece) and is_heard(state, language, text, words, key, meaning) {
-        heard[at].meanings.has(meaning)
-      }
-    }
-  }
-}
-
-spec fn is_heard(
-  state: State,
-  language: Str,
-  text: Str,
-  words: [Spelling],
-  key: Text,
-  meaning: Meaning,
-) -> Bool {
-  (speech.keys_of(language, words).has(key)
-      and pieces.can_mean(state, language, key, true, meaning))
-    or (speech.is_unlisted(language, text, words, key)
-      and pieces.can_mean(state, language, key, false, meaning))
-}
-
-// Returns none if one of the words hasn't been recorded.
-fn prompt_for(state: State, language: Str, spellings: [Spelling]) -> Prompt? {
-  claim (result is none)
-    == any spelling in spellings { recorded(state, language, spelling) is none }
-  claim if result is some(prompt) {
-    prompt.min_difference == state.min_difference
-      and prompt.doubtful.is_empty()
-      and prompt.words.size == spellings.size
-      and every at, word in prompt.words { recorded(state, language, spellings[at]) == some(word) }
-  }
-
-  var words = List<HeardWord>()
-  for spelling in spellings { words.push(try recorded(state, language, spelling)) }
-  Prompt { words, min_difference: state.min_difference }
-}
-
-fn recorded(state: State, language: Str, spelling: Str) -> HeardWord? {
-  lexicon.look_up(state, language, writing.search_key(language, spelling), is_listed: true)
 }
 
 // Returns none if one of the pictures doesn't exist.
@@ -354,9 +182,9 @@ pub fn tags_for(state: State, ids: [Id]) -> List<Tags>? {
   pictures
 }
 
-// Says why `prompts_for` returned none.
+// Says why `hearings.prompts_for` returned none.
 fn word_problems(state: State, language: Str, words: [Spelling]) -> List<Problem> {
-  missing = words.filter(word => recorded(state, language, word) is none)
+  missing = words.filter(word => hearings.recorded(state, language, word) is none)
   if missing.is_empty() { return [Problem { problem: :too_many_words }] }
   missing.map(word => Problem { problem: :unknown_word, word })
 }
@@ -406,7 +234,6 @@ fn reasons(prompt: Prompt, picture: Tags) -> List<Reason> {
     matching = word.meanings.filter(meaning => fit.matches(meaning, picture, picture.size))
     meaning = matching.min_by(it => it.compare is not none)
       else panic("a picture that fits matches every word")
-    whole = word.wholes.first_where(it => it.meanings.has(meaning))
-    Reason { word: whole?.spelling else word.spelling, meaning }
+    Reason { word: pieces.spelling_with(word, meaning), meaning }
   })
 }

@@ -1,7 +1,6 @@
 // Finds the recorded words that a child hears in a text, beyond those that its translation lists.
 import unicode
 import ./lexicon
-import ./pieces { is_piece }
 import ./state { State }
 import ./writing { Spelling }
 
@@ -39,20 +38,6 @@ pub fn unlisted_words(state: State, language: Str, text: Str, listed: [Spelling]
   claim result.all_distinct(key => key)
 
   find_unlisted(state, language, writing.search_key(language, text), keys_of(language, listed))
-}
-
-// Returns the keys of the unmarked words that are spoken inside one listed word and around another,
-// as "blueish" is if "light blueish" and "blue" are listed.
-pub fn words_between(state: State, language: Str, text: Str, listed: [Spelling]) -> List<Text> {
-  keys = keys_of(language, listed)
-  inner = keys.filter(key => keys.any(whole => is_piece(key, whole)))
-  if inner.is_empty() { return [] }
-
-  find_unlisted(state, language, writing.search_key(language, text), listed: []).filter(key => {
-    not keys.has(key)
-      and inner.any(piece => is_piece(piece, key))
-      and keys.any(whole => is_piece(key, whole))
-  })
 }
 
 pub fn keys_of(language: Str, words: [Spelling]) -> List<Text> {
