@@ -11,6 +11,7 @@ import ./narrowing { PictureCount }
 import ./positions { are_balanced }
 import ./release { Release, ReleasedRound }
 import ./review
+import ./soundness
 import ./state { database, State }
 
 pub fn add_routes(edit router: http.Router<Text>) {
@@ -51,7 +52,7 @@ fn show(
 fn playable(state: State, pack: Id, language: Language, pictures: PictureCount?) -> GamePack {
   claim succeeds
     == (state.releases.row((pack, language)) is some(saved)
-      and is_sound(state, language, saved)
+      and soundness.is_sound_release(state, language, saved)
       and if pictures is some(width) and width < saved.width {
         narrowing.can_narrow(state, language, saved, width)
       })
@@ -60,7 +61,7 @@ fn playable(state: State, pack: Id, language: Language, pictures: PictureCount?)
     if pictures is some(width) and width < saved.width {
       any fewer: Release {
         narrowing.is_narrowed(fewer, saved, width)
-          and is_sound(state, language, fewer)
+          and soundness.is_sound_release(state, language, fewer)
           and is_pack_of(result, fewer, pack, language)
       }
     } else {
@@ -87,7 +88,7 @@ fn playable(state: State, pack: Id, language: Language, pictures: PictureCount?)
   }
 
   release = error.found(state.releases.get((pack, language)))
-  if is_held_back(state, language, release) {
+  if review.is_held_back(state, language, release) {
     fail error.conflict("This pack is being corrected.", code: "held_back")
   }
 
@@ -114,18 +115,6 @@ fn pack_for_game(release: Release, pack: Id, language: Language) -> GamePack {
 
   rounds = release.rounds.map(round => for_game(round, pack, language))
   GamePack { release: release.id, released_at: release.released_at, title: release.title, rounds }
-}
-
-pub spec fn is_sound(state: State, language: Str, release: Release) -> Bool {
-  every round in release.rounds {
-    review.is_sound(state, language, round.text, round.words, round.pictures, round.answer)
-  }
-}
-
-pub fn is_held_back(state: State, language: Str, release: Release) -> Bool {
-  claim result == not is_sound(state, language, release)
-
-  release.rounds.any(round => not review.released_problems(state, language, round).is_empty())
 }
 
 // Each link is to this release, and names the picture that it's beside or the round's own

@@ -79,7 +79,7 @@ fn with_capitals(text: Str, bits: u8) -> Text {
 }
 
 // The first picture is the answer.
-fn is_sound(terms: [Term], pictures: [Tags], typing: Typing = Typing {}) -> Bool {
+fn passes_review(terms: [Term], pictures: [Tags], typing: Typing = Typing {}) -> Bool {
   ids = numbered_ids(pictures.size)
   var state = state_with_pictures(ids, pictures)
   for term in terms.filter(it => it.role != :unrecorded) {
@@ -100,7 +100,7 @@ fn is_sound(terms: [Term], pictures: [Tags], typing: Typing = Typing {}) -> Bool
   })
 
   round = Round { request: "Find it", answer: ids[0], others: ids[1..] }
-  review.draft_problems(state, typing.language, round).is_empty()
+  review.passes(state, typing.language, round)
 }
 
 // The listed words, and the unmarked ones that are spoken. One that's only spoken in a listed word
@@ -152,19 +152,19 @@ test "a round is sound exactly if it has one answer however its words are heard"
   terms = world.terms(each(scripts))
   prompts = every_hearing(terms)
   for pictures in world.rounds() {
-    expect is_sound(terms, pictures)
+    expect passes_review(terms, pictures)
       == prompts.all(prompt => fit.flaws(prompt, pictures, 0).is_empty())
   }
 }
 
 test "recording a word that isn't listed never makes a round sound" (world: World) {
   terms = world.terms(each(scripts))
-  for pictures in world.rounds().filter(it => is_sound(terms, it)) {
+  for pictures in world.rounds().filter(it => passes_review(terms, it)) {
     for at, term in terms {
       if term.is_listed() { continue }
       var before = copy terms
       before[at].role = :unrecorded
-      expect is_sound(before, pictures)
+      expect passes_review(before, pictures)
     }
   }
 }
@@ -182,7 +182,7 @@ test "in Turkish and Azerbaijani, capitals never change whether a round is sound
 ) {
   (terms, language) = (world.terms(turkish), each("tr", "az-latn"))
   for pictures in world.rounds() {
-    expect is_sound(terms, pictures, Typing { language, text, list, words })
-      == is_sound(terms, pictures)
+    expect passes_review(terms, pictures, Typing { language, text, list, words })
+      == passes_review(terms, pictures)
   }
 }

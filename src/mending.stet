@@ -10,6 +10,7 @@ import ./names { Id, Language }
 import ./pack_review { PackReport }
 import ./replacements { Swap }
 import ./review
+import ./soundness
 import ./state { database, OtherPictures, Pack, Round, State, Variant }
 import ./versions
 
@@ -48,7 +49,7 @@ fn propose(state: State, pack: Pack, language: Str) -> List<Mend> {
   var proposed = List<Mend>()
   for id in pack.rounds {
     :shown(was) = versions.in_language(state, id, language) else continue
-    if is_sound(state, language, was) { continue }
+    if review.passes(state, language, was) { continue }
     [first, ..] = replacements.for_language(state, id, language).proposals else continue
     proposed.push(Mend { id, was, others: first.others, swaps: first.swaps })
   }
@@ -59,9 +60,9 @@ fn propose(state: State, pack: Pack, language: Str) -> List<Mend> {
 // The round had pictures in the language but wasn't sound, and now it's sound with the same answer.
 spec fn is_mended(before: State, after: State, id: Str, language: Str) -> Bool {
   versions.shown(before, id, language) is some(was)
-    and not review.is_sound_draft(before, language, was)
+    and not soundness.is_sound_round(before, language, was)
     and versions.shown(after, id, language) is some(now)
-    and review.is_sound_draft(after, language, now)
+    and soundness.is_sound_round(after, language, now)
     and now.answer == was.answer
 }
 
@@ -85,7 +86,7 @@ fn save(edit state: State, pack: Pack, language: Language, proposed: [Mend]) -> 
     invariant every each in mends[..done] {
       versions.shown(state, each.id, language) is some(now)
         and now.answer == each.was.answer
-        and review.is_sound_draft(old state, language, now)
+        and soundness.is_sound_round(old state, language, now)
     }
 
     draft = state.rounds.get(mend.id) else panic("a round that can be mended exists")
@@ -102,14 +103,10 @@ fn save(edit state: State, pack: Pack, language: Language, proposed: [Mend]) -> 
 fn works(state: State, language: Str, mend: Mend) -> Bool {
   claim result
     == (versions.shown(state, mend.id, language) == some(mend.was)
-      and not review.is_sound_draft(state, language, mend.was)
-      and review.is_sound_draft(state, language, Round { ..mend.was, others: mend.others }))
+      and not soundness.is_sound_round(state, language, mend.was)
+      and soundness.is_sound_round(state, language, Round { ..mend.was, others: mend.others }))
 
   versions.in_language(state, mend.id, language) == :shown(mend.was)
-    and not is_sound(state, language, mend.was)
-    and is_sound(state, language, Round { ..mend.was, others: mend.others })
-}
-
-fn is_sound(state: State, language: Str, round: Round) -> Bool {
-  review.draft_problems(state, language, round).is_empty()
+    and not review.passes(state, language, mend.was)
+    and review.passes(state, language, Round { ..mend.was, others: mend.others })
 }

@@ -2,12 +2,11 @@
 import random
 import sha256
 import ./fit
-import ./game
 import ./hearings
 import ./names { Id }
 import ./positions
 import ./release { Release, ReleasedRound }
-import ./review
+import ./soundness
 import ./state { State }
 
 pub type PictureCount = Int where 2 <= it <= 6
@@ -23,15 +22,11 @@ spec fn is_choice(chosen: [Id], ids: [Id]) -> Bool {
     and ((chosen[0] == ids[0] and is_choice(chosen[1..], ids[1..])) or is_choice(chosen, ids[1..]))
 }
 
-spec fn is_sound(state: State, language: Str, round: ReleasedRound) -> Bool {
-  review.is_sound(state, language, round.text, round.words, round.pictures, round.answer)
-}
-
 // These are some of the round's wrong pictures, and it's sound with just them and its answer.
 spec fn is_sound_choice(state: State, language: Str, round: ReleasedRound, chosen: [Id]) -> Bool {
   pictures = [round.pictures[round.answer]] + chosen
   is_choice(chosen, round.pictures.without(round.answer))
-    and review.is_sound(state, language, round.text, round.words, pictures, 0)
+    and soundness.is_sound(state, language, round.text, round.words, pictures, 0)
 }
 
 spec fn can_keep(state: State, language: Str, round: ReleasedRound, count: Int) -> Bool {
@@ -65,10 +60,10 @@ spec fn is_part_of(round: ReleasedRound, whole: ReleasedRound) -> Bool {
 
 // Cuts each round of a sound release down to `width` pictures. Returns none if a round needs more.
 pub fn narrowed(state: State, language: Str, release: Release, width: PictureCount) -> Release? {
-  proved require game.is_sound(state, language, release)
+  proved require soundness.is_sound_release(state, language, release)
   claim (result is not none) == can_narrow(state, language, release, width)
   claim if result is some(fewer) {
-    is_narrowed(fewer, release, width) and game.is_sound(state, language, fewer)
+    is_narrowed(fewer, release, width) and soundness.is_sound_release(state, language, fewer)
   }
 
   // The released positions wouldn't be balanced among fewer pictures, so they're dealt again. The
@@ -80,7 +75,7 @@ pub fn narrowed(state: State, language: Str, release: Release, width: PictureCou
     invariant rounds.size == at
     invariant every i, done in rounds { done.pictures.size == width and done.answer == answers[i] }
     invariant every i, done in rounds { is_part_of(done, release.rounds[i]) }
-    invariant every done in rounds { is_sound(state, language, done) }
+    invariant every done in rounds { soundness.is_sound_released_round(state, language, done) }
     invariant every i in 0..at { can_keep(state, language, release.rounds[i], width - 1) }
 
     rounds.push(try narrowed_round(state, language, round, width, answers[at]))
@@ -98,20 +93,20 @@ fn narrowed_round(
   answer: Size,
 ) -> ReleasedRound? {
   require answer < width
-  proved require is_sound(state, language, round)
+  proved require soundness.is_sound_released_round(state, language, round)
   claim (result is not none) == can_keep(state, language, round, width - 1)
   claim if result is some(fewer) {
     fewer.pictures.size == width
       and fewer.answer == answer
       and is_part_of(fewer, round)
-      and is_sound(state, language, fewer)
+      and soundness.is_sound_released_round(state, language, fewer)
   }
 
   var pictures = try kept_pictures(state, language, round, width - 1)
   spec kept = pictures
   pictures.insert(answer, round.pictures[round.answer])
   fewer = ReleasedRound { ..round, pictures, answer }
-  proof review.dealt_round_is_sound(state, language, round.pictures[round.answer], kept, fewer)
+  proof soundness.dealt_round_is_sound(state, language, round.pictures[round.answer], kept, fewer)
   fewer
 }
 
@@ -119,7 +114,7 @@ fn narrowed_round(
 // Taking a picture away can spoil a round, since "the bigger cup" needs another cup to be bigger
 // than.
 fn kept_pictures(state: State, language: Str, round: ReleasedRound, count: Size) -> List<Id>? {
-  proved require is_sound(state, language, round)
+  proved require soundness.is_sound_released_round(state, language, round)
   claim (result is not none) == can_keep(state, language, round, count)
   claim if result is some(kept) {
     kept.size == count and is_sound_choice(state, language, round, kept)
@@ -132,8 +127,7 @@ fn kept_pictures(state: State, language: Str, round: ReleasedRound, count: Size)
   prompts = hearings.prompts_for(state, language, round.text, round.words)
     else panic("a sound round's words are recorded")
   for chosen in choices(others, count) {
-    pictures =
-      review.tags_for(state, [answer] + chosen) else panic("a sound round's pictures exist")
+    pictures = state.tags_for([answer] + chosen) else panic("a sound round's pictures exist")
     if prompts.all(prompt => fit.flaws(prompt, pictures, 0).is_empty()) { return chosen }
   }
 

@@ -1,6 +1,7 @@
 import server/scenarios { anonymous, kill, start, stored_rows }
 import ./fixtures { fake_media, state_with_pictures, tags_in }
 import ./meanings { Meaning, Word }
+import ./review
 import ./scenes {
   Team, approval_json, blue_cup, image, image_hash, played_in, tags_json, with_colors, with_cups,
   with_team,

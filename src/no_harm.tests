@@ -82,7 +82,7 @@ fn Request.to_state(self, script: Script) -> State {
 
 fn Request.problems_in(self, state: State) -> List<review.Problem> {
   ids = numbered_ids(@cups().size)
-  review.draft_problems(state, "xx", Round { request: "Find it", answer: ids[0], others: ids[1..] })
+  review.round_problems(state, "xx", Round { request: "Find it", answer: ids[0], others: ids[1..] })
 }
 
 fn Request.is_sound(self, script: Script) -> Bool { @problems_in(@to_state(script)).is_empty() }

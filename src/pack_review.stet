@@ -2,6 +2,7 @@
 import json { Json }
 import ./names { Id }
 import ./review { Problem }
+import ./soundness
 import ./state { Pack, State }
 import ./versions
 
@@ -41,7 +42,7 @@ pub spec fn is_ready(state: State, pack: Pack, language: Str) -> Bool {
 
 spec fn is_sound_and_as_wide(state: State, language: Str, id: Str, first_id: Str) -> Bool {
   versions.shown(state, id, language) is some(round)
-    and review.is_sound_draft(state, language, round)
+    and soundness.is_sound_round(state, language, round)
     and versions.shown(state, first_id, language) is some(first)
     and round.others.size == first.others.size
 }

@@ -50,7 +50,7 @@ test "a word that was saved with a capital gets the meanings of the one without"
   state.translations.put(("Cow", "tr"), Translation { text: "İnek nerede?", words: ["İnek"] })
   state.catch_up()
   problems =
-    review.draft_problems(state, "tr", Round { request: "Cow", answer: "cow", others: ["calf"] })
+    review.round_problems(state, "tr", Round { request: "Cow", answer: "cow", others: ["calf"] })
   expect problems.map(it => (it.problem, it.picture else "")) == [(:also_fits, "calf")]
   expect state.words.size() == 1 and state.kinds_of("tr", "İNEK") == ["calf", "cow"]
 }

@@ -4,7 +4,6 @@ import json { Json }
 import server/http { Request, SignedIn }
 import server/verbs { Verbs }
 import ./access
-import ./game
 import ./names { Id, Language }
 import ./pack_review { RoundProblems }
 import ./paging { Page }
@@ -32,7 +31,7 @@ fn list(caller: SignedIn<Text>, request: Request, query: ReleasePageQuery) -> Pa
   database.read(request, state => {
     access.admit(state, caller.id)
     Page.of(state.releases.all().page(query.from, query.limit, ((pack, language), release) => {
-      held_back = game.is_held_back(state, language, release)
+      held_back = review.is_held_back(state, language, release)
       Summary { pack, language, release: release.id, released_at: release.released_at, held_back }
     }))
   })

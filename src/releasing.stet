@@ -5,12 +5,11 @@ import random
 import server/http { Request, Response, SignedIn }
 import server/verbs { Verbs }
 import ./access
-import ./game
 import ./names { Id, Language }
 import ./pack_review { PackReport }
 import ./positions
 import ./release { Release, ReleasedRound }
-import ./review
+import ./soundness
 import ./state { database, Pack, State }
 import ./versions
 
@@ -65,7 +64,7 @@ fn release_if_ready(
         state.releases.row((pack, language)) is some(made)
           and made.id == id
           and is_release_of(old state, draft, language, made)
-          and game.is_sound(old state, language, made)
+          and soundness.is_sound_release(old state, language, made)
       }
   }
 
@@ -94,7 +93,7 @@ fn lay_out(
 ) -> Release {
   proved require pack_review.is_ready(state, pack, language)
   claim result.id == id and is_release_of(state, pack, language, result)
-  claim game.is_sound(state, language, result)
+  claim soundness.is_sound_release(state, language, result)
   claim never panics
 
   ids = pack_review.played_rounds(state, pack, language)
@@ -107,11 +106,9 @@ fn lay_out(
     rounds.push(lay_out_round(state, language, round_id, width, answers[at]))
   }
 
-  prove every at, round in rounds {
-    review.is_sound(state, language, round.text, round.words, round.pictures, round.answer)
-  } by {
+  prove every at, round in rounds { soundness.is_sound_released_round(state, language, round) } by {
     if versions.shown(state, ids[at], language) is some(shown) {
-      review.dealt_round_is_sound(state, language, shown.answer, shown.others, round)
+      soundness.dealt_round_is_sound(state, language, shown.answer, shown.others, round)
     }
   }
 

@@ -9,8 +9,8 @@ import ./fit
 import ./hearings
 import ./meanings { Prompt }
 import ./names { Id }
-import ./review
 import ./rounds { Scope }
+import ./soundness
 import ./state { database, Round, State }
 import ./swaps { Candidate, Drafted, Proposal, Puzzle }
 import ./versions
@@ -92,7 +92,7 @@ fn replacements(state: State, round: Round, wanted: [Text]) -> Replacements {
     }
   } by {
     if state.translations.row((round.request, language)) is some(said) {
-      review.tags_stand_for_ids(
+      soundness.tags_stand_for_ids(
         state,
         language,
         said,
@@ -121,7 +121,7 @@ spec fn can_be_saved(round: Round, others: [Id]) -> Bool {
 
 spec fn leaves_one_answer(state: State, round: Round, language: Str, others: [Id]) -> Bool {
   state.translations.row((round.request, language)) is some(said)
-    and review.has_one_answer(state, language, said.text, said.words, [round.answer] + others, 0)
+    and soundness.has_one_answer(state, language, said.text, said.words, [round.answer] + others, 0)
 }
 
 fn prompts_in(state: State, round: Round, language: Str) -> List<Prompt>? {

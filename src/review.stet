@@ -1,14 +1,14 @@
 // Judges a round by what's recorded now: its pictures' tags and approvals, its words' meanings, and
 // the minimum difference.
 import json { Json }
-import ./fairness
 import ./fit { Flaw }
 import ./hearings
 import ./meanings { Meaning, Prompt, Tags }
 import ./names { Id }
 import ./pieces
-import ./release { ReleasedRound }
-import ./state { Round, State, Translation }
+import ./release { Release, ReleasedRound }
+import ./soundness
+import ./state { Round, State }
 import ./versions { Version }
 import ./writing { Spelling }
 
@@ -38,48 +38,22 @@ pub data Problem is Json {
   because: List<Reason>? = none,
 }
 
-pub spec fn is_sound_draft(state: State, language: Str, round: Round) -> Bool {
-  state.translations.row((round.request, language)) is some(said)
-    and is_sound(state, language, said.text, said.words, [round.answer] + round.others, 0)
-}
-
-// A sound round is still sound once its answer is dealt to some position.
-pub proof fn dealt_round_is_sound(
-  state: State,
-  language: Str,
-  answer: Id,
-  others: [Id],
-  dealt: ReleasedRound,
-) {
-  require is_sound(state, language, dealt.text, dealt.words, [answer] + others, 0)
-  require dealt.pictures[dealt.answer] == answer
-  require dealt.pictures.without(dealt.answer) == others
-  claim is_sound(state, language, dealt.text, dealt.words, dealt.pictures, dealt.answer)
-
-  if hearings.prompts_for(state, language, dealt.text, dealt.words) is some(prompts)
-      and tags_for(state, [answer] + others) is some(before)
-      and tags_for(state, dealt.pictures) is some(after) {
-    prove every prompt in prompts { fairness.has_one_answer(prompt, after, dealt.answer) } by {
-      fairness.position_does_not_matter(prompt, before, after, dealt.answer)
-    }
-  }
-}
-
 pub fn version_problems(state: State, language: Str, version: Version) -> List<Problem> {
   claim result.is_empty()
     == (version is :skipped
-      or (version is :shown(round) and is_sound_draft(state, language, round)))
+      or (version is :shown(round) and soundness.is_sound_round(state, language, round)))
 
   match version {
     :missing => [Problem { problem: :unknown_round }]
     :skipped => []
     :stale => [Problem { problem: :stale_variant }]
-    :shown(round) => draft_problems(state, language, round)
+    :shown(round) => round_problems(state, language, round)
   }
 }
 
-pub fn draft_problems(state: State, language: Str, round: Round) -> List<Problem> {
-  claim result.is_empty() == is_sound_draft(state, language, round)
+// For a draft or a variant.
+pub fn round_problems(state: State, language: Str, round: Round) -> List<Problem> {
+  claim result.is_empty() == soundness.is_sound_round(state, language, round)
 
   translation = state.translations.get((round.request, language))
     else return [Problem { problem: :not_translated }]
@@ -93,55 +67,18 @@ pub fn draft_problems(state: State, language: Str, round: Round) -> List<Problem
   )
 }
 
+pub fn passes(state: State, language: Str, round: Round) -> Bool {
+  round_problems(state, language, round).is_empty()
+}
+
+pub fn is_held_back(state: State, language: Str, release: Release) -> Bool {
+  claim result == not soundness.is_sound_release(state, language, release)
+
+  release.rounds.any(round => not released_problems(state, language, round).is_empty())
+}
+
 pub fn released_problems(state: State, language: Str, round: ReleasedRound) -> List<Problem> {
   problems(state, language, round.text, round.words, round.pictures, round.answer)
-}
-
-pub spec fn is_sound(
-  state: State,
-  language: Str,
-  text: Str,
-  words: [Spelling],
-  ids: [Id],
-  answer: Int,
-) -> Bool {
-  (every id in ids { state.pictures.row(id)?.status == :approved })
-    and shows_answer_once(state, ids, answer)
-    and has_one_answer(state, language, text, words, ids, answer)
-}
-
-spec fn shows_answer_once(state: State, ids: [Id], answer: Int) -> Bool {
-  0 <= answer < ids.size and every at, id in ids {
-    at == answer or state.image_hash(id) != state.image_hash(ids[answer])
-  }
-}
-
-pub spec fn has_one_answer(
-  state: State,
-  language: Str,
-  text: Str,
-  words: [Spelling],
-  ids: [Id],
-  answer: Int,
-) -> Bool {
-  hearings.prompts_for(state, language, text, words) is some(prompts)
-    and tags_for(state, ids) is some(pictures)
-    and every prompt in prompts { fairness.has_one_answer(prompt, pictures, answer) }
-}
-
-// Judging the pictures' tags comes to the same as judging the pictures by their ids.
-pub proof fn tags_stand_for_ids(
-  state: State,
-  language: Str,
-  said: Translation,
-  ids: [Id],
-  pictures: [Tags],
-) {
-  require pictures.size == ids.size
-  require every at, tags in pictures { state.pictures.row(ids[at])?.tags == some(tags) }
-  require hearings.prompts_for(state, language, said.text, said.words) is some(prompts)
-    and every prompt in prompts { fairness.has_one_answer(prompt, pictures, 0) }
-  claim has_one_answer(state, language, said.text, said.words, ids, 0)
 }
 
 fn problems(
@@ -153,12 +90,12 @@ fn problems(
   answer: Size,
 ) -> List<Problem> {
   require answer < ids.size
-  claim result.is_empty() == is_sound(state, language, text, words, ids, answer)
+  claim result.is_empty() == soundness.is_sound(state, language, text, words, ids, answer)
 
   found = unapproved_pictures(state, ids) + copies_of_answer(state, ids, answer)
   prompts = hearings.prompts_for(state, language, text, words)
     else return word_problems(state, language, words) + found
-  pictures = tags_for(state, ids) else return found
+  pictures = state.tags_for(ids) else return found
   for prompt in prompts {
     flaws = fit.flaws(prompt, pictures, answer)
     if flaws.is_empty() { continue }
@@ -167,19 +104,6 @@ fn problems(
   }
 
   found
-}
-
-// Returns none if one of the pictures doesn't exist.
-pub fn tags_for(state: State, ids: [Id]) -> List<Tags>? {
-  claim (result is none) == any id in ids { state.pictures.row(id) is none }
-  claim if result is some(pictures) {
-    pictures.size == ids.size
-      and every at, tags in pictures { state.pictures.row(ids[at])?.tags == some(tags) }
-  }
-
-  var pictures = List<Tags>()
-  for id in ids { pictures.push(try state.pictures.get(id)?.tags) }
-  pictures
 }
 
 // Says why `hearings.prompts_for` returned none.
@@ -200,7 +124,7 @@ fn unapproved_pictures(state: State, ids: [Id]) -> List<Problem> {
 fn copies_of_answer(state: State, ids: [Id], answer: Size) -> List<Problem> {
   require answer < ids.size
   claim if state.pictures.row(ids[answer]) is not none {
-    result.is_empty() == shows_answer_once(state, ids, answer)
+    result.is_empty() == soundness.shows_answer_once(state, ids, answer)
   }
 
   var found = List<Problem>()

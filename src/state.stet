@@ -41,7 +41,8 @@ fn with_search_key(folded: Str) -> Text { "{writing.single_spaced(folded)}\t{fol
 
 fn upgrade_word_key(key: (Text, Text)) -> (Text, Text)? { (key.0, with_search_key(key.1)) }
 
-// A draft, which may be ambiguous, or name pictures that aren't there yet.
+// A draft, or what a variant makes of one. It may be ambiguous, or name pictures that aren't there
+// yet.
 pub data Round { request: Line, answer: Id, others: OtherPictures }
 
 pub type OtherPictures = List<Id> where 1 <= it.size <= 5, "must have 1 to 5 pictures"
@@ -137,6 +138,19 @@ pub State is store.Tables { words as store.key_version(2, by: upgrade_word_key) 
 
 // Two pictures have the same hash if their files have the same bytes.
 pub fn State.image_hash(self, picture: Str) -> Text? { @pictures.get(picture)?.image.file.sha256 }
+
+// Returns none if one of the pictures doesn't exist.
+pub fn State.tags_for(self, ids: [Id]) -> List<Tags>? {
+  claim (result is none) == any id in ids { @pictures.row(id) is none }
+  claim if result is some(pictures) {
+    pictures.size == ids.size
+      and every at, tags in pictures { @pictures.row(ids[at])?.tags == some(tags) }
+  }
+
+  var pictures = List<Tags>()
+  for id in ids { pictures.push(try @pictures.get(id)?.tags) }
+  pictures
+}
 
 pub const database = saved_state.Database<State>.new()
 

@@ -149,7 +149,7 @@ fn numbered(name: Str, pictures: [Shown]) -> List<Candidate> {
   })
 }
 
-fn is_sound(search: Puzzle, others: [Candidate]) -> Bool {
+fn is_solution(search: Puzzle, others: [Candidate]) -> Bool {
   var pictures: List<Tags> = [search.answer.tags]
   for other in others { pictures.push(other.tags) }
   Set.of(others.map(other => other.id)).size == others.size
@@ -168,7 +168,7 @@ fn fewest_swaps(search: Puzzle, drafted: [Candidate]) -> Int? {
     }
 
     swaps = others.count(other => not drafted.has(other))
-    if is_sound(search, others) { fewest = min(fewest else swaps, swaps) }
+    if is_solution(search, others) { fewest = min(fewest else swaps, swaps) }
   }
 
   fewest
@@ -194,7 +194,7 @@ fn expect_search_agrees(world: World) {
     and Set.of(proposals.map(it => it.others.map(other => other.id).sorted())).size
       == proposals.size
   for proposal in proposals {
-    expect proposal.others.size == drafted.size and is_sound(search, proposal.others)
+    expect proposal.others.size == drafted.size and is_solution(search, proposal.others)
 
     // It changes no more than it has to, and what's kept stays in its place.
     expect fewest
@@ -203,7 +203,7 @@ fn expect_search_agrees(world: World) {
 
   // The search may only miss a mend of several swaps, where no one picture gives every language
   // something to compare the answer with.
-  one_will_do = search.collection.any(picture => is_sound(search, [picture]))
+  one_will_do = search.collection.any(picture => is_solution(search, [picture]))
   if fewest is some(swaps) and (swaps == 1 or (swaps > 1 and one_will_do)) {
     expect not proposals.is_empty()
   }
