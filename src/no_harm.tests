@@ -1,5 +1,6 @@
 // Draws requests whose spoken words are known, and taps as a toddler might. This uses neither the
 // search of the text nor the definition of one answer, so it checks how they're put together.
+import ./explanations { Problem }
 import ./fixtures { numbered_ids, state_with_pictures }
 import ./meanings { Word }
 import ./review
@@ -80,7 +81,7 @@ fn Request.to_state(self, script: Script) -> State {
   state
 }
 
-fn Request.problems_in(self, state: State) -> List<review.Problem> {
+fn Request.problems_in(self, state: State) -> List<Problem> {
   ids = numbered_ids(@cups().size)
   review.round_problems(state, "xx", Round { request: "Find it", answer: ids[0], others: ids[1..] })
 }

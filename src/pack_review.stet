@@ -1,7 +1,8 @@
 // Lists what stands between a pack and its release in one language.
 import json { Json }
+import ./explanations { Problem }
 import ./names { Id }
-import ./review { Problem }
+import ./review
 import ./soundness
 import ./state { Pack, State }
 import ./versions

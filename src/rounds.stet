@@ -4,9 +4,10 @@ import json { Json }
 import server/http { Request, Response, SignedIn }
 import server/verbs { Verbs }
 import ./access
+import ./explanations { Problem }
 import ./names { Id, Language }
 import ./paging { Page, PageQuery }
-import ./review { Problem }
+import ./review
 import ./state { database, OtherPictures, Round, State }
 import ./variants { VariantView }
 import ./versions

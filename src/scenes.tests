@@ -3,10 +3,10 @@ import codec
 import json
 import sha256
 import server/scenarios { TestClient, anonymous, as_user }
+import ./explanations { Problem }
 import ./fixtures { tags_in }
 import ./main
 import ./meanings { Tags }
-import ./review { Problem }
 
 // Runs a scene on a new server, whose first editor is Edna.
 pub fn with_server(scene: fn()) {
