@@ -1,7 +1,6 @@
 // Carries a translation's list of words into the releases that are already out.
-import server/rules
 import ./release { Release, ReleasedRound }
-import ./state { database, has_latest_lists, is_correction, latest_list, State }
+import ./state { has_latest_lists, is_correction, latest_list, State }
 
 // Call this in the change that saves a translation with this text.
 pub fn apply(edit state: State, language: Str, text: Str) {
@@ -29,20 +28,8 @@ pub fn apply(edit state: State, language: Str, text: Str) {
   }
 }
 
-// An older build saved lists without correcting its releases. Call this before serving them.
-pub fn catch_up() {
-  for key in out_of_date(database.state()) {
-    database.change(rules.no_caller(), (state, _) => correct(edit state, key))
-  }
-}
-
-fn out_of_date(state: State) -> List<(Text, Text)> {
-  state.releases.all().filter_map(row => {
-    if has_latest_lists(state, row.key().1, row.value()) { none } else { some(row.key()) }
-  })
-}
-
-fn correct(edit state: State, key: (Text, Text)) {
+// Gives each of a release's rounds its latest list.
+pub fn correct(edit state: State, key: (Text, Text)) {
   language = key.1
   release = state.releases.get(key) else panic("it was just found")
   if has_latest_lists(state, language, release) { return }

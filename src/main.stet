@@ -10,7 +10,6 @@ import server/http
 import server/members
 import server/saved_state
 import ./accounts
-import ./corrections
 import ./difference
 import ./game
 import ./media
@@ -18,7 +17,6 @@ import ./mending
 import ./packs
 import ./pictures
 import ./recordings
-import ./refiling
 import ./release_status
 import ./releasing
 import ./replacements
@@ -26,6 +24,7 @@ import ./rounds
 import ./state { database }
 import ./team
 import ./translations
+import ./upgrades
 import ./variants
 import ./words
 
@@ -62,8 +61,7 @@ pub fn main() {
   http_config.validate(host)
   with saved_state.Store = database.open(saved_state.Options { files: media.quota }) {
     team.add_first_editor()
-    refiling.catch_up()
-    corrections.catch_up()
+    upgrades.catch_up()
     cores.each(config.core_count(port), _ => {
       http.serve(
         host,

@@ -32,21 +32,6 @@ pub type Meanings = List<Meaning> where 1 <= it.size <= 100, "must have 1 to 100
 // `only_when_listed` marks an everyday word, such as "can", that's seldom said of a picture.
 pub data Word { spelling: Text, meanings: List<Meaning>, only_when_listed: Bool = false }
 
-// One word that has all the meanings of both, even if that's more than may be recorded at once.
-pub fn Word.joined_with(self, twin: Word?) -> Word {
-  claim every meaning: Meaning {
-    result.meanings.has(meaning)
-      == (@meanings.has(meaning) or (twin is some(other) and other.meanings.has(meaning)))
-  }
-
-  other = twin else return self
-  Word {
-    spelling: @spelling,
-    meanings: other.meanings + @meanings.filter(meaning => not other.meanings.has(meaning)),
-    only_when_listed: @only_when_listed and other.only_when_listed,
-  }
-}
-
 // All that's recorded for one sound. If it's heard as a piece of longer words, `meanings` has
 // theirs too, and `wholes` says where those came from.
 pub data HeardWord { spelling: Text, meanings: List<Meaning>, wholes: List<Whole> = [] }

@@ -1,6 +1,6 @@
 // The stored data, and the rules that every change has to follow. Rows are kept in memory, and each
-// change is synced to a log on disk before its response is sent.
-import unicode
+// change is synced to a log on disk before its response is sent. What's only there for older data
+// is in upgrades.stet.
 import server/saved_state { Tx }
 import server/store
 import ./meanings { Difference, Tags, Word }
@@ -8,6 +8,7 @@ import ./media { Media }
 import ./names { Id }
 import ./release { Release, ReleasedRound }
 import ./roles { Teammate }
+import ./upgrades
 import ./writing { Line, Spelling }
 
 pub type PictureStatus = draft | approved | retired
@@ -29,17 +30,9 @@ pub fn word_key(language: Str, spelling: Str) -> (Text, Text) {
   (language, with_search_key(writing.folded(language, spelling)))
 }
 
-// Where older builds filed a word, which differs if it's Turkish or Azerbaijani and has an I or an
-// İ.
-pub fn older_word_key(language: Str, spelling: Str) -> (Text, Text) {
-  (language, with_search_key(unicode.name_key(spelling)))
-}
-
 // The search key goes first, so that a text's words can be found by it. It has no tabs. A tuple
 // would be plainer, but proofs only know about a prefix of a key's last part.
-fn with_search_key(folded: Str) -> Text { "{writing.single_spaced(folded)}\t{folded}" }
-
-fn upgrade_word_key(key: (Text, Text)) -> (Text, Text)? { (key.0, with_search_key(key.1)) }
+pub fn with_search_key(folded: Str) -> Text { "{writing.single_spaced(folded)}\t{folded}" }
 
 // A draft, or what a variant makes of one. It may be ambiguous, or name pictures that aren't there
 // yet.
@@ -134,7 +127,7 @@ pub type State {
   pub releases: store.Table<(Text, Text), Release, store.InMemory, ReleaseIndexes> = store.Table(),
 }
 
-pub State is store.Tables { words as store.key_version(2, by: upgrade_word_key) }
+pub State is store.Tables { words as store.key_version(2, by: upgrades.upgrade_word_key) }
 
 // Two pictures have the same hash if their files have the same bytes.
 pub fn State.image_hash(self, picture: Str) -> Text? { @pictures.get(picture)?.image.file.sha256 }
@@ -240,7 +233,7 @@ pub State is saved_state.Stored {
     kept_languages = tx.keeps_rule(
       "only a language's translators and the editors change its words, translations and recordings",
       words.all_changes(before.words, (key, was, now) => {
-        may_translate(teammate, key.0) or is_refiling(before, after, key, now else was)
+        may_translate(teammate, key.0) or upgrades.is_refiling(before, after, key, now else was)
       })
         and translations.all_changes(
           before.translations,
@@ -300,18 +293,6 @@ pub State is saved_state.Stored {
   }
 }
 
-// Whether the word has left its older key and joined whatever was under its own, and `key` is one
-// of those two.
-pub fn is_refiling(before: State, after: State, key: (Text, Text), word: Word?) -> Bool {
-  spelling = word?.spelling else return false
-  (from, to) = (older_word_key(key.0, spelling), word_key(key.0, spelling))
-  moved = before.words.get(from) else return false
-  (key == from or key == to)
-    and moved.spelling == spelling
-    and not after.words.has(from)
-    and after.words.get(to) == some(moved.joined_with(before.words.get(to)))
-}
-
 // Whether a release is as it was, except that its rounds have taken their latest lists.
 pub fn is_correction(state: State, language: Str, before: Release?, after: Release?) -> Bool {
   (some(was), some(now)) = (before, after) else return false
@@ -329,7 +310,7 @@ pub fn has_latest_lists(state: State, language: Str, release: Release) -> Bool {
 // The words that the round's translation lists, while that has the released text. Once it's
 // reworded or deleted, the round's own list is the latest.
 pub fn latest_list(state: State, language: Str, round: ReleasedRound) -> Spellings {
-  request = round.request else state.rounds.get(round.id)?.request else return round.words
+  request = upgrades.request_of(state, round) else return round.words
   said = state.translations.get((request, language)) else return round.words
   if said.text == round.text { said.words } else { round.words }
 }

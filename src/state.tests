@@ -1,6 +1,5 @@
 // These tests break each rule in `State.rules` on purpose. The routes never do, so nothing else
 // would notice if a rule were weakened or removed.
-import unicode
 import ./fixtures { fake_media }
 import ./meanings { Meaning }
 import ./release { ReleasedRound }
@@ -151,9 +150,4 @@ test "a released round takes the list that's saved for its request and text, and
   expect who_may_correct("una taza roja", corrected) == ""
   expect who_may_correct("una taza roja", red_cup()) == "editor translator"
   expect who_may(state => state.releases.remove(("out", "es"))) == "editor"
-}
-
-test "a word that an older build filed is found under its spelling" {
-  spelling = each("Tasse", "Dark Blue", "dark  blue", " dark\u{a0}blue", "pequen\u{303}a")
-  expect upgrade_word_key(("en", unicode.name_key(spelling))) == word_key("en", spelling)
 }

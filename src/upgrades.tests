@@ -1,9 +1,15 @@
-// Words as an older build filed them.
+// Words and releases as older builds saved them.
 import server/saved_state
-import ./fixtures { state_with_pictures }
-import ./meanings { Meaning, Tags, Word }
+import ./fixtures { fake_media, state_with_pictures }
+import ./meanings { Tags }
+import ./release { Release }
 import ./review
 import ./state { Round, Translation }
+
+test "a word that an older build filed is found under its spelling" {
+  spelling = each("Tasse", "Dark Blue", "dark  blue", " dark\u{a0}blue", "pequen\u{303}a")
+  expect upgrade_word_key(("en", unicode.name_key(spelling))) == word_key("en", spelling)
+}
 
 fn State.record_as_before(
   edit self,
@@ -20,8 +26,8 @@ fn State.record_as_before(
   })
 }
 
-// Does what `catch_up` does, and expects the store's rules to allow each change.
-fn State.catch_up(edit self) {
+// Does what `refile_words` does, and expects the store's rules to allow each change.
+fn State.refile_words(edit self) {
   while not movable(self).is_empty() {
     for (language, spelling) in movable(self) {
       before = copy self
@@ -48,7 +54,7 @@ test "a word that was saved with a capital gets the meanings of the one without"
   state.record_as_before("tr", "inek", ["cow", "calf"])
   state.record_as_before("tr", "İnek", ["cow"])
   state.translations.put(("Cow", "tr"), Translation { text: "İnek nerede?", words: ["İnek"] })
-  state.catch_up()
+  state.refile_words()
   problems =
     review.round_problems(state, "tr", Round { request: "Cow", answer: "cow", others: ["calf"] })
   expect problems.map(it => (it.problem, it.picture else "")) == [(:also_fits, "calf")]
@@ -60,7 +66,7 @@ test "joined words keep more meanings than one PUT may have, and are marked only
   marks = (each(false, true), each(false, true))
   state.record_as_before("az", "iri", List.filled_by(100, i => "a{i}"), marks.0)
   state.record_as_before("az", "İri", List.filled_by(100, i => "b{i}"), marks.1)
-  state.catch_up()
+  state.refile_words()
   expect state.kinds_of("az", "iri").size == 200
   expect state.words.get(word_key("az", "iri"))?.only_when_listed == (marks.0 and marks.1)
 }
@@ -92,7 +98,7 @@ test "each word ends up with the meanings of just those that are the same in sma
     expected.get_or_insert(word.text(is_small: true), []).push("k{at}")
   }
 
-  state.catch_up()
+  state.refile_words()
   expect state.words.size() == expected.size
   for spelling, kinds in expected { expect state.kinds_of(language, spelling) == kinds.sorted() }
 }
@@ -120,4 +126,60 @@ test "with no role, a word can only be moved whole, and only to its own key" {
   }
 
   expect not is_allowed(before, after)
+}
+
+const released_text = "Finde die rote Tasse"
+
+// The round was released with no request, and listing only "Tasse". Its translation has listed
+// "rot" too since then.
+fn older_state(drafts_request: Line?) -> State {
+  var state = State {}
+  round = ReleasedRound {
+    id: "red",
+    text: released_text,
+    words: ["Tasse"],
+    recording: fake_media(released_text),
+    pictures: ["a", "b"],
+    answer: 0,
+  }
+
+  state.releases.put(("cups", "de"), Release("1", Moment.epoch(), "Cups", 2, [round]))
+  state.translations.put(("Red cup", "de"), Translation {
+    text: released_text,
+    words: ["rot", "Tasse"],
+  })
+
+  if drafts_request is some(request) {
+    state.rounds.put("red", Round { request, answer: "a", others: ["b"] })
+  }
+
+  state
+}
+
+fn released_words(state: State) -> Text {
+  release = state.releases.get(("cups", "de")) else panic("it's released")
+  release.rounds[0].words.join(" ")
+}
+
+test "an older release goes by its draft's present request" {
+  cases: List<(Line?, Text)> = [("Red cup", "rot Tasse"), ("Any cup", "Tasse"), (none, "Tasse")]
+  (request, words) = each(cases)
+  var state = older_state(request)
+  corrections.apply(edit state, "de", released_text)
+  expect released_words(state) == words
+}
+
+test "an older release keeps its correction when its draft is deleted" {
+  var state = older_state("Red cup")
+  corrections.apply(edit state, "de", released_text)
+  state.rounds.remove("red")
+  corrections.apply(edit state, "de", released_text)
+  expect released_words(state) == "rot Tasse"
+}
+
+test "a release that an older build didn't correct is found, until it's corrected" {
+  var state = older_state("Red cup")
+  expect out_of_date(state) == [("cups", "de")]
+  corrections.correct(edit state, ("cups", "de"))
+  expect out_of_date(state) == []
 }
