@@ -22,14 +22,21 @@ pub data Puzzle {
   collection: List<Candidate>,
 }
 
+// A slot is a place among the round's wrong pictures. A lineup gives each slot a picture, by its
+// index in the collection, or leaves it open.
+type Lineup = List<Size?>
+
+// Indexes in the collection, with the best picture first.
+type Ranking = List<Size>
+
 const max_proposals = 3
 
 // Returns the best proposals first, and none for a round that needs no change.
 pub fn Puzzle.proposals(self) -> List<Proposal> {
   claim every proposal in result { @is_solved_by(proposal) }
 
-  drafted = @others.map(other => @collection.first_where(it => it.id == other.id))
-  if @works(Proposal { others: shown(drafted) }) { return [] }
+  drafted: Lineup = @others.map(other => @collection.find_where(it => it.id == other.id))
+  if @works(Proposal { others: @pictures_in(drafted) }) { return [] }
 
   proposals = @from_safe_pictures(drafted)
   if proposals.is_empty() and @prompts.any(prompt => compares_both_ways(prompt)) {
@@ -41,104 +48,122 @@ pub fn Puzzle.proposals(self) -> List<Proposal> {
 
 // Chooses each picture by how it looks beside just the answer. That's quick, and it's all that
 // matters unless a request compares both ways.
-fn Puzzle.from_safe_pictures(self, drafted: [Candidate?]) -> List<Proposal> {
+fn Puzzle.from_safe_pictures(self, drafted: Lineup) -> List<Proposal> {
   claim every proposal in result { @is_solved_by(proposal) }
 
-  var proposals = List<Proposal>()
-  kept = drafted.map(slot => if slot is some(picture) and @is_safe(picture) { slot } else { none })
+  safe: Lineup =
+    drafted.map(it => if it is some(index) and @is_safe(@collection[index]) { it } else { none })
 
-  // With no picture to throw out, what's missing is one to compare the answer with. Any may make
-  // way.
-  open = List.filled_by(kept.size, slot => slot).filter(slot => kept[slot] is none)
-  slots = if open.is_empty() {
-    List.filled_by(kept.size, slot => slot).reversed()
-  } else {
-    [open[0]]
-  }
-
-  spares = List.filled_by(kept.size, slot => match kept[slot] {
-    some(picture) => [picture]
-    none => @best_for(slot, open.size)
+  // The search fills the first open slot. Each later one needs no more spares than there are open
+  // slots, so the rest of the collection isn't judged for it.
+  open_count = safe.count(it => it is none)
+  spares = List.filled_by(safe.size, slot => {
+    is_later = safe[slot] is none and safe[..slot].any(it => it is none)
+    if is_later { @best_safe_for(slot, open_count) } else { Ranking() }
   })
 
-  for slot in slots {
-    for index in @ranked_for(slot) {
-      candidate = @collection[index]
-      if not @is_safe(candidate) { continue }
-      proposal = fill(spares, slot, candidate) else continue
-      if is_repeat(proposals, proposal) or not @works(proposal) { continue }
-      proposals.push(proposal)
-      if proposals.size == max_proposals { return proposals }
-    }
+  @search(
+    ways_to_make_room(safe),
+    choices_for: (_, slot) => @ranked_for(slot),
+    complete: (lineup, added) => {
+      if @is_safe(added) { filled(lineup, spares, accepts: _ => true) } else { none }
+    },
+  )
+}
 
-    if not proposals.is_empty() { break }
-  }
-
-  proposals
+// If no slot is open, what's missing is a picture to compare the answer with. Any may make way for
+// it, starting with the last.
+fn ways_to_make_room(lineup: Lineup) -> List<Lineup> {
+  if lineup.any(it => it is none) { return [lineup] }
+  List.filled_by(lineup.size, slot => with_slot(lineup, slot, none)).reversed()
 }
 
 // When a request compares both ways, two safe pictures may clash, and one that isn't safe may be
 // ruled out by another. So this looks for drafted pictures that leave one answer with one new one,
 // and then adds whatever keeps it so.
-fn Puzzle.around_one_picture(self, drafted: [Candidate?]) -> List<Proposal> {
+fn Puzzle.around_one_picture(self, drafted: Lineup) -> List<Proposal> {
   claim every proposal in result { @is_solved_by(proposal) }
 
-  beside = shown(drafted)
-  is_usable = @collection.map(candidate => @is_safe(candidate, beside))
+  others = @pictures_in(drafted)
+  is_usable = @collection.map(candidate => @is_safe_among(candidate, others))
   is_rival = @collection.map(it => @prompts.any(prompt => is_described(prompt, it)))
-  ranked = List.filled_by(drafted.size, slot => @ranked_for(slot).filter(index => is_usable[index]))
+  usable = List.filled_by(drafted.size, slot => @ranked_for(slot).filter(index => is_usable[index]))
 
-  var proposals = List<Proposal>()
-  for kept in ways_to_keep(drafted) {
-    slot = kept.find_where(it => it is none) else continue
-
-    // A picture that no request describes can't be what the others are missing.
-    needs_rival = not @has_one_answer(shown(kept))
-    for index in ranked[slot] {
-      if needs_rival and not is_rival[index] { continue }
-      var chosen = copy kept
-      chosen[slot] = @collection[index]
-      if not @has_one_answer(shown(chosen)) { continue }
-      proposal = @completed(chosen, ranked) else continue
-      if is_repeat(proposals, proposal) or not @works(proposal) { continue }
-      proposals.push(proposal)
-      if proposals.size == max_proposals { return proposals }
-    }
-
-    if not proposals.is_empty() { break }
-  }
-
-  proposals
+  @search(
+    ways_to_keep(drafted),
+    choices_for: (kept, slot) => {
+      // A picture that no request describes can't be what the others are missing.
+      needs_rival = not @leaves_one_answer(kept)
+      usable[slot].filter(index => is_rival[index] or not needs_rival)
+    },
+    complete: (lineup, _) => {
+      if not @leaves_one_answer(lineup) { return none }
+      filled(lineup, usable, accepts: fuller => @leaves_one_answer(fuller))
+    },
+  )
 }
 
 // Every choice of the pictures, in their slots. Those that keep more come first, and then those
 // that keep earlier ones.
-fn ways_to_keep(drafted: [Candidate?]) -> List<List<Candidate?>> {
-  var ways: List<List<Candidate?>> = [[]]
+fn ways_to_keep(drafted: Lineup) -> List<Lineup> {
+  var ways: List<Lineup> = [[]]
   for picture in drafted {
-    choices: List<Candidate?> = if picture is none { [none] } else { [picture, none] }
+    choices: List<Size?> = if picture is none { [none] } else { [picture, none] }
     ways = ways.flat_map(way => choices.map(choice => way + [choice]))
   }
 
   ways.sorted_by(way => way.count(it => it is none))
 }
 
-// Gives each empty slot the first picture in its ranking that still leaves one answer.
-fn Puzzle.completed(self, take slots: List<Candidate?>, ranked: [List<Size>]) -> Proposal? {
-  for slot, choices in ranked {
-    if slots[slot] is not none { continue }
-    others = shown(slots)
-    index = try choices.first_where(it => {
-      not others.has(@collection[it]) and @has_one_answer(copy others + [@collection[it]])
-    })
+// Returns the proposals of the first of `starts` that has any. Each of a start's choices is tried
+// in its first open slot. `complete` is given that lineup and the picture that was added, and fills
+// the other slots or turns it down.
+fn Puzzle.search(
+  self,
+  starts: [Lineup],
+  choices_for: fn(Lineup, Size) -> Ranking,
+  complete: fn(Lineup, Candidate) -> Lineup?,
+) -> List<Proposal> {
+  claim every proposal in result { @is_solved_by(proposal) }
 
-    slots[slot] = @collection[index]
+  var proposals = List<Proposal>()
+  for start in starts {
+    slot = start.find_where(it => it is none) else continue
+    for index in choices_for(start, slot) {
+      lineup = complete(with_slot(start, slot, index), @collection[index]) else continue
+      proposal = Proposal { others: @pictures_in(lineup) }
+      if is_repeat(proposals, proposal) or not @works(proposal) { continue }
+      proposals.push(proposal)
+      if proposals.size == max_proposals { return proposals }
+    }
+
+    if not proposals.is_empty() { break }
   }
 
-  Proposal { others: shown(slots) }
+  proposals
 }
 
-fn shown(slots: [Candidate?]) -> List<Candidate> { slots.filter_map(it => it) }
+// Gives each open slot the first picture in its ranking that isn't used yet, and is accepted there.
+fn filled(take lineup: Lineup, rankings: [Ranking], accepts: fn(Lineup) -> Bool) -> Lineup? {
+  for slot, ranking in rankings {
+    if lineup[slot] is not none { continue }
+    lineup[slot] = try ranking.first_where(index => {
+      not lineup.has(some(index)) and accepts(with_slot(lineup, slot, index))
+    })
+  }
+
+  lineup
+}
+
+fn with_slot(lineup: Lineup, slot: Size, picture: Size?) -> Lineup {
+  var changed = copy lineup
+  changed[slot] = picture
+  changed
+}
+
+fn Puzzle.pictures_in(self, lineup: Lineup) -> List<Candidate> {
+  lineup.filter_map(it => it).map(index => @collection[index])
+}
 
 fn is_repeat(proposals: [Proposal], proposal: Proposal) -> Bool {
   proposals.any(earlier => earlier.others.all(other => proposal.others.has(other)))
@@ -174,15 +199,31 @@ fn Puzzle.has_one_answer(self, others: [Candidate]) -> Bool {
   @prompts.all(prompt => fit.flaws(prompt, pictures, 0).is_empty())
 }
 
-// Whether in every language the picture is plainly wrong, and doesn't keep the answer from being
-// right. It may be ruled out by the answer, or by one of those `beside` it.
-fn Puzzle.is_safe(self, candidate: Candidate, beside: [Candidate] = []) -> Bool {
+// Open slots are left out.
+fn Puzzle.leaves_one_answer(self, lineup: Lineup) -> Bool { @has_one_answer(@pictures_in(lineup)) }
+
+// Beside just the answer, the picture is plainly wrong, and doesn't keep the answer from being
+// right.
+fn Puzzle.is_safe(self, candidate: Candidate) -> Bool {
+  @does_no_harm(candidate, is_ruled_out: _ => false)
+}
+
+// It's safe, or would be if it didn't fit, and one of `others` keeps it from fitting.
+fn Puzzle.is_safe_among(self, candidate: Candidate, others: [Candidate]) -> Bool {
+  @does_no_harm(candidate, is_ruled_out: prompt => {
+    if others.is_empty() { return false }
+    pictures = [@answer.tags, candidate.tags] + others.map(other => other.tags)
+    not fit.flaws(prompt, pictures, 0).has(:also_fits(1))
+  })
+}
+
+// Judges the picture beside the answer, in every language. If it fits too, `is_ruled_out` decides.
+fn Puzzle.does_no_harm(self, candidate: Candidate, is_ruled_out: fn(Prompt) -> Bool) -> Bool {
   pair: List<Tags> = [@answer.tags, candidate.tags]
   candidate.id != @answer.id and @prompts.all(prompt => {
     fit.flaws(prompt, pair, 0).all(flaw => match flaw {
       :too_close(_) => false
-      :also_fits(_) => not beside.is_empty()
-        and not fit.flaws(prompt, copy pair + beside.map(it => it.tags), 0).has(flaw)
+      :also_fits(_) => is_ruled_out(prompt)
 
       // Another picture may give the answer something to be compared with.
       :answer_does_not_fit | :no_clear_comparison => not is_described(prompt, candidate)
@@ -194,11 +235,11 @@ fn is_described(prompt: Prompt, candidate: Candidate) -> Bool {
   fit.is_described(prompt, candidate.tags, candidate.tags.size)
 }
 
-// The indexes of the pictures that aren't in the round, starting with those most like the one in
-// this slot, so that the round still teaches what its author meant it to.
-fn Puzzle.ranked_for(self, slot: Size) -> List<Size> {
+// The pictures that aren't in the round, starting with those most like the one in this slot, so
+// that the round still teaches what its author meant it to.
+fn Puzzle.ranked_for(self, slot: Size) -> Ranking {
   model = @others[slot].tags else @answer.tags
-  var ranked = List<Size>()
+  var ranked = Ranking()
   for index, candidate in @collection {
     if not @others.any(other => other.id == candidate.id) { ranked.push(index) }
   }
@@ -214,26 +255,12 @@ fn distance(picture: Tags, model: Tags) -> Int {
   200 * Int(not is_same_kind) + 100 * Int(not is_same_color) + (picture.size - model.size).abs()
 }
 
-fn Puzzle.best_for(self, slot: Size, count: Size) -> List<Candidate> {
-  var best = List<Candidate>()
+fn Puzzle.best_safe_for(self, slot: Size, count: Size) -> Ranking {
+  var best = Ranking()
   for index in @ranked_for(slot) {
     if best.size == count { break }
-    if @is_safe(@collection[index]) { best.push(@collection[index]) }
+    if @is_safe(@collection[index]) { best.push(index) }
   }
 
   best
-}
-
-// Puts `chosen` in its slot, and gives each other slot the first of its spares that isn't used yet.
-fn fill(spares: [List<Candidate>], chosen_slot: Size, chosen: Candidate) -> Proposal? {
-  var others = List<Candidate>()
-  for slot, choices in spares {
-    if slot == chosen_slot {
-      others.push(chosen)
-    } else {
-      others.push(try choices.first_where(it => it != chosen and not others.has(it)))
-    }
-  }
-
-  Proposal { others }
 }
