@@ -89,6 +89,7 @@ pub fn prompts_for(state: State, language: Str, text: Str, words: [Spelling]) ->
     widened: pieces.widened(state, language, text, words, unlisted + between),
   }
 
+  prove hears_everything(state, language, text, words, spoken.listed + spoken.unlisted)
   Way.all.filter(way => spoken.needs(way)).map(way => spoken.prompt(way, state.min_difference))
 }
 
