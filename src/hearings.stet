@@ -15,37 +15,36 @@ data SpokenWords {
   widened: List<HeardWord>,  // the listed words, with the meanings of the longer ones around them
 }
 
-// A check reports the first of these that fails.
-type Way =
-  | listed_alone   // An unlisted word may not be meant, so it mustn't be what rules a picture out.
-  | all_unlisted   // It may be meant, though.
-  | some_unlisted  // One may be meant, and another not.
-  | words_between  // Those may be heard too, though they aren't reported as unlisted.
-  | longer_words   // Any of them may be heard in place of a listed piece, and may mean more.
-
-// Whether this way differs from those before it.
-fn SpokenWords.needs(self, way: Way) -> Bool {
-  match way {
-    :listed_alone => true
-    :all_unlisted => @unlisted.size > 0
-    :some_unlisted => @unlisted.size > 1
-    :words_between => @between.size > 0
-    :longer_words => @widened != @listed
-  }
-}
-
-fn SpokenWords.prompt(self, way: Way, min_difference: Difference) -> Prompt {
+// There are up to five ways, and a check reports the first that fails. Each is left out if it would
+// repeat an earlier one.
+fn SpokenWords.prompts(take self, min_difference: Difference) -> List<Prompt> {
   unlisted = @unlisted.map(word => word.spelling)
-  match way {
-    :listed_alone => Prompt { words: @listed, min_difference }
-    :all_unlisted => Prompt { words: @listed + @unlisted, unlisted, min_difference }
-    :some_unlisted => Prompt { words: @listed, doubtful: @unlisted, unlisted, min_difference }
-    :words_between => Prompt { words: @listed + @unlisted + @between, unlisted, min_difference }
-    :longer_words => {
-      doubtful = @listed.filter(word => not @widened.has(word)) + @unlisted + @between
-      Prompt { words: @widened, doubtful, unlisted, min_difference }
-    }
+
+  // 1. Just the listed words. Another may not be meant, so it mustn't be what rules a picture out.
+  var prompts: List<Prompt> = [Prompt { words: @listed, min_difference }]
+
+  // 2. With all of the unlisted words, since they may be meant.
+  if @unlisted.size > 0 {
+    prompts.push(Prompt { words: @listed + @unlisted, unlisted, min_difference })
   }
+
+  // 3. With just some of them, since one may be meant and another not.
+  if @unlisted.size > 1 {
+    prompts.push(Prompt { words: @listed, doubtful: @unlisted, unlisted, min_difference })
+  }
+
+  // 4. With the words between listed ones too, though those aren't reported as unlisted.
+  if @between.size > 0 {
+    prompts.push(Prompt { words: @listed + @unlisted + @between, unlisted, min_difference })
+  }
+
+  // 5. With any longer words in place of their listed pieces, since a whole may mean more.
+  if @widened != @listed {
+    doubtful = @listed.filter(word => not @widened.has(word)) + @unlisted + @between
+    prompts.push(Prompt { words: take @widened, doubtful, unlisted, min_difference })
+  }
+
+  prompts
 }
 
 // Gives a prompt for each way that the text may be heard. Returns none if a listed word hasn't been
@@ -90,7 +89,7 @@ pub fn prompts_for(state: State, language: Str, text: Str, words: [Spelling]) ->
   }
 
   prove hears_everything(state, language, text, words, spoken.listed + spoken.unlisted)
-  Way.all.filter(way => spoken.needs(way)).map(way => spoken.prompt(way, state.min_difference))
+  spoken.prompts(state.min_difference)
 }
 
 // `heard` has the listed words, then each other unmarked word in the text, and no more.
