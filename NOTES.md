@@ -37,6 +37,7 @@ They hold however many pictures the game asks for.
   service, and it applies to "little" as well as to "smaller".
 - Only a picture that was never approved can be deleted, and its id may then be used for another image.
   Only an editor retags an approved picture, which stays approved. A retired one can be approved again.
+- An upload's query may repeat `kind` and `color`, and any name but those and `size` gets 400.
 - Two pictures may have the same file, and may both be wrong ones in a round.
 
 ### Words
@@ -47,6 +48,10 @@ They hold however many pictures the game asks for.
   recorded and deleted apart, but are heard as one word with all of their meanings. Hyphens and apostrophes
   are exact.
 - A word's meanings are compared in any order, with defaults filled in, so even widening one needs `replace`.
+  Without it, the reply is 409 `drops_meanings`, with the `word` and the `dropped` meanings. A word's
+  `unused_tags` are on no picture, so they may be misspelled.
+- Doubt counts against a round. A comparison only rules a picture out if another beats it by the minimum
+  difference however the words are taken, and an unlisted word never rules one out.
 - An unlisted word is found by its recorded spelling. In an alphabet with capitals it has to be a whole
   word, and in other scripts it may be any part of the text. It doesn't count where it's inside a listed
   word, as "bear" is in "teddy bear".
@@ -59,19 +64,26 @@ They hold however many pictures the game asks for.
 
 ### Rounds, translations and recordings
 - A round may name pictures, and a pack rounds, that don't exist. Their checks say so.
+- A round's check covers each language that has a translation or a variant. One that skips the round has
+  `"skipped":true`, and the round is only `sound` if some language doesn't skip it.
 - A request and a spoken text are exact. Rounds with the same request share a translation, and translations
   with the same text share a recording. So a reworded request needs a new translation, and a reworded text a
   new recording. A pack needs no other recordings, since praise and other lines are left to the game.
 - A translation needs a round with its request, and each of its words has to appear in its text. A
   recording needs a translation with its text.
-- A WAV's samples are those in its first `data` chunk, so one whose header gives that chunk a size of 0 is
-  refused.
+- A WAV needs at least one sample, and any other recording 100 bytes, or it gets 415 `bad_type`. A WAV's
+  samples are those in its first `data` chunk, so one whose header gives that chunk a size of 0 is refused.
 
 ### Variants, proposals and mends
-- A variant may be saved for a language that has no translation, and may have more or fewer pictures than
-  the draft. It keeps all of its own pictures when the draft's wrong ones change.
-- A round whose variant is stale has no pictures in that language, so like a missing round it doesn't set
-  how many a pack's rounds must have. Its text still counts among the recordings that the pack needs.
+- A variant keeps its round's request, translation and recording. It may be saved for a language that has no
+  translation, and may have more or fewer pictures than the draft. Saving a draft keeps its variants, with
+  all of their own pictures, and deleting it deletes them. A round's JSON lists them as `variants`.
+- A skipped round needs no translation or recording in that language, and doesn't set how many pictures its
+  pack's rounds must have. Nor does a round that's missing or stale.
+- A variant, even a skip, is stale while the draft's request or answer differs from what it was when the
+  variant was saved. The round then isn't skipped, gets no proposals, and stops the language's next release
+  until the variant is saved again or deleted. Its text still counts among the recordings that the pack needs.
+- Without `?language=…`, proposals are for the draft, in the languages that have no variant.
 - There are at most three proposals, no two with the same pictures. Those most like the picture that they
   replace come first: by kind, then color, then size. Any shared kind counts as the same kind. The answer is
   never replaced. A language is left out if its words are missing or don't describe the answer. The search
@@ -79,7 +91,8 @@ They hold however many pictures the game asks for.
   answer with different ones.
 - A mend goes by each round's own check, so it doesn't mend `different_picture_count`, and it leaves a
   skip or a stale variant alone. It searches before it saves, and leaves a round alone if its proposal has
-  become out of date in between. A search that takes over 5 minutes is stopped, and saves nothing.
+  become out of date in between. It saves all of its variants or none, and releases nothing. A search that
+  takes over 5 minutes is stopped, and saves nothing.
 
 ### Releases
 - Only a pack's latest release in a language is kept. It keeps its rounds, requests, texts and recordings
@@ -87,14 +100,16 @@ They hold however many pictures the game asks for.
   Its title isn't translated.
 - A new meaning, tag or minimum difference is never refused for spoiling a release. While a release is held
   back, its recordings and its approved pictures can still be fetched.
-- A corrected list of words rewrites every release that it reaches in one change. One that's too large to
-  save is refused whole, with 413, as for 2,000 packs of 200 rounds.
+- A corrected list of words may hold a release back or free it, and rewording or deleting the translation
+  afterward doesn't undo that. It rewrites every release that it reaches in one change. One that's too large
+  to save is refused whole, with 413, as for 2,000 packs of 200 rounds.
 - With fewer pictures, a round keeps the earliest wrong picture that's in any sound choice, then the
   earliest that can go with it, and so on. They're shown in their released order. The choice goes by what's
   recorded now, so a new meaning, tag or minimum difference can change it, or leave none. The answers'
   positions stay the same for that release and number of pictures.
-- A `pictures` that's empty or repeated gets 400. A bad one gets 400 even if the release is missing or
-  held back.
+- `pictures` is the most that a round may show. A release that's held back is refused for every number, even
+  if the picture at fault wouldn't be shown. A bad, empty or repeated `pictures` gets 400, even if the release
+  is missing or held back.
 - The game's link to a recording serves a single range, and a request for several gets the whole file.
   A range without `If-Range` is sent as a download, which no cache keeps. Pictures, and the team's link
   to the latest take, only serve a range that comes with `If-Range`.

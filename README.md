@@ -1,19 +1,26 @@
 # Picture Rounds With One Answer
 
-An HTTP service that releases picture-choice rounds for a toddler game. Authors tag pictures and draft
-rounds, translators record everything their words can mean, and the service finds the rounds that are
-ambiguous in some language and proposes other pictures. A language may have its own variant of a round,
-or skip it. An editor releases a pack for each language, with its answers' positions balanced and every
-request recorded. The game may ask for fewer pictures, so one release serves younger children too.
+This HTTP service prepares rounds for a toddler's game. In a round, the child hears a request such as "Find
+the blue cup", and taps one of a few pictures. A round that's clear in one language can be unfair in
+another. In Japanese, *aoi* means blue or green, so a child who taps a green cup mustn't be told that it's
+wrong.
 
-## Run it
+Authors tag pictures and draft rounds, and translators record everything that their words can mean. The
+service finds the rounds that are ambiguous in some language, and proposes other pictures. An editor then
+releases a pack of rounds in each language, with its answers spread evenly over the positions.
+
+## Release a round
+
+Build the server and start it. This also makes an account for the first editor.
 
     stet build
     EDITOR_NAME=edna EDITOR_PASSWORD='a long password' tmp/main
 
-It listens on `HOST` (127.0.0.1) and `PORT` (8080), and keeps its data in `DATA` (data/).
+It listens on `HOST` (127.0.0.1) and `PORT` (8080), and keeps its data in `DATA` (data/). **Starting a new
+build may upgrade the data for good,** so copy that folder first if you might go back to the old one.
 
-In Japanese, *aoi* can mean blue or green. With blue.png, green.png, red.png and voice.wav at hand:
+In another shell, log in, and add and approve three cups. The service only looks at the start of a file, so
+a few bytes stand in for each picture, and later for the recording.
 
 ```sh
 url=127.0.0.1:8080
@@ -22,208 +29,203 @@ token=$(curl -s $url/login --json '{"name":"edna","password":"a long password"}'
 api() { method=$1 route=$2; shift 2; curl -s -w '\n' -X $method -H "Authorization: Bearer $token" "$url$route" "$@"; }
 
 for color in blue green red; do
-  api POST "/pictures/$color-cup?kind=cup&color=$color&size=50" --data-binary @$color.png
-  hash=$(sha256sum $color.png | cut -c1-64)
+  api POST "/pictures/$color-cup?kind=cup&color=$color&size=50" --data-binary "GIF89a $color"
+  hash=$(printf "GIF89a $color" | sha256sum | cut -c1-64)
   api PUT /pictures/$color-cup/approval --json '{"kinds":["cup"],"colors":["'$color'"],"size":50,"sha256":"'$hash'"}'
 done
+```
+
+Draft a round, record two Japanese words, and translate the request. Then check the round.
+
+```sh
 api PUT /rounds/blue --json '{"request":"Find the blue cup","answer":"blue-cup","others":["green-cup"]}'
 api PUT /languages/ja/words/aoi --json '{"meanings":[{"color":"blue"},{"color":"green"}]}'
 api PUT /languages/ja/words/koppu --json '{"meanings":[{"kind":"cup"}]}'
 api PUT /languages/ja/translations --json '{"request":"Find the blue cup","text":"Aoi koppu wa?","words":["aoi","koppu"]}'
-
-api GET /rounds/blue/check                       # green-cup also fits, because aoi can mean green
-api GET '/rounds/blue/replacements?language=ja'  # swap it for red-cup
-
-# Other languages still get the green cup.
-api PUT /rounds/blue/variants/ja --json '{"answer":"blue-cup","others":["red-cup"]}'
-api PUT '/languages/ja/recording?text=Aoi+koppu+wa%3F' --data-binary @voice.wav
-api PUT /packs/colors --json '{"title":"Colors","rounds":["blue"]}'
-api POST /releases/colors/ja
-curl -s $url/releases/colors/ja    # what the game reads, with no login
+api GET /rounds/blue/check
 ```
 
-## When a picture fits
+The check says that the green cup fits too, and why.
 
-A picture has kinds, colors and a size, which is the percentage of its card that it fills. A meaning
-has any of `kind`, `color`, `min_size`, `max_size` and `compare` (`bigger` or `smaller`), and all of
-its parts apply. So "little" might be `[{"max_size":40},{"compare":"smaller"}]`. Record what the
-word's *sound* can mean, as with pear and pair.
+```json
+{"sound":false,"languages":[{"language":"ja","problems":[
+  {"problem":"also_fits","picture":"green-cup","because":[
+    {"word":"aoi","meaning":{"color":"green","min_size":1,"max_size":100}},
+    {"word":"koppu","meaning":{"kind":"cup","min_size":1,"max_size":100}}]}]}]}
+```
 
-A picture fits if it has one of the meanings of every word. Doubt counts against the round: a
-comparison rules a picture out only if another beats it by the minimum difference however the words
-are taken. A round is checked by the words that its translation lists, and again with any or all of
-the other recorded words in its text. Wherever a listed word is spoken inside a longer one that's recorded
-or listed, as "blue" may be in "blueish", a child may hear either. So the round is also checked with each
-longer word in its piece's place, in any combination. **A phrase that only overlaps a listed one doesn't
-take its place.** If "the sea green cup" lists "green cup", a blue cup passes as a wrong picture, even
-though "sea green" can mean blue.
+Ask for a better picture, and the service proposes the red cup.
 
-An everyday word, such as "can" or the particle は, can be marked `only_when_listed`. It counts in full
-where a translation lists it, and elsewhere as if it weren't recorded, also for the limit of 8 words.
-**Forgetting to list a marked word isn't caught.**
+```sh
+api GET '/rounds/blue/replacements?language=ja'
+```
+```json
+{"languages":["ja"],"proposals":[{"others":["red-cup"],"swaps":[{"remove":"green-cup","add":"red-cup"}]}]}
+```
 
-A check reports these problems:
+Use the red cup in Japanese alone, upload the recording, and release a pack of that one round.
 
-| Problem | Meaning |
+```sh
+api PUT /rounds/blue/variants/ja --json '{"answer":"blue-cup","others":["red-cup"]}'
+api PUT '/languages/ja/recording?text=Aoi+koppu+wa%3F' --data-binary "$(printf 'OggS%100s' voice)"
+api PUT /packs/colors --json '{"title":"Colors","rounds":["blue"]}'
+api POST /releases/colors/ja
+curl -s $url/releases/colors/ja
+```
+
+The last request is the game's, which needs no login. `answer` is a position, counted from 0. It's chosen at
+random, so your cups may be the other way around.
+
+```json
+{"release":"…","released_at":"…","title":"Colors","rounds":[
+  {"id":"blue","text":"Aoi koppu wa?","recording":"/releases/colors/ja/recordings/…","pictures":[
+    {"id":"blue-cup","url":"/releases/colors/ja/pictures/blue-cup"},
+    {"id":"red-cup","url":"/releases/colors/ja/pictures/red-cup"}],
+   "answer":0}]}
+```
+
+## How a round is judged
+
+A picture has kinds, colors and a size, which is the percentage of its card that it fills. A word has one or
+more meanings. Each may give a `kind`, a `color`, a `min_size`, a `max_size` and a `compare` (`bigger` or
+`smaller`), and all of its parts apply. So "little" might be `[{"max_size":40},{"compare":"smaller"}]`.
+Record words that are pronounced alike, such as pear and pair, with both meanings.
+
+A picture fits a request if it has a meaning of every word. A round is **sound** in a language if only its
+answer fits, its pictures are approved, and no wrong picture has the answer's file. Where size decides, the
+pictures have to differ by the editor's minimum difference.
+
+A translation lists the words of its text that pick out the picture. A child may heed other words too, so
+the round also needs one answer with any of the text's other recorded words, and with "blueish" heard in
+place of a listed "blue". If an everyday word such as "can" gets in the way, record it with
+`only_when_listed`, and it's ignored wherever it isn't listed.
+
+| A check reports | When |
 |-|-|
-| `also_fits` | A wrong picture fits too. `because` gives a meaning of each word that it has |
-| `same_image` | A wrong picture's file has the same bytes as the answer's, whatever its tags say |
-| `too_close` | Only size tells a wrong picture from the answer, and by less than the minimum |
-| `answer_does_not_fit` | The words don't pick out the author's answer |
-| `no_clear_comparison` | The answer has nothing to be compared with, or doesn't win by the minimum |
-| `not_translated`, `unknown_word` | The language lacks the request, or one of its words |
-| `unlisted_word` | The text has a recorded word that the translation doesn't list. The problems after it arise once some or all of those words are heard |
-| `too_many_words` | The text has more than 8 recorded words, listed or not |
-| `unknown_picture`, `not_approved` | A picture isn't in the approved collection |
-| `stale_variant` | The draft's request or answer isn't what it was when the language's variant was saved |
-| `unknown_round`, `different_picture_count` | A pack's round is gone, or isn't as wide as the first that isn't skipped |
+| `also_fits` | A wrong picture fits too. |
+| `answer_does_not_fit` | The words don't pick out the author's answer. |
+| `too_close` | Only size tells a wrong picture from the answer, and by less than the minimum. |
+| `no_clear_comparison` | The answer has nothing to be compared with, or doesn't win by the minimum. |
+| `same_image` | A wrong picture has the answer's file. |
+| `unknown_picture`, `not_approved` | A picture isn't in the approved collection. |
+| `not_translated`, `unknown_word` | The language lacks the request, or one of its words. |
+| `unlisted_word` | The problems after this one arise when a word that isn't listed is heard. |
+| `too_many_words` | The text has more than 8 recorded words. |
+| `stale_variant` | The draft's request or answer has changed since the variant was saved. |
+| `unknown_round`, `different_picture_count` | A pack's round is gone, or has more or fewer pictures than its first. |
 
-## Variants
+A **variant** gives a round other pictures in one language, or skips it there. A **mend** goes through a
+pack's unsound rounds in one language, and saves each one's first proposal as its variant.
 
-A variant gives a round other pictures in one language, or skips it there. It keeps the round's request,
-translation and recording. That language's checks, proposals and new releases use its pictures in place
-of the draft's. A release that's already out keeps its rounds until the next one.
+A release is judged again whenever the game asks for it, by the latest tags, meanings and lists of words. If
+a change has spoiled one of its rounds, the game gets 409 `held_back` until that's undone, or the pack is
+mended and released again.
 
-A skipped round is left out of the language's releases, and needs no translation or recording there. The
-rest are balanced among themselves. A pack with every round skipped isn't ready.
-
-A variant, even a skip, is *stale* while the draft's request or answer differs from what it was when the
-variant was saved. The round then isn't skipped, gets no proposals, and stops the language's next release
-until the variant is saved again or deleted. Saving a draft keeps its variants, and deleting it deletes them.
-
-A mend goes through a pack's rounds that aren't sound in a language, and saves each one's first proposal
-as its variant, if that makes it sound. It saves all of those or none, and releases nothing.
-
-## Fewer pictures
-
-With `?pictures=N`, the game gets all of a release's rounds, each with its answer and N - 1 of its wrong
-pictures. Those that came earlier in `others` when it was released are preferred, so long as the round is
-still sound: "the bigger cup" keeps a cup to be bigger than, even if that was listed last. The answers'
-positions are balanced again among the N places. Nothing is stored, and asking again gives the same reply.
-
-If some round has no sound choice of N pictures, the whole pack gets 409 `needs_more_pictures`. A release
-that's held back is refused for every N, even if the picture at fault wouldn't be shown.
+For younger children, the game may ask for `?pictures=N`, from 2 to 6. Each round then keeps its answer and
+the earliest wrong pictures that leave it sound. If some round can't be cut down that far, the game gets 409
+`needs_more_pictures`.
 
 ## Routes
 
-Anyone may `POST /join` and `POST /login` with a `name` and a `password`, and `POST /logout`. An
-account can do nothing until an editor adds it to the team. The whole team may use every GET, an
-editor may use every route, and a translator writes only in their own languages. Lists take `limit`
-and `from`, which is the last page's `next`.
+Anyone may call `GET /healthz`, which answers `ok`, and the game's route. Anyone may also `POST /join` and
+`POST /login` with a `name` and a `password`, and then `POST /logout`, but an account can do nothing until
+an editor adds it to the team. The whole team may read everything. An editor may write everything, and a
+translator only in their own languages. Lists take `limit` and `from`, which is the last page's `next`.
 
-| Route | Who writes | Input, or what it gives |
+| Route | Who writes | What it takes or does |
 |-|-|-|
-| `GET /team`; `PUT`, `DELETE /team/:name` | editor | `role` (`editor`, `author` or `translator`), and a translator's `languages` |
-| `GET`, `PUT /settings` | editor | `min_difference`, from 1 to 99. It starts at 20 |
-| `GET /pictures`; `GET`, `POST`, `DELETE /pictures/:id` | author | A PNG, JPEG, GIF or WebP, with `?kind=…&color=…&size=…`. Kinds and colors may repeat, and any other name gets 400 |
-| `GET /pictures/:id/image` | | |
-| `PUT /pictures/:id/tags` | author | `kinds`, `colors`, `size` |
-| `PUT`, `DELETE /pictures/:id/approval` | editor | The tags that the editor checked, and the `sha256` of the image that they saw, which is in a picture's JSON. DELETE retires the picture |
-| `GET /rounds`; `GET`, `PUT`, `DELETE /rounds/:id` | author | `request`, `answer`, `others`. A reply also has `variants`, each with its `language`, what was sent, and `stale` |
-| `PUT`, `DELETE /rounds/:id/variants/:language` | author, translator | `answer` and `others`, or `{"skip":true}` |
-| `GET /rounds/:id/check` | | For each language that has a translation or a variant, or for `?language=…`. One that skips the round has `"skipped":true`, and `sound` needs one that doesn't |
-| `GET /rounds/:id/replacements` | | For the draft, in the languages that have no variant. With `?language=…`, for that language's pictures |
-| `GET /languages/:language/words`; `PUT`, `DELETE …/words/:spelling` | translator | `meanings`, and `only_when_listed`, which is false if it's left out. If any recorded meaning is missing, it's 409 `drops_meanings` with the `word` and the `dropped` ones, unless `replace` is true. The reply's `unused_tags` are on no picture, so may be misspelled |
-| `GET`, `PUT`, `DELETE /languages/:language/translations` | translator | `request`, the spoken `text`, and its `words` that pick out the picture. DELETE takes `?request=…` |
-| `GET`, `PUT`, `DELETE /languages/:language/recording?text=…` | translator | A WAV with at least one sample, or an MP3, Ogg, FLAC or M4A of at least 100 bytes. Anything else gets 415 `bad_type` |
-| `GET /packs`; `GET`, `PUT`, `DELETE /packs/:id` | editor | `title`, `rounds` |
-| `GET /packs/:id/check/:language` | | The rounds' problems, those that are `skipped`, and the recordings that are missing |
-| `POST /packs/:id/mend/:language` | author, translator | Gives `mended`, with each `round` and its `swaps`, and the pack's check afterward as `report` |
-| `POST`, `DELETE /releases/:pack/:language` | editor | Releases or withdraws. A 409 has the check's `report` |
-| `GET /releases`, `/releases/:pack/:language/check` | | Which releases are held back, and why |
-| `GET /releases/:pack/:language` | | **Public.** The rounds, each with `answer` (a position from 0) and links to its files. `?pictures=N`, from 2 to 6, shows at most that many in each round, or gets 409 `needs_more_pictures`. A recording's link takes a `Range` |
+| `GET /team`; `PUT`, `DELETE /team/:name` | editor | It takes a `role` (`editor`, `author` or `translator`), and a translator's `languages`. |
+| `GET`, `PUT /settings` | editor | `min_difference` is from 1 to 99, and starts at 20. |
+| `GET /pictures`, `/pictures/:id/image`; `GET`, `POST`, `DELETE /pictures/:id` | author | It takes a PNG, JPEG, GIF or WebP, with `?kind=…&color=…&size=…`. |
+| `PUT /pictures/:id/tags` | author | It takes `kinds`, `colors` and `size`. |
+| `PUT`, `DELETE /pictures/:id/approval` | editor | It takes the tags and the `sha256` that the editor saw. DELETE retires the picture. |
+| `GET /rounds`; `GET`, `PUT`, `DELETE /rounds/:id` | author | It takes `request`, `answer` and `others`. |
+| `PUT`, `DELETE /rounds/:id/variants/:language` | author, translator | It takes `answer` and `others`, or `{"skip":true}`. |
+| `GET /rounds/:id/check`, `/rounds/:id/replacements` | | These give a round's problems and proposals. Add `?language=…` for just one. |
+| `GET /languages/:language/words`; `PUT`, `DELETE …/words/:spelling` | translator | It takes `meanings`, and may take `only_when_listed`. Dropping a meaning needs `"replace":true`. |
+| `GET`, `PUT`, `DELETE /languages/:language/translations` | translator | It takes `request`, `text` and `words`. DELETE takes `?request=…`. |
+| `GET`, `PUT`, `DELETE /languages/:language/recording?text=…` | translator | It takes a WAV, MP3, Ogg, FLAC or M4A. |
+| `GET /packs`; `GET`, `PUT`, `DELETE /packs/:id` | editor | It takes `title` and `rounds`. |
+| `GET /packs/:id/check/:language` | | It lists the pack's problems, skipped rounds and missing recordings. |
+| `POST /packs/:id/mend/:language` | author, translator | It mends the pack, and gives its swaps and a new check. |
+| `POST`, `DELETE /releases/:pack/:language` | editor | It releases the pack, or gets 409 with its check. DELETE withdraws it. |
+| `GET /releases`, `/releases/:pack/:language/check` | | These say which releases are held back, and why. |
+| `GET /releases/:pack/:language` | | This is the game's route. It gives the rounds, with links to their files. |
 
-A release is judged again whenever the game asks for it. If a later meaning, tag, retirement or
-minimum difference has spoiled a round, the game gets 409 `held_back` until that's undone or the pack
-is mended and released again. Saving a translation replaces the list of words in every released round
-that has its language, request and exact text, which may hold a release back or free it. Rewording or
-deleting the translation afterward doesn't undo that.
+NOTES.md has the finer rules, and the largest sizes.
 
-## What's proved, and what's tested
+## Limits
 
-A round is *sound* if its pictures are approved, no wrong one has the answer's file, and it has one answer
-under the meanings, tags and minimum difference that are recorded at that moment. src/fairness.stet
-defines "one answer".
+- A corrected list of words only reaches a release if some draft still has its request, and the text is
+  exactly the same.
+- A recording that's replaced stays in a release until the next one.
+- An upload of a recording that's retried replaces any newer take.
+- A file that's lost from the disk gets 503, and no check reports it.
+- No check warns that the game will get `needs_more_pictures`.
+- People have to see that the tags and meanings are true and complete, and that an `only_when_listed` word
+  is listed where it matters. Nothing is listened to, so silence counts as a recording.
+- The service knows no grammar. It doesn't hear a word that isn't recorded as it's spelled in the text, such
+  as "not", or "cups" for "cup". It takes a listed word on trust, even "red" in "colored".
+- A phrase that only overlaps a listed one doesn't take its place. If "the sea green cup" lists "green cup",
+  a blue cup passes as a wrong picture, even though "sea green" can mean blue.
 
-The proofs trust the store, and are about calls that return. Except where they say "no route", they cover
-the function that a route calls, and not the HTTP around it.
+## What's proved, and what's only tested
 
-**Checked on every call, by a check that's proved.**
-- The game is given a whole pack exactly when it's released and every round is sound.
-- It's given fewer pictures exactly when it would be given them all, and each round has a sound choice of
-  that many. Each round is then sound with just the pictures that are shown.
-- An editor can release a pack exactly when the language doesn't skip all of its rounds, and the rest are
-  sound, recorded, not stale, and have the same number of pictures. A refusal changes nothing, and a
-  release changes nothing else.
-- A proposal has as many wrong pictures as the round had. They're approved, all different, and don't have
-  the answer's file. They leave one answer in each language that the reply names.
-- A mend changes only the rounds that it lists. Each is in the pack, had pictures in the language but
-  wasn't sound, and is then sound with the same answer.
+`stet prove` checks the proofs, and `stet test --scripts` runs the tests and the example above.
+src/fairness.stet and src/soundness.stet define a sound round. The proofs trust the store, and are about
+calls that return. Except where they say "no route", they cover the function that a route calls, and not
+the HTTP around it.
 
-**Proved.**
-- A sound round has one answer by its listed words, and again with all the other unmarked words that are
-  found in its text. No wrong picture fits if a child heeds only some of those others. That nothing else
-  makes a round unsound is only tested.
-- A sound round still has one answer if each listed word may mean anything that a longer word around it
-  means, in any combination. That covers longer words that are listed or found in the text. One that's
-  itself inside a listed word is only tested.
-- A reasonable tap in a sound round is the answer. A tap is reasonable if the picture has one meaning of
-  each listed word, and doesn't lose a comparison by the minimum difference.
-- In a sound round, a wrong picture with the answer's kinds and colors differs from it in size by at least
-  the minimum. If a word can only mean bigger, or only smaller, the answer has something to be compared
-  with, and beats every other picture that the words describe by the minimum.
-- In every release, and in the pack that the game is given with any number of pictures, the counts of
-  answers in each position differ by at most one.
-- A new release has just the pack's rounds that its language doesn't skip, in order. Each has its
-  translation, and its variant's pictures and answer, or else the draft's. It's still sound wherever its
-  answer is placed.
-- A pack's report lists exactly the rounds that are skipped, and the other rounds' texts that have no
-  recording.
-- The game is given each round as it was released, unless it asks for fewer pictures. Then it gets the same
-  rounds in order, with the same texts, recordings and answers. Each has just that many pictures, all from
-  its released round.
-- A picture's link leads to that picture's image, and only while it's released and approved. A recording's
-  link leads to that round's recording.
-- Saving, deleting or mending a language's variants changes nothing else: no draft, no release and no
-  other language.
-- Recording a word never erases a meaning, unless it asks to replace that word. It gets `drops_meanings`
-  only if it lacks one of the word's meanings, and then nothing changes.
-- The search of a text finds exactly the unmarked words that stand between two word boundaries, and aren't
-  inside a listed word. Spaces and the ends of the text are boundaries. A word is heard with all the
-  meanings that are filed for it, and no others, but a marked word only where it's listed.
-- No route releases a round without the recording that's filed under its exact text and language.
-- No route saves a translation that lists a word which appears nowhere in its text.
+**These are checked on every call, by a check that's proved.**
+- An editor can release a pack exactly when the language has rounds that it doesn't skip, and those are
+  sound, recorded, not stale, and have the same number of pictures. A refusal changes nothing.
+- The game is given a pack exactly when it's released and every round is sound. If it asks for fewer
+  pictures, it's given them exactly when each round can be sound with that many, and what it's given is sound.
+- A proposal has as many wrong pictures as the round had. They're approved, all different and not the
+  answer's file, and they leave one answer in each language that the reply names.
+- A mend changes only the rounds that it lists. Each was unsound, and is then sound with the same answer.
+
+**These are proved.**
+- In a sound round, a reasonable tap is the answer. A tap is reasonable if the picture has a meaning of each
+  listed word, and doesn't lose a comparison by the minimum difference.
+- In a sound round, a wrong picture with the answer's kinds and colors differs from it in size by the
+  minimum. If a word can only mean bigger, or only smaller, the answer beats every other picture that the
+  words describe by the minimum.
+- The search of a text finds exactly the recorded words that stand between two word boundaries, apart from
+  those that are `only_when_listed` or inside a listed word. A word is heard with all the meanings that are
+  filed for it.
+- No wrong picture fits a sound round if the child also heeds any of the words that were found, or takes a
+  listed word for a longer one that's listed or was found.
+- In every release, and with any number of pictures, the counts of answers in each position differ by at
+  most one.
+- A new release has just the rounds that its language doesn't skip, in order, each with that language's
+  text and pictures. A pack's check lists exactly the skipped rounds and the missing recordings.
+- The game gets the released rounds, texts and answers, and only released pictures. Each link leads to its
+  own file, and a picture's works only while it's approved.
+- Changing a language's variants changes no draft, no release and no other language.
+- Recording a word never erases a meaning, unless it asks to replace that word.
+- No route releases a round without the recording of its exact text, or saves a translation that lists a
+  word which isn't in its text.
 - No route saves a translation or a release and leaves a released round with an outdated list of words.
-  Which list is a round's latest is only tested, since the rule and the code look it up in the same way.
-- No route lets anyone change pictures, rounds, variants, words, translations, recordings, packs,
-  releases or the minimum difference without the role for it. The exceptions are that a released round takes
-  its translation's list of words, and that an older build's Turkish or Azerbaijani word is refiled with
-  all of its meanings.
 - No route changes the image of a picture that has been approved, or lets a variant outlast its round.
+- No route changes pictures, rounds, variants, words, translations, recordings, packs, releases or the
+  minimum difference without the role for it. The exceptions are a release that takes a corrected list, and
+  the upgrade of an older build's Turkish and Azerbaijani words.
 
-**Only tested.**
-- *HTTP:* that each route calls its function and sends the result, with the right status, JSON, file or
-  range of a file. That an upload with an unknown name in its query is refused.
-- *Words:* that a recorded word is filed where the search looks for it, whatever its case, its spacing and
-  how its accents were typed. The word boundaries other than spaces. That capitals don't change a Turkish
-  or Azerbaijani round's verdict, and that recording an unlisted word never makes a round sound. Checks are
-  also compared with trying every way to hear a text.
-- *Files:* which count as recordings, that two pictures are compared by their files' SHA-256, and that an
-  approval is of the image and tags that the editor saw.
-- *Checks:* which languages a round's check covers, its `sound`, and the reports' other details.
-- *Proposals:* that one is found when there is one, which is compared with trying every swap in small
-  collections. Their order, and which pictures and languages they start from.
-- *Variants:* that a saved one has what was sent and isn't stale, and that a mend takes the first proposal
-  and misses no round. Checks, mends and releases with variants are also compared with a plain model.
-- *Fewer pictures:* that they're the earliest sound choice, which is compared with trying every set, and
-  that asking again gives the same reply, even after a restart.
-- *Access:* who may read, and who may change the team. The second is also checked at each change.
-- *Running:* races, crashes and the largest pack. The steps that upgrade an older build's words and
-  releases are tested, but not that they run at the start.
-
-**Left to people.** That the tags and meanings are true and complete, that a marked word is listed where
-it matters, and that a recording says its text. **Nothing is listened to**, so silence counts as a
-recording. A file is only recognized by its first bytes, its size and a WAV's headers. The service knows
-no grammar, so it doesn't hear a word that isn't recorded as it's spelled in the text, such as "not", or
-"cups" for "cup". A listed word is taken on trust if it's any part of a word that isn't recorded or is
-marked, even "red" in "colored".
+**These are only tested.**
+- Each route calls its function, and sends the right status, JSON, file or range of a file.
+- Only the team may read the team's routes, and only an editor may change the team. The second is also
+  checked at each change.
+- A recorded word is found whatever its capitals, spacing and accents, and at boundaries other than spaces.
+  One that's inside a listed word and around another is heard too. A round that has one answer however it's
+  heard is sound, and recording an unlisted word never makes a round sound.
+- The search for proposals is compared with trying every swap in small collections, and their order is
+  tested. A mend takes the first, and misses no round. A saved variant has what was sent.
+- Fewer pictures are the earliest sound choice, and are the same each time. Every start of a pack is
+  balanced too.
+- The right files count as recordings, pictures are compared by their SHA-256, and an approval is of what
+  the editor saw.
+- A check covers the right languages and gives the right details, and the right list counts as a round's
+  latest.
+- The service survives races, crashes and the largest pack. The upgrades in src/upgrades.stet work, but no
+  test shows that they run at the start.
